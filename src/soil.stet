@@ -1,0 +1,70 @@
+// Where an object can be, and what each process does to it. Lengths are in millimeters, and a depth
+// is measured down from the ground of the day.
+import random { Rng }
+
+pub type Length = Int where 0 <= it <= 1_000_000  // Up to a kilometer, so that sums can't overflow.
+pub type Depth = Int where it >= 1
+
+pub type Place = surface | buried(Depth) | eroded
+
+// Returns 0 for the surface, and none for an object that has left the column.
+pub fn Place.depth(self) -> Int? {
+  match self {
+    :surface => 0
+    :buried(depth) => depth
+    :eroded => none
+  }
+}
+
+// Nothing rises above the ground, so a negative depth is the surface too.
+fn at_depth(depth: Int) -> Place {
+  if depth <= 0 { :surface } else { :buried(depth) }
+}
+
+// Lays new soil over an object.
+pub fn bury(place: Place, thickness: Size) -> Place {
+  claim result.depth() == place.depth().map(depth => depth + thickness)
+
+  depth = place.depth() else return :eroded
+  at_depth(depth + thickness)
+}
+
+// Strips soil from the top, along with the objects in it. One that's too heavy to be carried off
+// settles on the new surface.
+pub fn erode(place: Place, thickness: Size, is_too_heavy: Bool) -> Place {
+  claim match place.depth() {
+    none => result == :eroded
+    some(depth) if depth >= thickness => result.depth() == depth - thickness
+    some(_) => result == if is_too_heavy { Place.surface } else { Place.eroded }
+  }
+
+  depth = place.depth() else return :eroded
+  if depth < thickness and not is_too_heavy { :eroded } else { at_depth(depth - thickness) }
+}
+
+// Turns the soil over, so that an object in it is as likely to land at one depth as at another.
+// `reach` itself is the first untouched depth, just as an interval excludes its bottom. Otherwise a
+// 25 cm plow would leak finds into an interval that starts at 25 cm.
+pub fn plow(place: Place, reach: Length, edit rng: Rng) -> Place {
+  // Plowing moves only objects within its depth, and they stay within it.
+  claim if place.depth() is some(before) and before < reach {
+    result.depth() is some(after) and 0 <= after < reach
+  } else {
+    result == place
+  }
+
+  depth = place.depth() else return :eroded
+  if depth < reach { at_depth(rng.below(reach)) } else { place }
+}
+
+// Moves an object once, to anywhere from `up` above where it was to `down` below.
+pub fn burrow(place: Place, up: Length, down: Length, edit rng: Rng) -> Place {
+  claim if place.depth() is some(before) {
+    result.depth() is some(after) and before - up <= after <= before + down
+  } else {
+    result == :eroded
+  }
+
+  depth = place.depth() else return :eroded
+  at_depth(depth + rng.between(-up, down))
+}
