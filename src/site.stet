@@ -1,0 +1,57 @@
+// A soil column's history, and how it was dug.
+import unicode
+import ./soil { Length }
+
+// 1 BC is year 0. These ranges are far wider than any site needs, and keep sums from overflowing.
+pub type Year = Int where -10_000_000 <= it <= 10_000_000
+pub type Count = Int where 0 <= it <= 1_000_000_000
+pub type Rate = F64 where 0.0 <= it <= 1_000_000.0  // Moves per object per century.
+
+// From the beginning of `start` to the beginning of `end`.
+pub data Span { start: Year, end: Year } where start < end
+
+pub fn Span.has(self, year: Int) -> Bool { @start <= year < @end }
+
+// A range of depths, which includes its top and not its bottom.
+pub data Band { top: Length, bottom: Length } where top < bottom
+
+pub fn Band.has(self, depth: Int) -> Bool { @top <= depth < @bottom }
+
+pub fn Band.overlaps(self, other: Band) -> Bool { @top < other.bottom and other.top < @bottom }
+
+pub data Deposit { years: Span, thickness: Length }
+pub data Erosion { years: Span, thickness: Length, sizes_left: List<Text> }
+pub data Plowing { years: Span, reach: Length }
+pub data Occupation { years: Span, objects: Count }
+pub data Interval { name: Text, band: Band }
+
+// How one kind of animal moves the objects that lie in `band`.
+pub data Burrower { band: Band, rate: Rate, up: Length, down: Length }
+
+// With no size, it moves objects of every size.
+pub data Burrowing { years: Span, size: Text?, burrower: Burrower }
+
+// The objects that a catalog can't tell apart. Sizes are kept as their `unicode.name_key`.
+pub data Group { kind: Text, size: Text, occupations: List<Occupation> }
+
+pub data Site {
+  deposits: List<Deposit> = [],
+  erosions: List<Erosion> = [],
+  plowings: List<Plowing> = [],
+  burrowings: List<Burrowing> = [],
+  groups: List<Group> = [],
+  intervals: List<Interval> = [],  // From the top down.
+}
+
+// Names match whatever their case and spacing, since they're typed once for each bag.
+fn is_same_name(a: Str, b: Str) -> Bool {
+  unicode.name_key(a).words().list() == unicode.name_key(b).words().list()
+}
+
+pub fn Site.find_group(self, kind: Str, size: Str) -> Int? {
+  @groups.find_where(group => is_same_name(group.size, size) and is_same_name(group.kind, kind))
+}
+
+pub fn Site.find_interval(self, name: Str) -> Int? {
+  @intervals.find_where(interval => is_same_name(interval.name, name))
+}
