@@ -1,0 +1,129 @@
+// Reads a site file, which has one event or dug interval on each line, in any order.
+import unicode
+import ./phrase { Mistake, Phrase }
+import ./site { Burrower, Burrowing, Deposit, Erosion, Group, Interval, Occupation, Plowing, Site }
+
+// What's wrong with an input file. A problem with the whole file has no line.
+pub data Problem { line: Int?, message: Text }
+
+type Keyword = deposit | erosion | plowing | burrowing | occupation | interval
+
+const every_size = "all"
+
+pub fn parse(text: Str) -> Site {
+  var site = Site {}, sizes_named = List<(Int, Text)>()
+  for index, line in text.trim_prefix("\u{feff}").lines() {
+    var phrase = Phrase(line)
+    if phrase.is_done() { continue }
+    sizes = read_line(edit site, edit phrase) catch mistake {
+      fail Problem { line: index + 1, message: mistake.message }
+    }
+
+    for size in sizes { sizes_named.push((index + 1, size)) }
+  }
+
+  if site.groups.is_empty() {
+    fail Problem { line: none, message: "there's no occupation" }
+  }
+
+  if site.intervals.is_empty() { fail Problem { line: none, message: "there's no interval" } }
+
+  // A misspelled size would quietly turn mixing off, and make ordinary finds look odd.
+  for (line, size) in sizes_named {
+    if not site.groups.any(group => group.size == size) {
+      fail Problem { line, message: "no occupation has objects of size \"{size}\"" }
+    }
+  }
+
+  site.intervals.sort_by(interval => interval.band.top)
+  site
+}
+
+// Adds a line to the site, and returns the sizes that it expects an occupation to have.
+fn read_line(edit site: Site, edit phrase: Phrase) -> List<Text> {
+  var sizes = List<Text>()
+  match read_keyword(edit phrase) {
+    :deposit => site.deposits.push(Deposit { years: phrase.span(), thickness: phrase.length() })
+    :plowing => site.plowings.push(Plowing { years: phrase.span(), reach: phrase.length() })
+    :erosion => {
+      erosion = read_erosion(edit phrase)
+      sizes = erosion.sizes_left
+      site.erosions.push(erosion)
+    }
+    :burrowing => {
+      burrowing = read_burrowing(edit phrase)
+      if burrowing.size is some(size) { sizes.push(size) }
+      site.burrowings.push(burrowing)
+    }
+    :occupation => read_occupation(edit site, edit phrase)
+    :interval => read_interval(edit site, edit phrase)
+  }
+
+  phrase.finish()
+  sizes
+}
+
+fn read_keyword(edit phrase: Phrase) -> Keyword {
+  for keyword in Keyword.all {
+    if phrase.accept(keyword.name) { return keyword }
+  }
+
+  fail phrase.expected("deposit, erosion, plowing, burrowing, occupation or interval")
+}
+
+fn read_size(edit phrase: Phrase) -> Text { unicode.name_key(phrase.word("a size, such as small")) }
+
+// 1850 to 1974  8 cm  leaving large
+fn read_erosion(edit phrase: Phrase) -> Erosion {
+  var erosion = Erosion { years: phrase.span(), thickness: phrase.length(), sizes_left: [] }
+  if phrase.accept("leaving") {
+    erosion.sizes_left.push(read_size(edit phrase))
+    while not phrase.is_done() { erosion.sizes_left.push(read_size(edit phrase)) }
+  }
+
+  erosion
+}
+
+// 800 BC to 1974  small  0 to 30 cm  2 per century  up 3 cm  down 5 cm
+fn read_burrowing(edit phrase: Phrase) -> Burrowing {
+  years = phrase.span()
+  size: Text? = if phrase.accept(every_size) { none } else { read_size(edit phrase) }
+  band = phrase.band()
+  rate = phrase.rate()
+  phrase.keyword("up")
+  up = phrase.length()
+  phrase.keyword("down")
+  down = phrase.length()
+  Burrowing { years, size, burrower: Burrower { band, rate, up, down } }
+}
+
+// 800 BC to 50 BC  400 small Iron Age pottery
+fn read_occupation(edit site: Site, edit phrase: Phrase) {
+  occupation = Occupation { years: phrase.span(), objects: phrase.count() }
+  size = read_size(edit phrase)
+  if size == every_size {
+    fail Mistake { message: "a size can't be called \"{every_size}\"" }
+  }
+
+  kind = phrase.name("a kind of object, such as Roman pottery")
+  if site.find_group(kind, size) is some(at) {
+    site.groups[at].occupations.push(occupation)
+  } else {
+    site.groups.push(Group { kind, size, occupations: [occupation] })
+  }
+}
+
+// 0 to 25 cm  Plowsoil
+fn read_interval(edit site: Site, edit phrase: Phrase) {
+  band = phrase.band()
+  name = phrase.name("the interval's name, such as Spit 1")
+  if site.find_interval(name) is not none {
+    fail Mistake { message: "there's already an interval called \"{name}\"" }
+  }
+
+  if site.intervals.first_where(other => other.band.overlaps(band)) is some(other) {
+    fail Mistake { message: "this interval overlaps \"{other.name}\"" }
+  }
+
+  site.intervals.push(Interval { name, band })
+}

@@ -1,0 +1,81 @@
+import ./site { Band, Span }
+
+const sample = """
+  # A comment
+  interval 10 to 20 cm  Spit 2
+  burrowing 1 to 901  Small  0 to 30 cm  2 per century  up 3 cm  down 5 cm
+  burrowing 1 to 901  all  5 to 80 cm  0.5 per century  up 0 cm  down 40 cm
+
+  deposit 100 BC to 101  30 cm
+  occupation 1 to 101  40 small Roman pottery  # Guessed from the sieved sample.
+  occupation 201 to 301  5 SMALL roman  POTTERY
+  occupation 1 to 101  7 large Roman pottery
+  plowing 501 to 601  15 cm
+  erosion 801 to 901  2.5 cm  leaving large
+  interval 0 to 10 cm  Spit 1
+  """
+
+test "every kind of line is read" {
+  site = parse(sample)
+  expect site.deposits == [Deposit { years: Span { start: -99, end: 101 }, thickness: 300 }]
+  expect site.plowings == [Plowing { years: Span { start: 501, end: 601 }, reach: 150 }]
+  expect site.erosions
+    == [Erosion { years: Span { start: 801, end: 901 }, thickness: 25, sizes_left: ["large"] }]
+  expect site.burrowings[0] == Burrowing {
+    years: Span { start: 1, end: 901 },
+    size: "small",
+    burrower: Burrower { band: Band { top: 0, bottom: 300 }, rate: 2.0, up: 30, down: 50 },
+  }
+
+  expect site.burrowings[1].size is none
+}
+
+test "occupations with the same kind and size make one group" {
+  groups = parse(sample).groups
+  expect groups.map(group => "{group.kind}, {group.size}")
+    == ["Roman pottery, small", "Roman pottery, large"]
+  expect groups[0].occupations.map(occupation => occupation.objects) == [40, 5]
+}
+
+test "intervals are put in order of depth" {
+  expect parse(sample).intervals.map(interval => interval.name) == ["Spit 1", "Spit 2"]
+}
+
+test "a file from Windows is read the same way" {
+  expect parse("\u{feff}" + sample.replace("\n", "\r\n")) == parse(sample)
+}
+
+// Returns what's said of a line that's added to the sample.
+fn complaint(line: Str) -> Text {
+  _ = parse("{sample}\n{line}") catch problem {
+    expect problem.line == 13
+    return problem.message
+  }
+
+  "accepted"
+}
+
+expect complaint("flood 1 to 2 3 cm").starts_with("expected deposit, erosion,")
+expect complaint("deposit 1 to 2 3 cm silt") == `expected the end of the line, but found "silt"`
+expect complaint("interval 19.9 to 30 cm Spit 3") == `this interval overlaps "Spit 2"`
+expect complaint("interval 12 to 13 cm Lens") == `this interval overlaps "Spit 2"`
+expect complaint("interval 20 to 30 cm spit 2") == `there's already an interval called "spit 2"`
+expect complaint("interval 50 to 60 cm Sondage") == "accepted"
+expect complaint("occupation 1 to 2 3 all coins") == `a size can't be called "all"`
+expect complaint("occupation 1 to 2 3 coins").starts_with("expected a kind of object")
+
+expect complaint("erosion 1 to 2 3 cm leaving large lrage")
+  == `no occupation has objects of size "lrage"`
+
+expect complaint("burrowing 1 to 2 smal 0 to 9 cm 1 per century up 1 cm down 1 cm")
+  == `no occupation has objects of size "smal"`
+
+expect parse("") fails Problem { line: none, message: "there's no occupation" }
+expect parse("occupation 1 to 2 3 small coins") fails Problem { message: "there's no interval", .. }
+
+test "a damaged file is read or refused, without a panic" (position: u16, new_byte: u8?) {
+  var damaged = copy sample.bytes
+  at = Int(position) % damaged.size
+  if new_byte is some(byte) { damaged[at] = byte } else { damaged.truncate(at) }
+  _ = parse(damaged.utf8_lossy()) catch _ {}
+}
