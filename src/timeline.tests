@@ -1,0 +1,69 @@
+import ./samples { Event, generated_site, site_of }
+
+fn ends(all: [Step]) -> List<Int> { all.map(step => step.years.end) }
+
+test "a quiet site is stepped in centuries" {
+  expect ends(steps(site_of("occupation 1 to 301 5 small pots"), "small")) == [101, 201, 301]
+}
+
+test "a step ends where an event starts or ends, and plowed years go by decades" {
+  all = steps(site_of("occupation 1260 to 1300 5 small pots\nplowing 1220 to 1240 20 cm"), "small")
+  expect ends(all) == [1230, 1240, 1260, 1300]
+  expect all.map(step => step.plow_reach) == [200, 200, 0, 0]
+}
+
+test "the ground rises a centimeter at a time, or a year at a time in a flood" {
+  site = site_of("occupation 1 to 31 5 small pots\ndeposit 1 to 31 3 cm\ndeposit 31 to 33 50 cm")
+  expect steps(site, "small").map(step => step.rise) == [10, 10, 10, 250, 250]
+}
+
+test "a size meets its own burrowers and those for all sizes, in their years" {
+  site = site_of("""
+    occupation 1 to 101 5 small pots
+    occupation 1 to 101 5 large pots
+    burrowing 1 to 101 small 0 to 9 cm 1 per century up 1 cm down 1 cm
+    burrowing 51 to 101 all 0 to 9 cm 2 per century up 1 cm down 1 cm
+    """)
+  rates = steps(site, "small").map(step => step.burrowers.map(burrower => burrower.rate))
+  expect "{rates}" == "[[1], [1, 2]]"
+  expect steps(site, "large").map(step => step.burrowers.size) == [0, 1]
+}
+
+test "a size is left behind only while every erosion leaves it" {
+  site = site_of("""
+    occupation 1 to 3 5 small pots
+    occupation 1 to 3 5 large pots
+    erosion 1 to 3 1 cm leaving large
+    erosion 2 to 3 1 cm
+    """)
+  expect steps(site, "large").map(step => step.is_too_heavy) == [true, false]
+  expect steps(site, "small").map(step => step.is_too_heavy) == [false, false]
+}
+
+test "the steps cover every year once, and add up to the whole history" (events: List<Event>) {
+  site = generated_site(events)
+  all = steps(site, "small")
+  for at in 1..all.size { expect all[at].years.start == all[at - 1].years.end }
+  expect all.all(step => step.years.end - step.years.start <= 100)
+  expect all.sum(step => step.rise)
+    == site.deposits.sum(each => each.thickness) - site.erosions.sum(each => each.thickness)
+
+  for occupation in site.groups[0].occupations {
+    expect all.any(step => step.years.start == occupation.years.start)
+    expect all.any(step => step.years.end == occupation.years.end)
+  }
+}
+
+test "in each year of a step, its plow is the deepest that's in use" (events: List<Event>) {
+  site = generated_site(events)
+  for step in steps(site, "small") {
+    for year in step.years.start..step.years.end {
+      var reach = 0
+      for plowing in site.plowings {
+        if plowing.years.start <= year < plowing.years.end { reach = max(reach, plowing.reach) }
+      }
+
+      expect step.plow_reach == reach
+    }
+  }
+}
