@@ -1,0 +1,105 @@
+// Most of these compare 20,000 objects with an answer that's worked out by hand. A share's standard
+// error is then at most 0.0036.
+import random
+import ./samples { Event, generated_site, site_of }
+import ./timeline
+
+// Follows the objects of the first occupation in the text.
+fn places(events: Str) -> List<Place> {
+  site = site_of(events)
+  steps = timeline.steps(site, site.groups[0].size)
+  var rng = random.new(7), all = List<Place>()
+  for _ in 0..20_000 {
+    all.push(follow(site.groups[0].occupations[0].years, steps, edit rng) else panic("it exists"))
+  }
+
+  all
+}
+
+fn share(all: [Place], top: Int, bottom: Int) -> F64 {
+  F64(all.count(place => place.depth() is some(depth) and top <= depth < bottom)) / F64(all.size)
+}
+
+fn is_near(found: F64, expected: F64) -> Bool { (found - expected).abs() < 0.012 }
+
+test "unmixed finds fill their own layer evenly" {
+  // The ground is kept in whole millimeters, so this layer gains a whole number each year.
+  all = places("occupation 1 to 8 1 small pots\ndeposit 1 to 8 14 cm\ndeposit 8 to 500 20 cm")
+  expect share(all, 200, 340) == 1.0
+  for top in 200..340 by 28 { expect is_near(share(all, top, top + 28), 0.2) }
+}
+
+test "earlier plowing and burrowing don't touch a later object" {
+  all = places("""
+    occupation 1260 to 1300 1 small pots
+    plowing 1200 to 1260 30 cm
+    burrowing 1 to 1260 all 0 to 90 cm 50 per century up 1 cm down 9 cm
+    """)
+  expect all.all(place => place == :surface)
+}
+
+test "a plow reaches the upper part of a buried layer" {
+  all = places("""
+    occupation 1 to 101 1 small pots
+    deposit 1 to 101 20 cm
+    deposit 101 to 201 10 cm
+    plowing 201 to 301 20 cm
+    """)
+  expect is_near(share(all, 0, 100), 0.25)
+  expect is_near(share(all, 200, 300), 0.5)
+}
+
+test "erosion takes the top of a layer, or leaves it on the surface" {
+  history = "occupation 1 to 101 1 large pots\ndeposit 1 to 101 20 cm\nerosion 101 to 901 5 cm"
+  expect is_near(share(places(history), 0, 150), 0.75)
+  lag = places("{history} leaving large")
+  expect share(lag, 0, 150) == 1.0
+  expect is_near(share(lag, 0, 1), 0.255)
+}
+
+test "plowsoil that erodes by its own depth keeps about 1/e of its finds" {
+  all = places("occupation 1 to 2 1 small pots\nplowing 1 to 1001 20 cm\nerosion 1 to 1001 20 cm")
+  expect is_near(share(all, 0, 200), (-1.0).exp())
+}
+
+test "the chance of lying unmoved falls with the rate and the time" {
+  all = places("""
+    occupation 1 to 2 1 small pots
+    deposit 2 to 3 10 cm
+    burrowing 3 to 403 small 10 to 10.1 cm 0.25 per century up 0 cm down 900 cm
+    """)
+  expect is_near(share(all, 100, 101), (-1.0).exp())
+}
+
+test "an object is burrowed only from the moment that it's dropped" {
+  all = places("""
+    occupation 1 to 101 1 small pots
+    burrowing 1 to 101 small 0 to 0.1 cm 2 per century up 0 cm down 900 cm
+    """)
+  expect is_near(share(all, 0, 1), (1.0 - (-2.0).exp()) / 2.0)
+}
+
+test "two burrowers add their moves together" {
+  all = places("""
+    occupation 1 to 2 1 small pots
+    deposit 2 to 3 100 cm
+    burrowing 3 to 1003 all 0 to 900 cm 3 per century up 1 cm down 1 cm
+    burrowing 3 to 1003 all 0 to 900 cm 1 per century up 0 cm down 2 cm
+    """)
+
+  // The second makes 10 moves, of 10 mm on average.
+  mean = F64(all.sum(place => place.depth() else panic("nothing erodes"))) / F64(all.size)
+  expect (mean - 1100.0).abs() < 1.5
+}
+
+test "in any history, an object appears during its period" (events: List<Event>, seed: u8) {
+  site = generated_site(events)
+  steps = timeline.steps(site, "small")
+  var rng = random.new(seed)
+  for occupation in site.groups[0].occupations {
+    before = steps.filter(step => step.years.start < occupation.years.start)
+    expect follow(occupation.years, before, edit rng) is none
+    through = steps.filter(step => step.years.start < occupation.years.end)
+    expect follow(occupation.years, through, edit rng) is not none
+  }
+}
