@@ -1,0 +1,40 @@
+import ./samples { Event, generated_site, site_of }
+
+test "an unmixed column is dug as it was laid down" {
+  site = site_of("""
+    occupation 1 to 2 3 small flints
+    deposit 2 to 101 10 cm
+    occupation 101 to 201 5 small pots
+    deposit 101 to 201 10 cm
+    occupation 201 to 301 7 small pots
+    deposit 301 to 401 20 cm
+    occupation 401 to 402 2 small pipes
+    """)
+  for trial in run(site, 20, 1) {
+    [flints, pots, pipes] = trial.tallies else panic("there are three groups")
+    expect flints.dug == [0, 0, 0, 0] and flints.missed == 3 and flints.buried == 3
+    expect pots.dug == [0, 0, 12, 0]
+    expect pipes.dug == [2, 0, 0, 0] and pipes.on_surface == 2
+  }
+}
+
+test "eroded objects are counted, but not dug" {
+  tally = run(site_of("occupation 1 to 2 9 small pots\nerosion 2 to 3 1 cm"), 1, 1)[0].tallies[0]
+  expect tally.eroded == 9 and tally.dug == [0, 0, 0, 0] and tally.missed == 0
+}
+
+test "a seed repeats its trials, and they differ from each other and from another seed's" {
+  site = site_of("occupation 1 to 2 900 small pots\nplowing 1 to 9 40 cm")
+  trials = run(site, 4, 1)
+  expect run(site, 9, 1)[..4] == trials
+  expect trials[0] != trials[1]
+  expect run(site, 4, 2).all(trial => not trials.has(trial))
+}
+
+test "any history can be run to its end" (events: List<Event>, seed: Int) {
+  site = generated_site(events)
+  tally = run(site, 1, seed)[0].tallies[0]
+  expect tally.buried + tally.on_surface + tally.eroded
+    == site.groups[0].occupations.sum(occupation => occupation.objects)
+  if site.erosions.is_empty() { expect tally.eroded == 0 }
+}
