@@ -1,0 +1,50 @@
+import ./samples { site_of }
+
+fn counts(text: Str) -> List<List<Int>> {
+  site = site_of("occupation 1 to 2 9 small Roman pots\noccupation 1 to 2 9 large Roman pots")
+  parse(text, site).counts
+}
+
+const header = "interval,kind,size,count\n"
+
+expect counts(header) == [[0, 0, 0, 0], [0, 0, 0, 0]]
+expect counts("{header}B,Roman pots,small,3\nD,Roman pots,large,1") == [[0, 3, 0, 0], [0, 0, 0, 1]]
+
+test "bags from the same interval are added up, however they're typed" {
+  expect counts("{header}B,Roman pots,small,3\n b , roman  POTS ,Small, 4 ")[0] == [0, 7, 0, 0]
+}
+
+test "a spreadsheet's export may have other columns, semicolons and empty rows" {
+  text = "\u{feff}Bag;Count;Size;Kind;Interval\r\n\"7; wet\";2;small;Roman pots;A\r\n;;;;\r\n"
+  expect counts(text)[0] == [2, 0, 0, 0]
+}
+
+expect counts("") fails Problem { line: none, message: `there's no column called "interval"` }
+
+expect counts("interval,kind,size,qty\n") fails Problem {
+  message: `there's no column called "count"`,
+  ..,
+}
+
+// Returns what's said of a catalog's third line.
+fn complaint(row: Str) -> Text {
+  _ = counts("{header}A,Roman pots,small,1\n{row}\nA,Roman pots,small,1\n") catch problem {
+    expect problem.line == 3
+    return problem.message
+  }
+
+  "accepted"
+}
+
+expect complaint("E,Roman pots,small,1") == `the site has no interval called "E"`
+expect complaint("A,Roman pots,tiny,1") == `no occupation drops "Roman pots" of size "tiny"`
+expect complaint("A,Roman pots,small,-1") == `the count "-1" isn't from 0 to a billion`
+expect complaint("A,Roman pots,small,") == `the count "" isn't from 0 to a billion`
+expect complaint("A,Roman pots,small") == "a row has a different number of cells than the header"
+
+test "a damaged catalog is read or refused, without a panic" (position: u16, new_byte: u8?) {
+  var damaged = copy "{header}A,\"Roman pots\",small,12\n".bytes
+  at = Int(position) % damaged.size
+  if new_byte is some(byte) { damaged[at] = byte } else { damaged.truncate(at) }
+  _ = counts(damaged.utf8_lossy()) catch _ {}
+}
