@@ -1,0 +1,65 @@
+// Sets the catalog beside the trials.
+import ./catalog { Catalog }
+import ./rarity { Frequency, Spread, Threshold }
+import ./trials { Trial }
+
+// One group's finds in one interval.
+pub data Entry {
+  cataloged: Int,
+  simulated: Spread,
+  as_many: Frequency,  // How often the trials put at least as many here.
+  is_flagged: Bool,
+}
+
+pub fn entry(
+  catalog: Catalog,
+  all_trials: [Trial],
+  group: Int,
+  interval: Int,
+  threshold: Threshold,
+) -> Entry {
+  require all_trials.size > 0
+
+  // An entry is flagged exactly when it's rarer in the trials than the threshold.
+  spec found = catalog.counts[group][interval]
+  spec hits = all_trials.count(trial => trial.tallies[group].dug[interval] >= found)
+  claim result.is_flagged == (hits * 1_000_000 < threshold.millionths * all_trials.size)
+  claim result.cataloged == found
+  claim result.as_many.hits == hits and result.as_many.trials == all_trials.size
+
+  // Nobody is sent to explain finds that aren't there, or that every trial produced.
+  claim if result.is_flagged { found > 0 and hits < all_trials.size }
+
+  cataloged = catalog.counts[group][interval]
+  simulated = counts_dug(all_trials, group, interval)
+  as_many = rarity.frequency(cataloged, simulated)
+  Entry {
+    cataloged,
+    simulated: rarity.spread(simulated),
+    as_many,
+    is_flagged: as_many.is_below(threshold),
+  }
+}
+
+fn counts_dug(all_trials: [Trial], group: Int, interval: Int) -> List<Int> {
+  all_trials.map(trial => Int(trial.tallies[group].dug[interval]))
+}
+
+// Returns how often a trial would have an entry flagged if it were the catalog. With many entries,
+// that's far more often than the threshold.
+pub fn flagged_by_chance(all_trials: [Trial], threshold: Threshold) -> Frequency {
+  require all_trials.size > 0
+
+  var has_flag = List.filled(all_trials.size, false)
+  for group, tally in all_trials[0].tallies {
+    for interval in 0..tally.dug.size {
+      simulated = counts_dug(all_trials, group, interval)
+      highest = rarity.highest_ordinary(simulated, threshold)
+      for at, count in simulated {
+        if count > highest { has_flag[at] = true }
+      }
+    }
+  }
+
+  Frequency { hits: has_flag.count(is_flagged => is_flagged), trials: all_trials.size }
+}
