@@ -38,6 +38,10 @@ test "a late sherd in an old layer is flagged where nothing mixes" with scenario
     Top          0-20        2  3.00        3-3     100%
     Base      20-32.5        1  0.00        0-0       0%  FLAGGED
 
+    1 oddity, 1 flagged
+    FLAGGED   Glazed pots, small: 1 in Base, below its own layer
+              Mixing alone put at least that many there in 0 of 100 trials (0%).
+
     """
   with_tool(() => {
     expect run_command("site finds --trials 100") == CommandResult { stdout: expected }
@@ -52,8 +56,20 @@ test "the same sherd under a plow is flagged only by a threshold above its chanc
   with_tool(() => {
     write_file("site", plowed_site)
     write_file("finds", "interval,kind,size,count\nBase,Glazed pots,small,1")
-    expect not run_command("site finds --threshold 44%").stdout.contains("FLAGGED")
+    report = run_command("site finds --threshold 44%").stdout
+    expect not report.contains("FLAGGED")
+    expect report.contains("ordinary  Glazed pots, small: 1 in Base, below its own layer")
     expect run_command("site finds --threshold 54%").stdout.contains("FLAGGED")
+  })
+}
+
+test "finds in their own layer are an oddity only if there are too many" with scenarios {
+  with_tool(() => {
+    write_file("finds", "interval,kind,size,count\nBase,Roman pots,small,8")
+    expect run_command("site finds").stdout.contains("No find lies outside its own layer")
+    write_file("finds", "interval,kind,size,count\nBase,Roman pots,small,9")
+    expect run_command("site finds").stdout
+      .contains("FLAGGED   Roman pots, small: 9 in Base, within")
   })
 }
 

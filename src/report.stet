@@ -3,9 +3,11 @@ import printf
 import unicode
 import ./catalog { Catalog }
 import ./comparison { Entry }
-import ./rarity { Threshold }
+import ./layer { Position }
+import ./rarity { Frequency, Threshold }
 import ./site { Band, Group, Site }
 import ./tally { Tally }
+import ./timeline
 import ./trials { Trial }
 
 pub fn write(
@@ -18,15 +20,65 @@ pub fn write(
   var report = "{counted(all_trials.size, "trial", "trials")} with seed {seed}. "
   report += "An entry is flagged if under {threshold} of them put as many finds there.\n"
 
+  var oddities = List<Oddity>()
   for at, group in site.groups {
     entries = List.filled_by(site.intervals.size, interval => {
       comparison.entry(catalog, all_trials, at, interval, threshold)
     })
 
     report += "\n{title(group)}\n{fates(all_trials, at)}\n{count_table(site, entries)}"
+    oddities.append(find_oddities(site, group, entries))
   }
 
-  report
+  report + "\n" + oddity_list(oddities)
+}
+
+data Oddity { finds: Text, entry: Entry }
+
+// An oddity is an entry that lies outside its own layer, or that's flagged.
+fn find_oddities(site: Site, group: Group, entries: [Entry]) -> List<Oddity> {
+  steps = timeline.steps(site, group.size)
+  var oddities = List<Oddity>()
+  for at, entry in entries {
+    if entry.cataloged == 0 { continue }
+    interval = site.intervals[at]
+    position = layer.position(interval.band, group, steps)
+    if position == :inside and not entry.is_flagged { continue }
+    place = "{printf.replace_control_chars(interval.name)}, {describe(position)}"
+    oddities.push(Oddity { finds: "{title(group)}: {entry.cataloged} in {place}", entry })
+  }
+
+  oddities
+}
+
+table describe(position: Position) -> Str {
+  :inside        => "within its own layer"
+  :below         => "below its own layer"
+  :above         => "above its own layer"
+  :between       => "between its own layers"
+  :layers_eroded => "though its own layer was eroded away"
+}
+
+// The rarest come first.
+fn oddity_list(oddities: [Oddity]) -> Text {
+  if oddities.is_empty() {
+    return "No find lies outside its own layer, and no entry is flagged.\n"
+  }
+
+  flagged = oddities.count(oddity => oddity.entry.is_flagged)
+  var list = "{counted(oddities.size, "oddity", "oddities")}, {flagged} flagged\n"
+  for oddity in oddities.sorted_by(each => each.entry.as_many.hits) {
+    verdict = if oddity.entry.is_flagged { "FLAGGED " } else { "ordinary" }
+    list += "{verdict}  {oddity.finds}\n"
+    list += "          Mixing alone put at least that many there in {how_often(oddity.entry.as_many)}.\n"
+  }
+
+  list
+}
+
+fn how_often(frequency: Frequency) -> Text {
+  trials = counted(frequency.trials, "trial", "trials")
+  "{frequency.hits.with_commas()} of {trials} ({frequency.percent()})"
 }
 
 fn counted(count: Int, one: Str, many: Str) -> Text {

@@ -1,0 +1,37 @@
+// Works out where finds would lie if nothing mixed them, which is what makes a find look odd.
+import ./site { Band, Group, Span }
+import ./timeline { Step }
+
+// How an interval lies to a group's own layers. A group has one for each of its occupations.
+pub type Position = inside | below | above | between | layers_eroded
+
+// Includes both ends.
+data Layer { shallowest: Int, deepest: Int }
+
+pub fn position(band: Band, group: Group, steps: [Step]) -> Position {
+  layers = group.occupations.filter_map(occupation => own_layer(occupation.years, steps))
+  over = layers.count(layer => layer.deepest < band.top)
+  under = layers.count(layer => layer.shallowest >= band.bottom)
+  if layers.is_empty() { return :layers_eroded }
+  if over + under < layers.size { return :inside }
+  if under == 0 { :below } else if over == 0 { :above } else { :between }
+}
+
+// Returns none if erosion takes all of it.
+fn own_layer(period: Span, steps: [Step]) -> Layer? {
+  var layer: Layer? = none
+  for step in steps {
+    layer = if layer is some(before) { carried_through(before, step) } else { none }
+    if period.has(step.years.start) and (step.rise >= 0 or step.is_too_heavy) {
+      layer = Layer { shallowest: 0, deepest: layer?.deepest else max(step.rise - 1, 0) }
+    }
+  }
+
+  layer
+}
+
+fn carried_through(layer: Layer, step: Step) -> Layer? {
+  deepest = layer.deepest + step.rise
+  if deepest < 0 and not step.is_too_heavy { return none }
+  Layer { shallowest: max(layer.shallowest + step.rise, 0), deepest: max(deepest, 0) }
+}

@@ -1,0 +1,49 @@
+import random
+import ./drift
+import ./samples { Event, generated_site, site_of }
+import ./timeline
+
+// Returns the position of each of the intervals A to D.
+fn positions(events: Str) -> List<Position> {
+  site = site_of(events)
+  steps = timeline.steps(site, "small")
+  site.intervals.map(interval => position(interval.band, site.groups[0], steps))
+}
+
+test "a layer that exactly fills an interval isn't in its neighbors, whatever mixes it" {
+  history = """
+    occupation 1 to 101 9 small pots
+    deposit 1 to 201 20 cm
+    plowing 1 to 201 40 cm
+    """
+  expect positions(history) == [:above, :inside, :below, :below]
+}
+
+test "an interval can lie between two occupations" {
+  history = """
+    occupation 1 to 2 9 small pots
+    deposit 2 to 201 20 cm
+    occupation 201 to 202 9 small pots
+    """
+  expect positions(history) == [:inside, :between, :inside, :below]
+}
+
+test "erosion can take a whole layer, or leave its finds on the surface" {
+  history = "occupation 1 to 101 9 small pots\ndeposit 1 to 101 5 cm\nerosion 101 to 201 5 cm"
+  expect positions(history).all(each => each == :layers_eroded)
+  expect positions("{history} leaving small") == [:inside, :below, :below, :below]
+}
+
+test "without mixing, every object stays in its own layer" (events: List<Event>, seed: u8) {
+  site = generated_site(events.filter(event => event.process is not :plowing | :burrowing))
+  steps = timeline.steps(site, "small")
+  var rng = random.new(seed)
+  for occupation in site.groups[0].occupations {
+    layer = own_layer(occupation.years, steps)
+    for _ in 0..20 {
+      place = drift.follow(occupation.years, steps, edit rng) else panic("it exists")
+      depth = place.depth() else continue
+      expect layer is some(own) and own.shallowest <= depth <= own.deepest
+    }
+  }
+}
