@@ -45,6 +45,11 @@ fn counts_dug(all_trials: [Trial], group: Int, interval: Int) -> List<Int> {
   all_trials.map(trial => Int(trial.tallies[group].dug[interval]))
 }
 
+// Summarizes how many of a group's objects a trial digs from all the intervals together.
+pub fn total_dug(all_trials: [Trial], group: Int) -> Spread {
+  rarity.spread(all_trials.map(trial => trial.tallies[group].dug.sum()))
+}
+
 // Returns how often a trial would have an entry flagged if it were the catalog. With many entries,
 // that's far more often than the threshold.
 pub fn flagged_by_chance(all_trials: [Trial], threshold: Threshold) -> Frequency {

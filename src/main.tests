@@ -29,18 +29,22 @@ test "a late sherd in an old layer is flagged where nothing mixes" with scenario
     Roman pots, small
     8 dropped. On average 8.0 buried, 0.0 on the surface, 0.0 eroded away. The dig misses 0.0.
     interval       cm  catalog  mean  95% range  as many
-    Top          0-20        0  0.00        0-0
-    Base      20-32.5        8  8.00        8-8     100%
+    Top          0-20        0  0.00          0
+    Base      20-32.5        8  8.00          8     100%
 
     Glazed pots, small
     3 dropped. On average 0.0 buried, 3.0 on the surface, 0.0 eroded away. The dig misses 0.0.
     interval       cm  catalog  mean  95% range  as many
-    Top          0-20        2  3.00        3-3     100%
-    Base      20-32.5        1  0.00        0-0       0%  FLAGGED
+    Top          0-20        2  3.00          3     100%
+    Base      20-32.5        1  0.00          0       0%  FLAGGED
 
     1 oddity, 1 flagged
     FLAGGED   Glazed pots, small: 1 in Base, below its own layer
               Mixing alone put at least that many there in 0 of 100 trials (0%).
+
+    Cautions
+    - 0 of 100 trials (0%) would have a flag too, if judged as the catalog is.
+    - A threshold of 5% needs at least 200 trials to be reliable.
 
     """
   with_tool(() => {
@@ -70,6 +74,21 @@ test "finds in their own layer are an oddity only if there are too many" with sc
     write_file("finds", "interval,kind,size,count\nBase,Roman pots,small,9")
     expect run_command("site finds").stdout
       .contains("FLAGGED   Roman pots, small: 9 in Base, within")
+  })
+}
+
+test "a total that the trials don't match gets a caution" with scenarios {
+  with_tool(() => {
+    write_file("finds", "{finds}\nTop,Glazed pots,small,30")
+    expect run_command("site finds").stdout
+      .contains("- Glazed pots, small: the catalog has 33 in all, but trials dig 3.")
+  })
+}
+
+test "a catalog that the trials match gets no caution" with scenarios {
+  with_tool(() => {
+    write_file("finds", finds.replace("Base,Glazed", "Top,Glazed"))
+    expect run_command("site finds --trials 200").stdout.ends_with("and no entry is flagged.\n")
   })
 }
 

@@ -21,6 +21,9 @@ pub Threshold is Shown {
   fn text(self) -> Text { percent_text(@millionths) }
 }
 
+// With this many trials, something exactly as rare as the threshold turns up about ten times.
+pub fn Threshold.trials_needed(self) -> Int { (10 * million).ceil_div(@millionths) }
+
 fn percent_text(millionths: Int) -> Text {
   "{Percent.units(millionths).text().without_trailing_zeros()}%"
 }

@@ -4,7 +4,7 @@ import unicode
 import ./catalog { Catalog }
 import ./comparison { Entry }
 import ./layer { Position }
-import ./rarity { Frequency, Threshold }
+import ./rarity { Frequency, Spread, Threshold }
 import ./site { Band, Group, Site }
 import ./tally { Tally }
 import ./timeline
@@ -20,7 +20,7 @@ pub fn write(
   var report = "{counted(all_trials.size, "trial", "trials")} with seed {seed}. "
   report += "An entry is flagged if under {threshold} of them put as many finds there.\n"
 
-  var oddities = List<Oddity>()
+  var oddities = List<Oddity>(), cautions = List<Text>()
   for at, group in site.groups {
     entries = List.filled_by(site.intervals.size, interval => {
       comparison.entry(catalog, all_trials, at, interval, threshold)
@@ -28,9 +28,37 @@ pub fn write(
 
     report += "\n{title(group)}\n{fates(all_trials, at)}\n{count_table(site, entries)}"
     oddities.append(find_oddities(site, group, entries))
+    if total_caution(group, catalog.counts[at].sum(), comparison.total_dug(all_trials, at))
+        is some(caution) {
+      cautions.push(caution)
+    }
   }
 
-  report + "\n" + oddity_list(oddities)
+  if oddities.any(oddity => oddity.entry.is_flagged) {
+    by_chance = comparison.flagged_by_chance(all_trials, threshold)
+    cautions.push("{how_often(by_chance)} would have a flag too, if judged as the catalog is.")
+  }
+
+  if all_trials.size < threshold.trials_needed() {
+    needed = threshold.trials_needed().with_commas()
+    cautions.push("A threshold of {threshold} needs at least {needed} trials to be reliable.")
+  }
+
+  report += "\n{oddity_list(oddities)}"
+  if not cautions.is_empty() { report += "\nCautions\n" }
+  for caution in cautions { report += "- {caution}\n" }
+  report
+}
+
+// The number dropped is the user's guess, and a wrong one makes every entry look too rare or too
+// common.
+fn total_caution(group: Group, cataloged: Int, dug: Spread) -> Text? {
+  if dug.low <= cataloged <= dug.high { return none }
+  "{title(group)}: the catalog has {cataloged} in all, but trials dig {range(dug)}. Check the number dropped."
+}
+
+fn range(spread: Spread) -> Text {
+  if spread.low == spread.high { "{spread.low}" } else { "{spread.low}-{spread.high}" }
 }
 
 data Oddity { finds: Text, entry: Entry }
@@ -109,7 +137,7 @@ fn count_table(site: Site, entries: [Entry]) -> Text {
       depths(site.intervals[at].band),
       "{entry.cataloged}",
       entry.simulated.mean.to_fixed(2),
-      "{entry.simulated.low}-{entry.simulated.high}",
+      range(entry.simulated),
     ]
     if entry.cataloged > 0 { row.push(entry.as_many.percent()) }
     if entry.is_flagged { row.push("FLAGGED") }
