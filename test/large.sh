@@ -1,0 +1,32 @@
+#!/bin/sh
+# Runs the built program on a storehouse-sized catalog, and on the extremes of each number.
+set -eu
+
+# A 10,000-year mound with 50 kinds, 100 intervals and a row for each of 200,000 finds.
+awk 'BEGIN {
+  print "deposit 9000 BC to 1001 1000 cm"
+  print "burrowing 9000 BC to 1001 all 0 to 40 cm 1 per century up 4 cm down 5 cm"
+  for (k = 0; k < 50; k++) {
+    start = 9000 - k * 170
+    printf "occupation %d BC to %d BC 4000 small Ware %d\n", start, start - 170, k
+  }
+  for (i = 0; i < 100; i++) printf "interval %d to %d cm Spit %d\n", i * 10, i * 10 + 10, i
+}' > mound
+awk 'BEGIN {
+  print "interval,kind,size,count"
+  for (n = 0; n < 200000; n++) printf "Spit %d,Ware %d,small,1\n", n % 100, n / 4000
+}' > finds
+"$PROGRAM" mound finds --trials 4 > report
+test "$(grep -c '^Spit [0-9]* *[0-9-]* *40 ' report)" = 5000
+
+cat > extremes <<'END'
+occupation 10000000 BC to 10000000 20 small Flint
+deposit 10000000 BC to 10000000 100000 cm
+erosion 1 to 2 100000 cm leaving small
+plowing 1000000 BC to 1 100000 cm
+burrowing 2 to 3 all 0 to 100000 cm 1000000 per century up 100000 cm down 100000 cm
+interval 0 to 100000 cm Everything
+END
+printf 'interval,kind,size,count\nEverything,Flint,small,1000000000\n' > finds
+"$PROGRAM" extremes finds --trials 4 --threshold 0.0001% --seed -9223372036854775808 > report
+grep '^FLAGGED *Flint, small: 1000000000 in Everything' report > /dev/null
