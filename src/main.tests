@@ -43,7 +43,7 @@ test "a late sherd in an old layer is flagged where nothing mixes" with scenario
               Mixing alone put at least that many there in 0 of 100 trials (0%).
 
     Cautions
-    - 0 of 100 trials (0%) would have a flag too, if judged as the catalog is.
+    - Flags can come by chance: judged like the catalog, 0 of 100 trials (0%) get one.
     - A threshold of 5% needs at least 200 trials to be reliable.
 
     """

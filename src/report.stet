@@ -36,7 +36,9 @@ pub fn write(
 
   if oddities.any(oddity => oddity.entry.is_flagged) {
     by_chance = comparison.flagged_by_chance(all_trials, threshold)
-    cautions.push("{how_often(by_chance)} would have a flag too, if judged as the catalog is.")
+    cautions.push(
+      "Flags can come by chance: judged like the catalog, {how_often(by_chance)} get one."
+    )
   }
 
   if all_trials.size < threshold.trials_needed() {
