@@ -31,8 +31,6 @@ fn dig(group: Group, steps: [Step], intervals: [Interval], edit rng: Rng) -> Tal
 
   var tally = Tally(intervals.size)
   for at, occupation in group.occupations {
-    invariant tally.objects == group.occupations[..at].sum(each => each.objects)
-
     for done in 0..occupation.objects {
       invariant tally.objects == group.occupations[..at].sum(each => each.objects) + done
 
