@@ -38,4 +38,6 @@
 - A # starts a comment only at the start of a line or as a word by itself, so `Spit #3` is a name.
 - Percentages are rounded down to four decimals.
 - To keep sums from overflowing, years go up to ten million either way, lengths to a kilometer,
-  rates to a million, and counts and trials to a billion. Every trial's counts are kept in memory.
+  rates to a million, and counts to a billion.
+- Every trial's counts are kept in memory, so trials stop at ten million, which is enough for the
+  finest threshold.

@@ -8,7 +8,8 @@ import ./report
 import ./site_file { Problem }
 import ./trials
 
-type TrialCount = Int where 1 <= it <= 1_000_000_000
+// Every trial is kept in memory, and this many are enough for the finest threshold, 0.0001%.
+type TrialCount = Int where 1 <= it <= 10_000_000
 
 // Simulates a soil column's history, and shows how often mixing alone gives each cataloged count.
 data Options {

@@ -127,7 +127,14 @@ test "a mistake in a file is reported with its place" with scenarios {
 }
 
 test "a wrong option is refused" with scenarios {
-  options = each("--trials 0", "--threshold 0.05", "--threshold 0%", "--seed x", "extra")
+  options = each(
+    "--trials 0",
+    "--trials 10000001",
+    "--threshold 0.05",
+    "--threshold 0%",
+    "--seed x",
+    "extra",
+  )
   with_tool(() => {
     result = run_command("site finds {options}")
     expect result.exit_code == 2 and result.stdout == ""
