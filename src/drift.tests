@@ -92,6 +92,55 @@ test "two burrowers add their moves together" {
   expect (mean - 1100.0).abs() < 1.5
 }
 
+test "worms save some finds from slow erosion, whatever else is dropped" {
+  all = places("""
+    occupation 1000 to 1400 200 small pottery
+    erosion 1000 to 1400 2 cm
+    burrowing 1000 to 1400 small 0 to 25 cm 5 per century up 1 cm down 4 cm
+    {each("", "occupation 1200 to 1219 1 large coin")}
+    """)
+  expect is_near(share(all, 0, 100), 20.0 / 200.0)
+  expect is_near(share(all, 100, 300), 39.0 / 200.0)
+}
+
+// Returns a deposit of 0 cm for every other span of this length.
+fn empty_deposits(start: Int, length: Int, count: Size) -> Text {
+  List
+    .filled_by(count, at => start + 2 * length * at)
+    .map(year => "deposit {year} to {year + length} 0 cm")
+    .join("\n")
+}
+
+test "worms work between the rises of a slow deposit, however its years are divided" {
+  all = places("""
+    occupation 1000 to 1200 1000 small pottery
+    deposit 1200 to 1900 7 cm
+    burrowing 1000 to 1900 small 0 to 20 cm 5 per century up 1 cm down 4 cm
+    {empty_deposits(1200, length: 10, count: each(0, 35))}
+    """)
+  expect is_near(share(all, 0, 250), 0.113)
+  expect is_near(share(all, 250, 400), 0.887)
+}
+
+test "deposits of 0 cm don't make the plow pass more often" {
+  history = """
+    occupation 1 to 2 1 small pots
+    plowing 2 to 22 10 cm
+    burrowing 2 to 22 small 0 to 10 cm 25 per century up 0 cm down 4 cm
+    """
+  divided = places("{history}\n{empty_deposits(2, length: 1, count: 10)}")
+  expect is_near(share(divided, 0, 100), share(places(history), 0, 100))
+}
+
+test "an erosion of 0 cm doesn't take what another leaves" {
+  all = places("""
+    occupation 1 to 2 1 large querns
+    erosion 2 to 102 1 cm leaving large
+    erosion 2 to 102 0 cm
+    """)
+  expect share(all, 0, 1) == 1.0
+}
+
 test "in any history, an object appears during its period" (events: List<Event>, seed: u8) {
   site = generated_site(events)
   steps = timeline.steps(site, "small")

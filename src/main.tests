@@ -92,6 +92,101 @@ test "a catalog that the trials match gets no caution" with scenarios {
   })
 }
 
+fn expect_report(site: Str, row: Str, body: Str) {
+  heading =
+    "2,000 trials with seed 1. An entry is flagged if under 5% of them put as many finds there."
+  with_tool(() => {
+    write_file("site", site)
+    write_file("finds", "interval,kind,size,count\n{row}")
+    expect run_command("site finds") == CommandResult { stdout: "{heading}\n\n{body}\n" }
+  })
+}
+
+test "nothing is eroded away while deposit keeps up with erosion" with scenarios {
+  site = """
+    occupation 100 to 200 10 small pottery
+    deposit 1 to 301 {each(10, 13)} cm
+    erosion 51 to 201 5 cm
+    interval 0 to 10 cm A
+    """
+  expected = """
+    pottery, small
+    10 dropped. On average 10.0 buried, 0.0 on the surface, 0.0 eroded away. The dig misses 0.0.
+    interval    cm  catalog   mean  95% range  as many
+    A         0-10       10  10.00         10     100%
+
+    No find lies outside its own layer, and no entry is flagged.
+    """
+  expect_report(site, "A,pottery,small,10", expected)
+}
+
+test "worms bury finds before slow erosion can take them" with scenarios {
+  site = """
+    occupation 990 to 1000 10 small pottery
+    erosion 1000 to 1400 2 cm
+    burrowing 1000 to 1400 small 0 to 10 cm 1000 per century up 0 cm down 5 cm
+    interval 0 to 5 cm A
+    interval 5 to 20 cm B
+    """
+  expected = """
+    pottery, small
+    10 dropped. On average 10.0 buried, 0.0 on the surface, 0.0 eroded away. The dig misses 0.0.
+    interval    cm  catalog   mean  95% range  as many
+    A          0-5        0   0.00          0
+    B         5-20       10  10.00         10     100%
+
+    1 oddity, 0 flagged
+    ordinary  pottery, small: 10 in B, though its own layer was eroded away
+              Mixing alone put at least that many there in 2,000 of 2,000 trials (100%).
+    """
+  expect_report(site, "B,pottery,small,10", expected)
+}
+
+test "worms sink finds before slow deposit puts them out of reach" with scenarios {
+  site = """
+    occupation 990 to 1000 10 small pottery
+    deposit 1000 to 1100 1 cm
+    burrowing 1000 to 1100 small 0 to 0.5 cm 1000 per century up 0 cm down 0.1 cm
+    interval 0 to 1.3 cm A
+    interval 1.3 to 5 cm B
+    """
+  expected = """
+    pottery, small
+    10 dropped. On average 10.0 buried, 0.0 on the surface, 0.0 eroded away. The dig misses 0.0.
+    interval     cm  catalog   mean  95% range  as many
+    A         0-1.3        0   0.00          0
+    B         1.3-5       10  10.00         10     100%
+
+    1 oddity, 0 flagged
+    ordinary  pottery, small: 10 in B, below its own layer
+              Mixing alone put at least that many there in 2,000 of 2,000 trials (100%).
+    """
+  expect_report(site, "B,pottery,small,10", expected)
+}
+
+test "slow erosion takes what lies on the surface, except the sizes that it leaves" with scenarios {
+  site = """
+    occupation 1000 to 1300 10 small pottery
+    occupation 1000 to 1300 3 large quern
+    erosion 1000 to 1400 2 cm leaving large
+    interval 0 to 10 cm A
+    """
+  expected = """
+    pottery, small
+    10 dropped. On average 0.0 buried, 0.0 on the surface, 10.0 eroded away. The dig misses 0.0.
+    interval    cm  catalog  mean  95% range  as many
+    A         0-10        0  0.00          0
+
+    quern, large
+    3 dropped. On average 0.0 buried, 3.0 on the surface, 0.0 eroded away. The dig misses 0.0.
+    interval    cm  catalog  mean  95% range  as many
+    A         0-10        3  3.00          3     100%
+
+    No find lies outside its own layer, and no entry is flagged.
+    """
+  expect_report(site, "A,quern,large,3", expected)
+}
+
 test "a seed repeats its report" with scenarios {
   with_tool(() => {
     write_file("site", plowed_site)
