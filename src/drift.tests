@@ -1,12 +1,15 @@
 // Most of these compare 20,000 objects with an answer that's worked out by hand. A share's standard
 // error is then at most 0.0036.
 import random
-import ./samples { Event, generated_site, site_of }
+import ./model { modeled_odds }
+import ./samples { Event, FineEvent, Tempo, fine_site, generated_site, site_of }
+import ./site { Site }
 import ./timeline
 
 // Follows the objects of the first occupation in the text.
-fn places(events: Str) -> List<Place> {
-  site = site_of(events)
+fn places(events: Str) -> List<Place> { places_in(site_of(events)) }
+
+fn places_in(site: Site) -> List<Place> {
   steps = timeline.steps(site, site.groups[0].size)
   var rng = random.new(7), all = List<Place>()
   for _ in 0..20_000 {
@@ -151,4 +154,19 @@ test "in any history, an object appears during its period" (events: List<Event>,
     through = steps.filter(step => step.years.start < occupation.years.end)
     expect follow(occupation.years, through, edit rng) is not none
   }
+}
+
+test "in any history, objects end up as the model says" (events: List<FineEvent>, tempo: Tempo) {
+  set_time_limit(120s)
+  site = fine_site(events, tempo)
+  depths = places_in(site).filter_map(place => place.depth()).sorted()
+
+  // Chance alone opens a gap of 0.018, at any depth, in fewer than one history in 200,000.
+  var modeled = 0.0
+  for depth, odds in modeled_odds(site) {
+    modeled += odds
+    expect (F64(depths.partition_point(each => each <= depth)) / 20_000.0 - modeled).abs() < 0.018
+  }
+
+  expect (F64(depths.size) / 20_000.0 - modeled).abs() < 0.018
 }

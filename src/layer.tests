@@ -1,6 +1,7 @@
 import random
 import ./drift
-import ./samples { Event, generated_site, site_of }
+import ./model { modeled_odds }
+import ./samples { Event, FineEvent, Tempo, fine_site, generated_site, site_of }
 import ./timeline
 
 // Returns the position of each of the intervals A to D.
@@ -46,4 +47,15 @@ test "without mixing, every object stays in its own layer" (events: List<Event>,
       expect layer is some(own) and own.shallowest <= depth <= own.deepest
     }
   }
+}
+
+test "a layer spans just the depths of the model's unmixed finds" (
+  events: List<FineEvent>,
+  tempo: Tempo,
+) {
+  site = fine_site(events.filter(event => event.process is not :plowing | :burrowing), tempo)
+  layer = own_layer(site.groups[0].occupations[0].years, timeline.steps(site, "small"))
+  odds = modeled_odds(site)
+  expect layer?.shallowest == odds.find_where(each => each > 0.0)
+  expect layer?.deepest == odds.find_last_where(each => each > 0.0)
 }

@@ -21,7 +21,7 @@ pub data Event { process: Process, start: u8, length: u8, amount: u8 }
 fn Event.line(self) -> Text {
   start = 1 + Int(@start) * 2
   years = "{start} to {start + 1 + Int(@length) * 2}"
-  length = "{@amount / 10}.{@amount % 10} cm"
+  length = centimeters(@amount)
   match @process {
     :deposit => "deposit {years} {length}"
     :erosion => "erosion {years} {length}"
@@ -36,3 +36,38 @@ fn Event.line(self) -> Text {
 pub fn generated_site(events: [Event]) -> Site {
   site_of("occupation 200 to 300 20 small pots\n" + events.map(event => event.line()).join("\n"))
 }
+
+pub type Few = Int where 0 <= it <= 11
+
+// An event of a few millimeters, so that the moment of each one matters.
+pub data FineEvent { process: Process, start: Few, length: Few, amount: Few, depth: Few }
+
+pub table Tempo | years: Int {
+  quick         | 1
+  steady        | 3
+  slow          | 25
+}
+
+fn FineEvent.line(self, tempo: Tempo) -> Text {
+  years = "{1 + @start * tempo.years} to {1 + (@start + 1 + @length) * tempo.years}"
+  length = centimeters(@amount)
+  match @process {
+    :deposit => "deposit {years} {length}"
+    :erosion => "erosion {years} {length}"
+    :erosion_with_lag => "erosion {years} {length} leaving small"
+    :plowing => "plowing {years} {length}"
+    :burrowing => {
+      band = "{centimeters(@depth % 3)} to {centimeters(@depth + 1)}"
+      "burrowing {years} all {band} {75 / tempo.years} per century up 0.2 cm down {length}"
+    }
+    :occupation => "occupation {years} {@amount} large coins"
+  }
+}
+
+// The site's first group is small pots, with one occupation.
+pub fn fine_site(events: [FineEvent], tempo: Tempo) -> Site {
+  lines = events.map(event => event.line(tempo)).join("\n")
+  site_of("occupation {1 + 2 * tempo.years} to {1 + 7 * tempo.years} 1 small pots\n{lines}")
+}
+
+fn centimeters(millimeters: Int) -> Text { "{millimeters / 10}.{millimeters % 10} cm" }

@@ -1,4 +1,5 @@
 import ./samples { Event, generated_site, site_of }
+import ./site { Deposit }
 
 fn ends(all: [Step]) -> List<Int> { all.map(step => step.years.end) }
 
@@ -66,4 +67,16 @@ test "in each year of a step, its plow is the deepest that's in use" (events: Li
       expect step.plow_reach == reach
     }
   }
+}
+
+test "the ground never falls while deposit keeps up with erosion" (events: List<Event>) {
+  // Each erosion gets a deposit of the same rate, over more years than its own.
+  var site = generated_site(events)
+  for erosion in site.erosions {
+    start = erosion.years.start - 7
+    years = Span { start, end: start + 8 * (erosion.years.end - erosion.years.start) }
+    site.deposits.push(Deposit { years, thickness: 8 * erosion.thickness })
+  }
+
+  expect steps(site, "small").all(step => step.rise >= 0)
 }

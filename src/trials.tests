@@ -1,5 +1,5 @@
+import ./model { modeled_odds }
 import ./samples { Event, generated_site, site_of }
-import ./site { Span }
 
 test "an unmixed column is dug as it was laid down" {
   site = site_of("""
@@ -40,42 +40,6 @@ test "any history can be run to its end" (events: List<Event>, seed: Int) {
   if site.erosions.is_empty() { expect tally.eroded == 0 }
 }
 
-// A slow model with no steps. It goes a year at a time, and keeps heights above a fixed datum.
-// Returns the object's depth at the end, or none if it was eroded away.
-fn modeled_depth(site: Site, last_year: Int, edit rng: Rng) -> F64? {
-  period = site.groups[0].occupations[0].years
-  dropped = rng.between(period.start, period.end - 1)
-  var ground = 0.0, height = 0.0
-  for year in dropped..last_year {
-    for deposit in site.deposits { ground += yearly(deposit.thickness, deposit.years, year) }
-    for burrowing in site.burrowings {
-      burrower = burrowing.burrower
-      is_there = F64(burrower.band.top) <= ground - height < F64(burrower.band.bottom)
-      if is_there and rng.chance(burrower.rate / 100.0) and is_during(burrowing.years, year) {
-        height =
-          min(ground, height + F64(burrower.up) - rng.float() * F64(burrower.up + burrower.down))
-      }
-    }
-
-    for plowing in site.plowings {
-      if is_during(plowing.years, year) and ground - height < F64(plowing.reach) {
-        height = ground - rng.float() * F64(plowing.reach)
-      }
-    }
-
-    for erosion in site.erosions { ground -= yearly(erosion.thickness, erosion.years, year) }
-    if height > ground { return none }
-  }
-
-  ground - height
-}
-
-fn is_during(years: Span, year: Int) -> Bool { years.start <= year and year < years.end }
-
-fn yearly(thickness: Int, years: Span, year: Int) -> F64 {
-  if is_during(years, year) { F64(thickness) / F64(years.end - years.start) } else { 0.0 }
-}
-
 test "when processes act together, steps agree with a model that goes year by year" {
   set_time_limit(120s)
   site = site_of("""
@@ -86,16 +50,12 @@ test "when processes act together, steps agree with a model that goes year by ye
     {each("", "plowing 151 to 451 12 cm")}
     """)
 
-  var rng = random.new(2), depths = List<F64>()
-  for _ in 0..20_000 {
-    if modeled_depth(site, 501, edit rng) is some(depth) { depths.push(depth) }
-  }
-
-  // Two counts out of 20,000 differ by a standard error of at most 100.
+  // A count out of 20,000 has a standard error of at most 71.
+  odds = modeled_odds(site)
   tally = run(site, 1, 1)[0].tallies[0]
-  expect (tally.eroded - (20_000 - depths.size)).abs() < 350
+  expect (F64(tally.eroded) - 20_000.0 * (1.0 - odds.sum())).abs() < 200.0
   for at, interval in site.intervals {
-    modeled = depths.count(depth => F64(interval.band.top) <= depth < F64(interval.band.bottom))
-    expect (tally.dug[at] - modeled).abs() < 350
+    modeled = 20_000.0 * odds[interval.band.top..interval.band.bottom].sum()
+    expect (F64(tally.dug[at]) - modeled).abs() < 200.0
   }
 }

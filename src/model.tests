@@ -1,0 +1,112 @@
+// A slow model with no steps and no chance. It goes a year at a time, moves the ground a millimeter
+// at a time, and keeps the odds that an object is at each depth.
+import ./site { Burrower, Site, Span }
+
+// Returns the odds that an object of the site's first occupation ends up at each depth. What they
+// lack of 1 is the odds that it's eroded away.
+pub fn modeled_odds(site: Site) -> List<F64> {
+  size = site.groups[0].size
+  period = site.groups[0].occupations[0].years
+  changes = site.deposits.map(each => (each.years, Int(each.thickness)))
+    + site.erosions.map(each => (each.years, -each.thickness))
+  spans = changes.map(each => each.0)
+    + site.plowings.map(each => each.years)
+    + site.burrowings.map(each => each.years)
+    + [period]
+  first_year = spans.map(span => span.start).min() else panic("there's a period")
+  last_year = spans.map(span => span.end).max() else panic("there's a period")
+
+  // Soil is counted in units so small that each event moves a whole number of them in a year.
+  var millimeter = 1
+  for (years, _) in changes { millimeter *= length(years) / millimeter.gcd(length(years)) }
+
+  var column = Column { odds: [0.0] }, built_up = 0
+  for year in first_year..last_year {
+    gain = changes.sum(((years, thickness)) => {
+      if is_during(years, year) { thickness * millimeter / length(years) } else { 0 }
+    })
+
+    is_taken = site.erosions.any(each => {
+      is_during(each.years, year) and each.thickness > 0 and not each.sizes_left.has(size)
+    })
+
+    reaches = site.plowings.filter(each => is_during(each.years, year)).map(each => each.reach)
+    work = Work {
+      drop_rate: if is_during(period, year) { 1.0 / F64(length(period)) } else { 0.0 },
+      reach: reaches.max() else 0,
+      burrowers: site.burrowings
+        .filter(each => is_during(each.years, year) and (each.size is none or each.size == size))
+        .map(each => each.burrower),
+    }
+
+    column.plow(work.reach)
+    var to_come = gain, now = 0.0
+    while (built_up + to_come).abs() >= millimeter {
+      to_come -= gain.sign() * millimeter - built_up
+      built_up = 0
+      moment = 1.0 - F64(to_come) / F64(gain)
+      column.wait(moment - now, work)
+      now = moment
+      if gain > 0 { column.odds.insert(0, 0.0) } else { column.fall(is_taken) }
+    }
+
+    built_up += to_come
+    column.wait(1.0 - now, work)
+    column.plow(work.reach)
+  }
+
+  column.odds
+}
+
+fn is_during(years: Span, year: Int) -> Bool { years.start <= year and year < years.end }
+
+fn length(years: Span) -> Int { years.end - years.start }
+
+data Column { odds: List<F64> }
+
+// What goes on all through one year.
+data Work { drop_rate: F64, reach: Int, burrowers: List<Burrower> }
+
+fn Column.add(edit self, depth: Int, odds: F64) {
+  while @odds.size <= depth { @odds.push(0.0) }
+  @odds[max(depth, 0)] += odds
+}
+
+fn Column.fall(edit self, is_taken: Bool) {
+  exposed = @odds.remove(0)
+  @add(0, if is_taken { 0.0 } else { exposed })
+}
+
+fn Column.plow(edit self, reach: Int) {
+  while @odds.size < reach { @odds.push(0.0) }
+  turned = @odds[..reach].sum()
+  for depth in 0..reach { @odds[depth] = turned / F64(reach) }
+}
+
+// Lets time pass on still ground, in slices so short that two moves seldom fall in one.
+fn Column.wait(edit self, years: F64, work: Work) {
+  moves = work.burrowers.sum(burrower => burrower.rate) * years / 100.0
+  slices = 1 + ((moves / 0.005).to_int() else panic("rates are finite"))
+  slice = years / F64(slices)
+  turned_in = max(work.reach, 1)
+  for _ in 0..slices {
+    for depth in 0..turned_in { @add(depth, work.drop_rate * slice / F64(turned_in)) }
+    for burrower in work.burrowers { @burrow(burrower, burrower.rate * slice / 100.0) }
+  }
+}
+
+fn Column.burrow(edit self, burrower: Burrower, chance: F64) {
+  // The odds that leave each depth are spread over `width` depths, so a running sum lands them.
+  width = burrower.up + burrower.down + 1
+  var leaving = List.filled(burrower.band.bottom + width, 0.0)
+  for depth in burrower.band.top..min(burrower.band.bottom, @odds.size) {
+    leaving[depth] = @odds[depth] * chance
+    @odds[depth] -= leaving[depth]
+  }
+
+  var landing = 0.0
+  for depth, odds in leaving {
+    landing += odds - if depth >= width { leaving[depth - width] } else { 0.0 }
+    @add(depth - burrower.up, landing / F64(width))
+  }
+}
