@@ -22,16 +22,28 @@ fn own_layer(period: Span, steps: [Step]) -> Layer? {
   var layer: Layer? = none
   for step in steps {
     layer = if layer is some(before) { carried_through(before, step) } else { none }
-    if period.has(step.years.start) and (step.rise >= 0 or step.is_too_heavy) {
-      layer = Layer { shallowest: 0, deepest: layer?.deepest else max(step.rise - 1, 0) }
+    if period.has(step.years.start) and dropped_during(step) is some(latest) {
+      layer = Layer { ..latest, deepest: layer?.deepest else latest.deepest }
     }
   }
 
   layer
 }
 
+// The first object to be dropped meets all of the step's moves. The last meets only one that comes
+// just as the step ends.
+fn dropped_during(step: Step) -> Layer? {
+  shift = step.shift
+  if shift.rise > 0 {
+    return Layer { shallowest: if shift.ends_with_move() { 1 } else { 0 }, deepest: shift.rise }
+  }
+
+  if shift.ends_with_move() and not step.is_too_heavy { return none }
+  Layer { shallowest: 0, deepest: 0 }
+}
+
 fn carried_through(layer: Layer, step: Step) -> Layer? {
-  deepest = layer.deepest + step.rise
+  deepest = layer.deepest + step.shift.rise
   if deepest < 0 and not step.is_too_heavy { return none }
-  Layer { shallowest: max(layer.shallowest + step.rise, 0), deepest: max(deepest, 0) }
+  Layer { shallowest: max(layer.shallowest + step.shift.rise, 0), deepest: max(deepest, 0) }
 }

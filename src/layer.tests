@@ -13,11 +13,17 @@ fn positions(events: Str) -> List<Position> {
 
 test "a layer that exactly fills an interval isn't in its neighbors, whatever mixes it" {
   history = """
-    occupation 1 to 101 9 small pots
+    occupation 2 to 102 9 small pots
     deposit 1 to 201 20 cm
     plowing 1 to 201 40 cm
     """
   expect positions(history) == [:above, :inside, :below, :below]
+}
+
+test "a layer includes the old ground, where finds lie until the first millimeter builds up" {
+  history = "occupation 1 to 101 9 small pots\ndeposit 1 to 201 20 cm"
+  expect positions(history) == [:above, :inside, :inside, :below]
+  expect positions("{history}\nerosion 201 to 301 20 cm") == [:inside, :below, :below, :below]
 }
 
 test "an interval can lie between two occupations" {
@@ -30,7 +36,7 @@ test "an interval can lie between two occupations" {
 }
 
 test "erosion can take a whole layer, or leave its finds on the surface" {
-  history = "occupation 1 to 101 9 small pots\ndeposit 1 to 101 5 cm\nerosion 101 to 201 5 cm"
+  history = "occupation 3 to 101 9 small pots\ndeposit 1 to 101 5 cm\nerosion 101 to 201 5 cm"
   expect positions(history).all(each => each == :layers_eroded)
   expect positions("{history} leaving small") == [:inside, :below, :below, :below]
 }

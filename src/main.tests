@@ -3,7 +3,7 @@ import server/scenarios { CommandResult, run_command, start_command, write_file 
 
 // Nothing mixes here, so every trial is the same.
 const still_site = """
-  occupation 1 to 101 8 small Roman pots
+  occupation 2 to 101 8 small Roman pots
   deposit 1 to 101 12.5 cm
   deposit 101 to 1201 20 cm
   occupation 1201 to 1301 3 small Glazed pots

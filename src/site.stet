@@ -12,6 +12,8 @@ pub data Span { start: Year, end: Year } where start < end
 
 pub fn Span.has(self, year: Int) -> Bool { @start <= year < @end }
 
+pub fn Span.length(self) -> Int { @end - @start }
+
 // A range of depths, which includes its top and not its bottom.
 pub data Band { top: Length, bottom: Length } where top < bottom
 

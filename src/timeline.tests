@@ -7,15 +7,18 @@ test "a quiet site is stepped in centuries" {
   expect ends(steps(site_of("occupation 1 to 301 5 small pots"), "small")) == [101, 201, 301]
 }
 
-test "a step ends where an event starts or ends, and plowed years go by decades" {
-  all = steps(site_of("occupation 1260 to 1300 5 small pots\nplowing 1220 to 1240 20 cm"), "small")
-  expect ends(all) == [1230, 1240, 1260, 1300]
+test "a step ends where an event starts or ends, and plowed years go one at a time" {
+  all = steps(site_of("occupation 1260 to 1300 5 small pots\nplowing 1238 to 1240 20 cm"), "small")
+  expect ends(all) == [1239, 1240, 1260, 1300]
   expect all.map(step => step.plow_reach) == [200, 200, 0, 0]
 }
 
-test "the ground rises a centimeter at a time, or a year at a time in a flood" {
+test "the ground rises a millimeter at a time within a step, even in a flood" {
   site = site_of("occupation 1 to 31 5 small pots\ndeposit 1 to 31 3 cm\ndeposit 31 to 33 50 cm")
-  expect steps(site, "small").map(step => step.rise) == [10, 10, 10, 250, 250]
+  shifts = steps(site, "small").map(step => step.shift)
+  expect shifts.map(shift => shift.rise) == [30, 500]
+  expect shifts.map(shift => shift.moves_left(0.005)) == [1, 2]
+  expect shifts.map(shift => shift.next_move(26)) == [25.0, 0.1]
 }
 
 test "a size meets its own burrowers and those for all sizes, in their years" {
@@ -46,7 +49,7 @@ test "the steps cover every year once, and add up to the whole history" (events:
   all = steps(site, "small")
   for at in 1..all.size { expect all[at].years.start == all[at - 1].years.end }
   expect all.all(step => step.years.end - step.years.start <= 100)
-  expect all.sum(step => step.rise)
+  expect all.sum(step => step.shift.rise)
     == site.deposits.sum(each => each.thickness) - site.erosions.sum(each => each.thickness)
 
   for occupation in site.groups[0].occupations {
@@ -78,5 +81,5 @@ test "the ground never falls while deposit keeps up with erosion" (events: List<
     site.deposits.push(Deposit { years, thickness: 8 * erosion.thickness })
   }
 
-  expect steps(site, "small").all(step => step.rise >= 0)
+  expect steps(site, "small").all(step => step.shift.rise >= 0)
 }
