@@ -3,6 +3,7 @@ import random { Rng }
 import ./site { Burrower, Span }
 import ./soil { Place }
 import ./timeline { Step }
+import ./ground { Shift }
 
 type Object {
   place: Place,
@@ -10,9 +11,6 @@ type Object {
   // moved. It carries over between steps, so their length doesn't change how often that happens.
   exposure_left: F64,
 }
-
-// The part of a step that's still to come, and how many times the ground moves in it.
-data Rest { years: F64, moves: Size }
 
 // Drops an object at a random moment of its period, and returns where it is after these steps. That
 // is none if they end before it's dropped.
@@ -30,109 +28,124 @@ pub fn follow(period: Span, steps: [Step], edit rng: Rng) -> Place? {
 
   // It meets only the part of that step that's still to come, so the finds in a growing layer are
   // spread evenly through it.
-  years = F64(steps[first].years.length()) * (1.0 - rng.float())
-  object.undergo(
-    steps[first],
-    Rest { years, moves: steps[first].shift.moves_left(years) },
-    edit rng,
-  )
+  object.undergo(steps[first], steps[first].shift.duration * (1.0 - rng.float()), edit rng)
 
   for step in steps[first + 1..] {
     if object.place == :eroded { break }
-    object.undergo(step, all_of(step), edit rng)
+    object.undergo(step, step.shift.duration, edit rng)
   }
 
   object.place
 }
 
-fn all_of(step: Step) -> Rest {
-  Rest { years: F64(step.years.length()), moves: step.shift.rise.abs() }
+spec fn spares(step: Step) -> Bool {
+  step.is_too_heavy or (step.shift.rise >= 0 and step.between_passes.all(shift => shift.rise >= 0))
 }
 
-fn Object.undergo(edit self, step: Step, rest: Rest, edit rng: Rng) {
+// Takes an object through the last `years` of a step.
+fn Object.undergo(edit self, step: Step, years: F64, edit rng: Rng) {
   claim if old @place == :eroded { @place == :eroded }
   claim if old @place != :eroded and spares(step) { @place != :eroded }
 
   // Where nothing burrows, an object that stays below the plow keeps its place in the soil.
-  spec rise = if step.shift.rise < 0 { -rest.moves } else { rest.moves }
+  spec rise = step.shift.rise.sign() * step.shift.moves_left(years)
   claim if step.burrowers.is_empty() and (old @place).depth() is some(before) {
     if min(before, before + rise) >= step.plow_reach { @place.depth() == before + rise }
   }
 
-  // The plow passes at both ends of the step. It turns in a new object before the rain can take it,
-  // and it cuts as deep as it ever does, whether the ground is rising or falling.
+  // The plow passes at both ends of each year. It turns in a new object before the rain can take
+  // it, and it cuts as deep as it ever does, whether the ground is rising or falling.
   @place = soil.plow(@place, step.plow_reach, edit rng)
-  if step.burrowers.is_empty() {
-    @move_ground(step, rest.moves)
-  } else {
-    @wander(step, rest, edit rng)
-  }
+  if @can_skip_passes(step, years) { return @wander(step, step.shift, years, edit rng) }
 
-  @place = soil.plow(@place, step.plow_reach, edit rng)
-}
-
-spec fn spares(step: Step) -> Bool { step.shift.rise >= 0 or step.is_too_heavy }
-
-fn Object.move_ground(edit self, step: Step, moves: Size) {
-  @place = if step.shift.rise >= 0 {
-    soil.bury(@place, moves)
-  } else {
-    soil.erode(@place, moves, step.is_too_heavy)
+  var years_after = step.shift.duration
+  for shift in step.between_passes {
+    years_after -= shift.duration
+    if years <= years_after { continue }
+    @wander(step, shift, min(years - years_after, shift.duration), edit rng)
+    @place = soil.plow(@place, step.plow_reach, edit rng)
   }
 }
 
-// Makes the burrowers' moves and the ground's, in the order that they happen. Those of the ground's
-// that leave the object in the same bands don't change its rate, so they're made together.
-fn Object.wander(edit self, step: Step, from: Rest, edit rng: Rng) {
+// More passes change no odds if nothing happens between them, or if they can't reach the object.
+fn Object.can_skip_passes(self, step: Step, years: F64) -> Bool {
+  if step.plow_reach == 0 or (step.shift.rise == 0 and step.burrowers.is_empty()) { return true }
+  depth = @place.depth() else return true
+  moves = step.shift.moves_left(years)
+  if min(depth, depth + step.shift.rise.sign() * moves) < step.plow_reach { return false }
+  if step.burrowers.is_empty() { return true }
+  steady_moves(step.burrowers, step.shift, depth, moves) == moves
+    and total_rate(step.burrowers, depth) * years <= @exposure_left
+}
+
+// Makes the burrowers' moves and the ground's in the last `years` of a shift, in the order that
+// they happen. It goes straight to the next moment when a burrower strikes or the object changes
+// bands.
+inline fn Object.wander(edit self, step: Step, shift: Shift, years: F64, edit rng: Rng) {
   claim if old @place == :eroded { @place == :eroded }
-  claim if old @place != :eroded and spares(step) { @place != :eroded }
+  claim if old @place != :eroded and (shift.rise >= 0 or step.is_too_heavy) { @place != :eroded }
 
-  var rest = from
+  var years_left = years, moves_left = shift.moves_left(years)
+  if step.burrowers.is_empty() { return @move_ground(shift, moves_left, step.is_too_heavy) }
+
   while @place.depth() is some(depth) {
-    rate = step.burrowers.sum(burrower => yearly_rate(burrower, depth))
-    crossing = moves_to_cross(step, depth, rest.moves)
-    until = if crossing is some(moves) { step.shift.next_move(rest.moves - moves + 1) } else { 0.0 }
-    exposure = rate * (rest.years - until)
+    rate = total_rate(step.burrowers, depth)
+    steady = steady_moves(step.burrowers, shift, depth, moves_left)
+    until = if steady < moves_left { shift.next_move(moves_left - steady) } else { 0.0 }
+    exposure = rate * (years_left - until)
     if exposure <= @exposure_left {
       @exposure_left -= exposure
-      @move_ground(step, crossing else rest.moves)
-      moves = crossing else return
-      rest = Rest { years: until, moves: rest.moves - moves }
+      if steady == moves_left { return @move_ground(shift, steady, step.is_too_heavy) }
+      @move_ground(shift, steady + 1, step.is_too_heavy)
+      moves_left -= steady + 1
+      years_left = until
     } else {
-      // A burrower strikes before the crossing, and the limits keep rounding from saying otherwise.
-      years = rest.years - @exposure_left / rate
-      most = if crossing is some(moves) { moves - 1 } else { rest.moves }
-      moves = (rest.moves - step.shift.moves_left(years)).clamp(0, most)
-      @move_ground(step, moves)
-      rest = Rest { years, moves: rest.moves - moves }
+      // The strike comes before the change of bands, even if rounding says otherwise.
+      years_left -= @exposure_left / rate
+      moves = (moves_left - shift.moves_left(years_left)).clamp(0, steady)
+      @move_ground(shift, moves, step.is_too_heavy)
+      moves_left -= moves
 
       @exposure_left = draw_exposure(edit rng)
-      at = rng.weighted(step.burrowers.map(burrower => yearly_rate(burrower, depth)))
+      at = rng.weighted(step.burrowers.map(burrower => rate_at(burrower, depth)))
         else panic("some burrower's rate is above 0")
       @place = soil.burrow(@place, step.burrowers[at].up, step.burrowers[at].down, edit rng)
     }
   }
 }
 
-// Returns how many of the ground's moves carry an object into or out of a burrower's band, or none
-// if that takes more than are left.
-fn moves_to_cross(step: Step, depth: Int, moves_left: Size) -> Int? {
-  if moves_left == 0 { return none }
-  var fewest = moves_left + 1
-  for burrower in step.burrowers {
+fn Object.move_ground(edit self, shift: Shift, moves: Size, is_too_heavy: Bool) {
+  @place = if shift.rise >= 0 {
+    soil.bury(@place, moves)
+  } else {
+    soil.erode(@place, moves, is_too_heavy)
+  }
+}
+
+// Returns how many of the ground's remaining moves it can make before one carries an object into or
+// out of a burrower's band.
+fn steady_moves(burrowers: [Burrower], shift: Shift, depth: Int, moves_left: Size) -> Size {
+  if moves_left == 0 { return 0 }
+  var steady = moves_left
+  for burrower in burrowers {
     for edge in [burrower.band.top, burrower.band.bottom] {
-      moves = if step.shift.rise >= 0 { edge - depth } else { depth - edge + 1 }
+      room = if shift.rise >= 0 { edge - 1 - depth } else { depth - edge }
 
       // Nothing crosses the surface: an object there is either eroded away or stays.
-      if edge > 0 and moves > 0 { fewest = min(fewest, moves) }
+      if edge > 0 and room >= 0 { steady = min(steady, room) }
     }
   }
 
-  if fewest <= moves_left { fewest } else { none }
+  steady
 }
 
-fn yearly_rate(burrower: Burrower, depth: Int) -> F64 {
-  if burrower.band.has(depth) { burrower.rate * 0.01 } else { 0.0 }
+// In moves a year, where a burrower's own rate is for a century.
+fn total_rate(burrowers: [Burrower], depth: Int) -> F64 {
+  burrowers.sum(burrower => rate_at(burrower, depth)) * 0.01
+}
+
+fn rate_at(burrower: Burrower, depth: Int) -> F64 {
+  if burrower.band.has(depth) { burrower.rate } else { 0.0 }
 }
 
 // An exponential draw with a mean of 1.

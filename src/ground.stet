@@ -5,13 +5,16 @@ import ./site { Site, Span }
 
 // How the ground moves during years in which soil builds up at one pace.
 pub data Shift {
+  duration: F64,   // In years.
   rise: Int,       // In all, which is negative when it erodes. It counts a move as the years end.
   pace: F64,       // Millimeters a year, whichever way.
   left_over: F64,  // The part of a millimeter that builds up after the last move.
 }
 
 // Returns how many of the moves are still to come, this long before the end.
-pub fn Shift.moves_left(self, years_left: F64) -> Int {
+pub fn Shift.moves_left(self, years_left: F64) -> Size {
+  if years_left >= @duration { return @rise.abs() }
+
   // The limits only correct a float's rounding.
   (years_left * @pace - @left_over).ceil().to_int_clamped(0, @rise.abs())
 }
@@ -20,6 +23,17 @@ pub fn Shift.moves_left(self, years_left: F64) -> Int {
 pub fn Shift.next_move(self, moves_left: Int) -> F64 { (F64(moves_left - 1) + @left_over) / @pace }
 
 pub fn Shift.ends_with_move(self) -> Bool { @rise != 0 and @left_over == 0.0 }
+
+// Joins shifts that follow one another at the same pace.
+pub fn Shift.joined(shifts: [Shift]) -> Shift {
+  require shifts.size > 0
+
+  Shift {
+    ..shifts[shifts.size - 1],
+    duration: shifts.sum(shift => shift.duration),
+    rise: shifts.sum(shift => shift.rise),
+  }
+}
 
 // Soil is counted in units so small that each event moves a whole number of them in a year. With
 // any rounding, equal rates might not cancel, and a move could slip past the end of its event.
@@ -59,6 +73,7 @@ pub fn Ground.advance(edit self, years: Span) -> Shift {
   whole = divide(@built_up.add(@yearly_gain.mul_int(years.length())), @millimeter)
   @built_up = whole.remainder
   Shift {
+    duration: F64(years.length()),
     rise: whole.quotient.to_int() else panic("the events' thicknesses add up to an Int"),
     pace: @in_millimeters(@yearly_gain).abs(),
     left_over: @in_millimeters(@built_up).abs(),

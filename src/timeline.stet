@@ -5,12 +5,17 @@ import ./soil { Length }
 
 const century = 100
 
+// Only for speed. An object below the plow skips a step's passes if nothing can disturb it in that
+// step, which is likelier in a short one.
+const longest_plowed_step = 10
+
 // What happens to objects of one size during some years. No event starts or ends inside a step.
 pub data Step {
   years: Span,
   shift: Shift,
   is_too_heavy: Bool,  // Whether erosion leaves the objects behind.
   plow_reach: Length,
+  between_passes: List<Shift>,  // The shift, cut at the plow's passes, which are a year apart.
   burrowers: List<Burrower>,
 }
 
@@ -53,17 +58,28 @@ fn steps_between(site: Site, size: Str, stretch: Span, edit ground: Ground) -> L
     if moves_this_size and burrowing.years.has(stretch.start) { burrowing.burrower } else { none }
   })
 
-  // The plow passes at the ends of a step. If those weren't a year apart, then any event that cut a
-  // step short would add a pass.
-  longest = if plow_reach > 0 { 1 } else { century }
   length = stretch.length()
+  longest = if plow_reach > 0 { longest_plowed_step } else { century }
   count = length.ceil_div(longest)
   List.filled_by(count, at => {
     start = stretch.start + length * at / count
     end = stretch.start + length * (at + 1) / count
     years = Span { start, end }
-    Step { years, shift: ground.advance(years), is_too_heavy, plow_reach, burrowers }
+    parts: List<Span> = if plow_reach > 0 { each_year(years) } else { [years] }
+    between_passes = parts.map(part => ground.advance(part))
+    Step {
+      years,
+      shift: Shift.joined(between_passes),
+      is_too_heavy,
+      plow_reach,
+      between_passes,
+      burrowers,
+    }
   })
+}
+
+fn each_year(years: Span) -> List<Span> {
+  List.filled_by(years.length(), at => Span { start: years.start + at, end: years.start + at + 1 })
 }
 
 // Returns 0 if nobody plows that year.

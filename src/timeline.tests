@@ -7,10 +7,11 @@ test "a quiet site is stepped in centuries" {
   expect ends(steps(site_of("occupation 1 to 301 5 small pots"), "small")) == [101, 201, 301]
 }
 
-test "a step ends where an event starts or ends, and plowed years go one at a time" {
-  all = steps(site_of("occupation 1260 to 1300 5 small pots\nplowing 1238 to 1240 20 cm"), "small")
-  expect ends(all) == [1239, 1240, 1260, 1300]
+test "a step ends where an event starts or ends, and plowed years go by decades" {
+  all = steps(site_of("occupation 1260 to 1300 5 small pots\nplowing 1220 to 1240 20 cm"), "small")
+  expect ends(all) == [1230, 1240, 1260, 1300]
   expect all.map(step => step.plow_reach) == [200, 200, 0, 0]
+  expect all.map(step => step.between_passes.size) == [10, 10, 1, 1]
 }
 
 test "the ground rises a millimeter at a time within a step, even in a flood" {
