@@ -2,13 +2,13 @@
 
 ## Open questions about the spec
 
-- **Can too few finds be an oddity?** The spec is about finds in the wrong place, so an entry's
-  rarity is the share of trials that put *at least* as many there. A shortfall shows in the table,
-  but is never flagged.
-- **Is a catalog entry a row or a total?** Rows with the same interval, kind and size are added up
-  and judged together. Otherwise, splitting a bag in two would make its finds look less odd.
-- **Must a step be a whole century?** It's taken as the longest step. Whole centuries would let a
-  plow that stopped in 1240 move a sherd that was dropped in 1260.
+- **How often does the plow pass?** It's taken as once a year, as each plowed year begins and ends,
+  and it turns in a new object at once. That matters only where burrowers or the ground cover much
+  of the plow's depth within a few years.
+- **Should a layer spill a millimeter into the interval below it?** Finds dropped before a deposit's
+  first millimeter lie on the old ground, so a 10 cm layer holds finds from 0.1 to 10 cm down. The
+  deepest are bagged with an interval that starts at 10 cm, which therefore counts as their own
+  layer, and an erosion of 10 cm leaves them on the surface. That's what the ground's rule gives.
 
 ## Rules that must always hold
 
@@ -18,11 +18,19 @@
 4. A catalog entry is flagged only when it's rarer in the trials than my threshold.
 5. A find is bagged with the interval that holds its depth, and with no other.
 6. The same files, seed and options give me the same report.
+7. A line that does nothing to a kind, such as another kind's occupation or a deposit of 0 cm,
+   doesn't change the odds of where that kind ends up by more than 1%.
+8. Nothing is eroded away in years when deposit keeps up with erosion.
+9. Apart from chance, each mean is within 1% of the number dropped of what README.md's rule for the
+   ground gives.
 
 ## Other rules
 
-- A step ends wherever an event starts or ends. It's also cut to ten years under the plow, and to
-  about a centimeter of deposit or erosion, but never to less than a year.
+- Too few finds are never flagged. A shortfall only shows in the table.
+- Catalog rows with the same interval, kind and size are added up and judged together.
+- A step is at most a century, and may be as short as it needs to be.
+- A rise or fall just as a year begins belongs to the years that built it up. It comes before that
+  moment's plowing, and before anything that's dropped in the new year.
 - A span stops as its second year begins, so a single year is `1348 to 1349`. There's no year 0.
   `AD`, `CE` and `BCE` are understood too.
 - Depths are whole millimeters. An object at depth 0 is on the surface, and is bagged with an
@@ -30,7 +38,7 @@
 - The dig recovers everything in its intervals, so an occupation's count should leave out what the
   excavators would have overlooked.
 - Deposit and erosion in the same years offset each other. Of several plows, the deepest counts. A
-  size is left behind only while every erosion in those years leaves it.
+  size is left behind only while every erosion in those years, other than one of 0 cm, leaves it.
 - Burrowing can move an object out of its band, but not above the surface. There's no bedrock.
 - An interval that overlaps any part of a kind's unmixed layer counts as its own layer.
 - A catalog row with an unknown interval, kind or size is refused, and so is a burrowing or erosion

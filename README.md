@@ -23,9 +23,9 @@ the oddities, rarest first: the entries that are flagged, or that lie where no s
 nothing mixed. Two of the example's are:
 
     FLAGGED   Medieval pottery, large: 1 in Spit 5, below its own layer
-              Mixing alone put at least that many there in 0 of 2,000 trials (0%).
+              Mixing alone put at least that many there in 1 of 2,000 trials (0.05%).
     ordinary  Medieval pottery, small: 1 in Spit 3, below its own layer
-              Mixing alone put at least that many there in 1,006 of 2,000 trials (50.3%).
+              Mixing alone put at least that many there in 1,074 of 2,000 trials (53.7%).
 
 A flag means that the history and rates you gave seldom produce the entry, so try other plausible
 rates too. The report ends with cautions if flags could come by chance, if there are too few trials
@@ -47,12 +47,17 @@ Write one event or interval on each line, in any order. Events may overlap. `#` 
   one word of your choice, and the rest of the line is the kind.
 - **deposit** and **erosion** add or remove that much soil, evenly over their years. Erosion carries
   off the objects in it, except that sizes listed after `leaving` settle on the new surface.
-- **plowing** spreads the objects within its depth evenly through that depth.
+- **plowing** spreads the objects within its depth evenly through that depth, each year.
 - **burrowing** moves each object of that size, or of `all` sizes, while it lies at those depths
   below the ground of the day. The rate is its average number of moves, and each move is to anywhere
   from `up` above to `down` below. Use a line for each depth, size or animal. They add up.
 - **interval** names a dug range of depths below the final ground. It includes its top but not its
   bottom. Intervals may leave gaps, but can't overlap.
+
+Deposit less erosion builds up evenly, and the ground rises or falls a millimeter whenever a whole
+one has built up since it last moved. What's left over carries on, whichever events start or end. A
+fall takes the objects on the surface, unless the erosion leaves their size. Burrowers work on
+between those moments, and a find's own layer follows the same ground.
 
 The column is dug when the last event ends.
 
@@ -74,12 +79,16 @@ Proved, for every call that returns:
   they reach its end.
 - The plow moves only objects within its depth, and leaves them within it. Where nothing burrows, an
   object that stays below the plow keeps its place in the soil.
+- An object is eroded away only if the ground falls in some step, and that step doesn't leave its
+  size behind.
 - An entry is flagged exactly when the share of trials with at least its count is below the
   threshold. One with no finds, or that every trial matches, is never flagged.
 
 Only tested: reading the two files, cutting the history into steps with the right events in each,
-the odds of the random moves (against answers worked by hand, and a year-by-year model), finding
-a find's own layer, the printed report, and that a seed repeats on any number of cores.
+working out when the ground moves (and so that it never falls while deposit keeps up with erosion),
+the odds of where an object ends up (against answers worked by hand, and a year-by-year model on
+generated histories, with lines that do nothing), finding a find's own layer, the printed report,
+and that a seed repeats on any number of cores.
 
-Time grows with objects, trials and the length of the history. On four cores the example takes half
-a second, and with 300,000 trials about a minute and 120 MB.
+Time grows with objects, trials and the length of the history, above all its plowed years. On four
+cores the example takes under a second, and with 150,000 trials about 50 seconds and 60 MB.

@@ -1,9 +1,9 @@
 // Follows one object through a site's history. Objects don't affect one another.
 import random { Rng }
+import ./ground { Shift }
 import ./site { Burrower, Span }
 import ./soil { Place }
 import ./timeline { Step }
-import ./ground { Shift }
 
 type Object {
   place: Place,
@@ -80,7 +80,7 @@ fn Object.can_skip_passes(self, step: Step, years: F64) -> Bool {
 
 // Makes the burrowers' moves and the ground's in the last `years` of a shift, in the order that
 // they happen. It goes straight to the next moment when a burrower strikes or the object changes
-// bands.
+// bands. It's inline because a call for each plowed year would take a third of the time.
 inline fn Object.wander(edit self, step: Step, shift: Shift, years: F64, edit rng: Rng) {
   claim if old @place == :eroded { @place == :eroded }
   claim if old @place != :eroded and (shift.rise >= 0 or step.is_too_heavy) { @place != :eroded }
