@@ -26,10 +26,9 @@ fn share(all: [Place], top: Int, bottom: Int) -> F64 {
 fn is_near(found: F64, expected: F64) -> Bool { (found - expected).abs() < 0.012 }
 
 test "unmixed finds fill their own layer evenly" {
-  // The first finds lie under all 140 mm of the layer, and the last under its final millimeter.
   all = places("occupation 1 to 8 1 small pots\ndeposit 1 to 8 14 cm\ndeposit 8 to 500 20 cm")
-  expect share(all, 201, 341) == 1.0
-  for top in 201..341 by 28 { expect is_near(share(all, top, top + 28), 0.2) }
+  expect share(all, 200, 340) == 1.0
+  for top in 200..340 by 28 { expect is_near(share(all, top, top + 28), 0.2) }
 }
 
 test "earlier plowing and burrowing don't touch a later object" {
@@ -54,10 +53,10 @@ test "a plow reaches the upper part of a buried layer" {
 
 test "erosion takes the top of a layer, or leaves it on the surface" {
   history = "occupation 1 to 101 1 large pots\ndeposit 1 to 101 20 cm\nerosion 101 to 901 5 cm"
-  expect is_near(share(places(history), 0, 151), 0.755)
+  expect is_near(share(places(history), 0, 150), 0.75)
   lag = places("{history} leaving large")
-  expect share(lag, 0, 151) == 1.0
-  expect is_near(share(lag, 0, 1), 0.25)
+  expect share(lag, 0, 150) == 1.0
+  expect is_near(share(lag, 0, 1), 0.255)
 }
 
 test "plowsoil that erodes by its own depth keeps about 1/e of its finds" {

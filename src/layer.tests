@@ -2,7 +2,10 @@ import random
 import ./drift
 import ./model { modeled_odds }
 import ./samples { Event, FineEvent, Tempo, fine_site, generated_site, site_of }
+import ./site_file
 import ./timeline
+
+const example_site: Str = embed "../examples/mill-field.site"
 
 // Returns the position of each of the intervals A to D.
 fn positions(events: Str) -> List<Position> {
@@ -13,7 +16,7 @@ fn positions(events: Str) -> List<Position> {
 
 test "a layer that exactly fills an interval isn't in its neighbors, whatever mixes it" {
   history = """
-    occupation 2 to 102 9 small pots
+    occupation 1 to 101 9 small pots
     deposit 1 to 201 20 cm
     plowing 1 to 201 40 cm
     """
@@ -36,9 +39,16 @@ test "an interval can lie between two occupations" {
 }
 
 test "erosion can take a whole layer, or leave its finds on the surface" {
-  history = "occupation 3 to 101 9 small pots\ndeposit 1 to 101 5 cm\nerosion 101 to 201 5 cm"
+  history = "occupation 1 to 101 9 small pots\ndeposit 1 to 101 5 cm\nerosion 101 to 201 5 cm"
   expect positions(history).all(each => each == :layers_eroded)
   expect positions("{history} leaving small") == [:inside, :below, :below, :below]
+}
+
+test "the example's Iron Age layer ends where Spit 5 begins" {
+  site = site_file.parse(example_site)
+  steps = timeline.steps(site, "small")
+  expect site.intervals.map(interval => position(interval.band, site.groups[0], steps))
+    == [:above, :above, :above, :inside, :inside, :below]
 }
 
 test "without mixing, every object stays in its own layer" (events: List<Event>, seed: u8) {

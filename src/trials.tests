@@ -5,7 +5,7 @@ test "an unmixed column is dug as it was laid down" {
   site = site_of("""
     occupation 1 to 2 3 small flints
     deposit 2 to 101 10 cm
-    occupation 102 to 201 5 small pots
+    occupation 101 to 201 5 small pots
     deposit 101 to 201 10 cm
     occupation 201 to 301 7 small pots
     deposit 301 to 401 20 cm
