@@ -2,6 +2,7 @@ import random
 import ./drift
 import ./model { modeled_odds }
 import ./samples { Event, FineEvent, Tempo, fine_site, generated_site, site_of }
+import ./site { Occupation, Site }
 import ./site_file
 import ./timeline
 
@@ -74,4 +75,66 @@ test "a layer spans just the depths of the model's unmixed finds" (
   odds = modeled_odds(site)
   expect layer?.shallowest == odds.find_where(each => each > 0.0)
   expect layer?.deepest == odds.find_last_where(each => each > 0.0)
+}
+
+// Returns the whole millimeters of depth that hold any of the soil laid down in these years. It
+// goes by the thickness of what's laid on top, so it owes nothing to the rule for the ground.
+fn soil_of(years: Span, site: Site) -> Band {
+  var millimeter = 1, top = 0, bottom = 0
+  for deposit in site.deposits {
+    millimeter *= deposit.years.length() / millimeter.gcd(deposit.years.length())
+  }
+
+  for deposit in site.deposits {
+    length = deposit.years.length()
+    yearly = deposit.thickness * millimeter / length
+    top += yearly * (deposit.years.end - years.end).clamp(0, length)
+    bottom += yearly * (deposit.years.end - years.start).clamp(0, length)
+  }
+
+  Band { top: top / millimeter, bottom: bottom.ceil_div(millimeter) }
+}
+
+test "an unmixed find lies within the deposit that was building up when it was dropped" (
+  events: List<FineEvent>,
+  tempo: Tempo,
+  seed: u8,
+) {
+  site = fine_site(events.filter(event => event.process is :deposit | :occupation), tempo)
+  steps = timeline.steps(site, "small")
+  var rng = random.new(seed)
+  for deposit in site.deposits.filter(each => each.thickness > 0) {
+    soil = soil_of(deposit.years, site)
+    for _ in 0..100 {
+      place = drift.follow(deposit.years, steps, edit rng) else panic("it exists")
+      expect place.depth() is some(depth) and soil.has(depth)
+    }
+  }
+}
+
+test "the own layer of a deposit's finds is all of that deposit, and nothing that it touches" (
+  events: List<FineEvent>,
+  tempo: Tempo,
+) {
+  site = fine_site(events.filter(event => event.process is not :erosion | :erosion_with_lag), tempo)
+  steps = timeline.steps(site, "small")
+  for deposit in site.deposits.filter(each => each.thickness > 0) {
+    soil = soil_of(deposit.years, site)
+    group = Group {
+      ..site.groups[0],
+      occupations: [Occupation { years: deposit.years, objects: 1 }],
+    }
+
+    for depth in 0..=soil.bottom {
+      expected: Position = if depth < soil.top {
+        :above
+      } else if depth < soil.bottom {
+        :inside
+      } else {
+        :below
+      }
+
+      expect position(Band { top: depth, bottom: depth + 1 }, group, steps) == expected
+    }
+  }
 }

@@ -20,7 +20,8 @@ pub fn modeled_odds(site: Site) -> List<F64> {
   var millimeter = 1
   for (years, _) in changes { millimeter *= length(years) / millimeter.gcd(length(years)) }
 
-  var column = Column { odds: [0.0] }, built_up = 0
+  // `soil` is all deposit so far less all erosion, and the ground's `height` is that rounded up.
+  var column = Column { odds: [0.0] }, soil = 0, height = 0
   for year in first_year..last_year {
     gain = changes.sum(((years, thickness)) => {
       if is_during(years, year) { thickness * millimeter / length(years) } else { 0 }
@@ -40,17 +41,18 @@ pub fn modeled_odds(site: Site) -> List<F64> {
     }
 
     column.plow(work.reach)
-    var to_come = gain, now = 0.0
-    while (built_up + to_come).abs() >= millimeter {
-      to_come -= gain.sign() * millimeter - built_up
-      built_up = 0
-      moment = 1.0 - F64(to_come) / F64(gain)
+    var now = 0.0
+    while height != (soil + gain).ceil_div(millimeter) {
+      // It rises as a millimeter begins to build up, and falls once one is all gone.
+      level = if gain > 0 { height } else { height - 1 }
+      moment = F64(level * millimeter - soil) / F64(gain)
       column.wait(moment - now, work)
       now = moment
+      height += gain.sign()
       if gain > 0 { column.odds.insert(0, 0.0) } else { column.fall(is_taken) }
     }
 
-    built_up += to_come
+    soil += gain
     column.wait(1.0 - now, work)
     column.plow(work.reach)
   }
