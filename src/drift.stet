@@ -27,8 +27,9 @@ pub fn follow(period: Span, steps: [Step], edit rng: Rng) -> Place? {
   var object = Object { place: :surface, exposure_left: draw_exposure(edit rng) }
 
   // It meets only the part of that step that's still to come, so the finds in a growing layer are
-  // spread evenly through it.
-  object.undergo(steps[first], steps[first].shift.duration * (1.0 - rng.float()), edit rng)
+  // spread evenly through it. That's never the whole step, since a rise as it begins comes first.
+  years = (steps[first].shift.duration * (1.0 - rng.float())).nextafter(0.0)
+  object.undergo(steps[first], years, edit rng)
 
   for step in steps[first + 1..] {
     if object.place == :eroded { break }

@@ -51,6 +51,15 @@ test "a plow reaches the upper part of a buried layer" {
   expect is_near(share(all, 200, 300), 0.5)
 }
 
+test "a rise as a year begins comes after that moment's plowing" {
+  all = places("occupation 1 to 2 1 small pots\nplowing 2 to 4 0.2 cm\ndeposit 2 to 4 0.2 cm")
+
+  // The passes as years 2 and 3 begin each put half of what they turn out of the next one's reach.
+  for depth, odds in [0.125, 0.125, 0.25, 0.5] {
+    expect is_near(share(all, depth, depth + 1), odds)
+  }
+}
+
 test "erosion takes the top of a layer, or leaves it on the surface" {
   history = "occupation 1 to 101 1 large pots\ndeposit 1 to 101 20 cm\nerosion 101 to 901 5 cm"
   expect is_near(share(places(history), 0, 150), 0.75)
@@ -120,8 +129,8 @@ test "worms work between the rises of a slow deposit, however its years are divi
     burrowing 1000 to 1900 small 0 to 20 cm 5 per century up 1 cm down 4 cm
     {empty_deposits(1200, length: 10, count: each(0, 35))}
     """)
-  expect is_near(share(all, 0, 250), 0.113)
-  expect is_near(share(all, 250, 400), 0.887)
+  expect is_near(share(all, 0, 250), 0.126)
+  expect is_near(share(all, 250, 400), 0.874)
 }
 
 test "deposits of 0 cm don't make the plow pass more often" {

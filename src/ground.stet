@@ -1,14 +1,16 @@
-// Works out when the ground moves. Deposit less erosion builds up evenly, and the ground rises or
-// falls a millimeter whenever a whole one has built up since it last moved.
+// Works out when the ground moves. Its height is all deposit so far less all erosion, rounded up to
+// a millimeter. So it rises as a millimeter begins to build up, and falls once that's all gone.
 import big { Integer }
 import ./site { Site, Span }
 
-// How the ground moves during years in which soil builds up at one pace.
+// How the ground moves during years in which soil builds up at one pace. They include a rise just
+// as they begin, and a fall just as they end.
 pub data Shift {
   duration: F64,   // In years.
-  rise: Int,       // In all, which is negative when it erodes. It counts a move as the years end.
+  rise: Int,       // In all, which is negative when it erodes.
   pace: F64,       // Millimeters a year, whichever way.
-  left_over: F64,  // The part of a millimeter that builds up after the last move.
+  left_over: F64,  // How much of a millimeter builds up or erodes after the last move.
+  starts_with_rise: Bool,
 }
 
 // Returns how many of the moves are still to come, this long before the end.
@@ -16,13 +18,17 @@ pub fn Shift.moves_left(self, years_left: F64) -> Size {
   if years_left >= @duration { return @rise.abs() }
 
   // The limits only correct a float's rounding.
-  (years_left * @pace - @left_over).ceil().to_int_clamped(0, @rise.abs())
+  (years_left * @pace - @left_over).ceil().to_int_clamped(0, @moves_after_start())
+}
+
+pub fn Shift.moves_after_start(self) -> Size {
+  if @starts_with_rise { @rise - 1 } else { @rise.abs() }
 }
 
 // Returns how long before the end the ground next moves, when this many moves are still to come.
 pub fn Shift.next_move(self, moves_left: Int) -> F64 { (F64(moves_left - 1) + @left_over) / @pace }
 
-pub fn Shift.ends_with_move(self) -> Bool { @rise != 0 and @left_over == 0.0 }
+pub fn Shift.ends_with_fall(self) -> Bool { @rise < 0 and @left_over == 0.0 }
 
 // Joins shifts that follow one another at the same pace.
 pub fn Shift.joined(shifts: [Shift]) -> Shift {
@@ -32,6 +38,7 @@ pub fn Shift.joined(shifts: [Shift]) -> Shift {
     ..shifts[shifts.size - 1],
     duration: shifts.sum(shift => shift.duration),
     rise: shifts.sum(shift => shift.rise),
+    starts_with_rise: shifts[0].starts_with_rise,
   }
 }
 
@@ -41,7 +48,7 @@ pub type Ground {
   millimeter: Integer,
   gain_changes: Map<Int, Integer>,  // By the year in which they take effect.
   yearly_gain: Integer,
-  built_up: Integer,  // Since the ground last moved.
+  unfilled: Integer,  // What the soil lacks of the ground's height, which is under a millimeter.
 }
 
 // Returns the ground before any event.
@@ -64,19 +71,22 @@ pub fn Ground.new(site: Site) -> Ground {
     gain_changes[years.end] = gain_changes.get_or_insert(years.end, zero).sub(gain)
   }
 
-  Ground { millimeter, gain_changes, yearly_gain: zero, built_up: zero }
+  Ground { millimeter, gain_changes, yearly_gain: zero, unfilled: zero }
 }
 
 // Goes through the next years of the history. No deposit or erosion may start or end inside them.
 pub fn Ground.advance(edit self, years: Span) -> Shift {
   if @gain_changes.get(years.start) is some(change) { @yearly_gain = @yearly_gain.add(change) }
-  whole = divide(@built_up.add(@yearly_gain.mul_int(years.length())), @millimeter)
-  @built_up = whole.remainder
+  is_building = @yearly_gain.sign() > 0
+  starts_with_rise = is_building and @unfilled.is_zero()
+  lost = divide(@unfilled.sub(@yearly_gain.mul_int(years.length())), @millimeter)
+  @unfilled = lost.remainder
   Shift {
     duration: F64(years.length()),
-    rise: whole.quotient.to_int() else panic("the events' thicknesses add up to an Int"),
+    rise: lost.quotient.neg().to_int() else panic("the events' thicknesses add up to an Int"),
     pace: @in_millimeters(@yearly_gain).abs(),
-    left_over: @in_millimeters(@built_up).abs(),
+    left_over: @in_millimeters(if is_building { @millimeter.sub(@unfilled) } else { @unfilled }),
+    starts_with_rise,
   }
 }
 
@@ -84,7 +94,7 @@ fn Ground.in_millimeters(self, units: Integer) -> F64 {
   units.divide_to_float(@millimeter) else panic("a millimeter is at least one unit")
 }
 
-// Rounds toward 0, so that less than a millimeter either way leaves the ground where it is.
+// Rounds down, so the remainder is never negative.
 fn divide(number: Integer, divisor: Integer) -> big.Division {
-  number.div_rem_truncated(divisor) else panic("every divisor is at least 1")
+  number.div_rem_floor(divisor) else panic("every divisor is at least 1")
 }

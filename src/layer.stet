@@ -30,15 +30,15 @@ fn own_layer(period: Span, steps: [Step]) -> Layer? {
   layer
 }
 
-// The first object to be dropped meets all of the step's moves. The last meets only one that comes
-// just as the step ends.
+// The first object to be dropped meets all of the step's moves, except a rise just as it begins.
+// The last meets only a fall just as it ends.
 fn dropped_during(step: Step) -> Layer? {
   shift = step.shift
   if shift.rise > 0 {
-    return Layer { shallowest: if shift.ends_with_move() { 1 } else { 0 }, deepest: shift.rise }
+    return Layer { shallowest: 0, deepest: shift.moves_after_start() }
   }
 
-  if shift.ends_with_move() and not step.is_too_heavy { return none }
+  if shift.ends_with_fall() and not step.is_too_heavy { return none }
   Layer { shallowest: 0, deepest: 0 }
 }
 

@@ -24,10 +24,10 @@ test "a layer that exactly fills an interval isn't in its neighbors, whatever mi
   expect positions(history) == [:above, :inside, :below, :below]
 }
 
-test "a layer includes the old ground, where finds lie until the first millimeter builds up" {
-  history = "occupation 1 to 101 9 small pots\ndeposit 1 to 201 20 cm"
+test "a layer includes the old ground if finds lay on it before the deposit began" {
+  history = "occupation 1 to 102 9 small pots\ndeposit 2 to 202 20 cm"
   expect positions(history) == [:above, :inside, :inside, :below]
-  expect positions("{history}\nerosion 201 to 301 20 cm") == [:inside, :below, :below, :below]
+  expect positions("{history}\nerosion 202 to 302 20 cm") == [:inside, :below, :below, :below]
 }
 
 test "an interval can lie between two occupations" {

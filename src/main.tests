@@ -228,6 +228,26 @@ test "unmixed finds don't spill into the older layer, so sherds there are flagge
   expect_report(site, rows, expected)
 }
 
+test "sherds in the older layer are flagged where the newer one reaches the surface"
+    with scenarios {
+  site = """
+    occupation 1200 to 1400 200 small Medieval pottery
+    deposit 100 to 400 20 cm
+    deposit 1200 to 1400 10 cm
+    interval 0 to 10 cm Medieval layer
+    interval 10 to 30 cm Roman layer
+    """
+  with_tool(() => {
+    write_file("site", site)
+    write_file("finds", "interval,kind,size,count\nRoman layer,Medieval pottery,small,2")
+    report = run_command("site finds").stdout
+    expect report.contains(
+      "FLAGGED   Medieval pottery, small: 2 in Roman layer, below its own layer"
+    )
+    expect report.contains("put at least that many there in 0 of 2,000 trials (0%)")
+  })
+}
+
 test "finds from the middle years of a deposit fill just its middle" with scenarios {
   site = """
     occupation 1100 to 1200 50 small pottery

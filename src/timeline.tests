@@ -18,8 +18,8 @@ test "the ground rises a millimeter at a time within a step, even in a flood" {
   site = site_of("occupation 1 to 31 5 small pots\ndeposit 1 to 31 3 cm\ndeposit 31 to 33 50 cm")
   shifts = steps(site, "small").map(step => step.shift)
   expect shifts.map(shift => shift.rise) == [30, 500]
-  expect shifts.map(shift => shift.moves_left(0.005)) == [1, 2]
-  expect shifts.map(shift => shift.next_move(26)) == [25.0, 0.1]
+  expect shifts.map(shift => shift.moves_left(0.005)) == [0, 1]
+  expect shifts.map(shift => shift.next_move(25)) == [25.0, 0.1]
 }
 
 test "a size meets its own burrowers and those for all sizes, in their years" {
