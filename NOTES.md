@@ -2,13 +2,7 @@
 
 ## Open questions about the spec
 
-- **How often does the plow pass?** It's taken as once a year, as each plowed year begins and ends,
-  and it turns in a new object at once. That matters only where burrowers or the ground cover much
-  of the plow's depth within a few years.
-- **Should a layer spill a millimeter into the interval below it?** Finds dropped before a deposit's
-  first millimeter lie on the old ground, so a 10 cm layer holds finds from 0.1 to 10 cm down. The
-  deepest are bagged with an interval that starts at 10 cm, which therefore counts as their own
-  layer, and an erosion of 10 cm leaves them on the surface. That's what the ground's rule gives.
+None.
 
 ## Rules that must always hold
 
@@ -23,14 +17,19 @@
 8. Nothing is eroded away in years when deposit keeps up with erosion.
 9. Apart from chance, each mean is within 1% of the number dropped of what README.md's rule for the
    ground gives.
+10. With no burrowing, plowing or erosion, a find dropped while a deposit builds up lies within that
+    deposit, never under it.
+11. An interval that only touches a layer's top or bottom isn't the own layer of finds dropped as it
+    built up.
 
 ## Other rules
 
 - Too few finds are never flagged. A shortfall only shows in the table.
 - Catalog rows with the same interval, kind and size are added up and judged together.
 - A step is at most a century, and may be as short as it needs to be.
-- A rise or fall just as a year begins belongs to the years that built it up. It comes before that
-  moment's plowing, and before anything that's dropped in the new year.
+- The plow passes as each plowed year begins and ends, and turns in a new object at once.
+- Just as a year begins, a fall comes first, then that moment's plowing, then a rise, and then
+  anything that's dropped in the new year.
 - A span stops as its second year begins, so a single year is `1348 to 1349`. There's no year 0.
   `AD`, `CE` and `BCE` are understood too.
 - Depths are whole millimeters. An object at depth 0 is on the surface, and is bagged with an

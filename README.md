@@ -20,12 +20,14 @@ It exits with 0 after a report, flags or not, and with 2 for a mistake in an opt
 Each kind and size has a table that sets the catalog's counts beside the trials' mean and 95% range.
 `as many` is the share of trials that put at least the cataloged count in that interval. Then come
 the oddities, rarest first: the entries that are flagged, or that lie where no such find would if
-nothing mixed. Two of the example's are:
+nothing mixed. Three of the example's are:
 
     FLAGGED   Medieval pottery, large: 1 in Spit 5, below its own layer
-              Mixing alone put at least that many there in 1 of 2,000 trials (0.05%).
+              Mixing alone put at least that many there in 2 of 2,000 trials (0.1%).
     ordinary  Medieval pottery, small: 1 in Spit 3, below its own layer
-              Mixing alone put at least that many there in 1,074 of 2,000 trials (53.7%).
+              Mixing alone put at least that many there in 1,072 of 2,000 trials (53.6%).
+    ordinary  Iron Age pottery, small: 67 in Spit 5, below its own layer
+              Mixing alone put at least that many there in 1,469 of 2,000 trials (73.45%).
 
 A flag means that the history and rates you gave seldom produce the entry, so try other plausible
 rates too. The report ends with cautions if flags could come by chance, if there are too few trials
@@ -54,10 +56,13 @@ Write one event or interval on each line, in any order. Events may overlap. `#` 
 - **interval** names a dug range of depths below the final ground. It includes its top but not its
   bottom. Intervals may leave gaps, but can't overlap.
 
-Deposit less erosion builds up evenly, and the ground rises or falls a millimeter whenever a whole
-one has built up since it last moved. What's left over carries on, whichever events start or end. A
-fall takes the objects on the surface, unless the erosion leaves their size. Burrowers work on
-between those moments, and a find's own layer follows the same ground.
+The ground's height is all deposit so far less all erosion so far, rounded up to a whole millimeter.
+So it rises as a millimeter begins to build up, and falls once that millimeter is all gone. A fall
+takes the objects on the surface, unless the erosion leaves their size. Burrowers work on between
+those moments, and a find's own layer follows the same ground.
+
+Unmixed finds of a 10 cm layer thus lie 0 to 9.9 cm below its top, and 10 cm of erosion takes them
+all. Finds dropped on still ground before it lie at 10 cm, and go with the deeper interval.
 
 The column is dug when the last event ends.
 
@@ -87,8 +92,9 @@ Proved, for every call that returns:
 Only tested: reading the two files, cutting the history into steps with the right events in each,
 working out when the ground moves (and so that it never falls while deposit keeps up with erosion),
 the odds of where an object ends up (against answers worked by hand, and a year-by-year model on
-generated histories, with lines that do nothing), finding a find's own layer, the printed report,
-and that a seed repeats on any number of cores.
+generated histories, with lines that do nothing), that an unmixed find lies within the deposit that
+it was dropped in, finding a find's own layer (and so that an interval that only touches it doesn't
+count), the printed report, and that a seed repeats on any number of cores.
 
 Time grows with objects, trials and the length of the history, above all its plowed years. On four
 cores the example takes under a second, and with 150,000 trials about 50 seconds and 60 MB.
