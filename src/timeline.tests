@@ -1,4 +1,4 @@
-import ./samples { Event, generated_site, site_of }
+import ./samples { Event, FineEvent, Tempo, fine_site, generated_site, site_of }
 import ./site { Deposit }
 
 fn ends(all: [Step]) -> List<Int> { all.map(step => step.years.end) }
@@ -82,5 +82,41 @@ test "the ground never falls while deposit keeps up with erosion" (events: List<
     site.deposits.push(Deposit { years, thickness: 8 * erosion.thickness })
   }
 
-  expect steps(site, "small").all(step => step.shift.rise >= 0)
+  for step in steps(site, "small") {
+    expect step.shift.rise >= 0
+    expect step.between_passes.all(shift => shift.rise >= 0)
+  }
+}
+
+// Returns all deposit less all erosion as this year begins, rounded up to a millimeter.
+fn height_in(year: Int, site: Site) -> Int {
+  changes = site.deposits.map(each => (each.years, Int(each.thickness)))
+    + site.erosions.map(each => (each.years, -each.thickness))
+
+  var millimeter = 1
+  for (years, _) in changes {
+    millimeter *= years.length() / millimeter.gcd(years.length())
+  }
+
+  soil = changes.sum(((years, thickness)) => {
+    thickness * (millimeter / years.length()) * (year - years.start).clamp(0, years.length())
+  })
+
+  soil.ceil_div(millimeter)
+}
+
+test "between any two passes of the plow, the ground moves as its height says" (
+  events: List<FineEvent>,
+  tempo: Tempo,
+) {
+  site = fine_site(events, tempo)
+  for step in steps(site, "small") {
+    years = if step.plow_reach > 0 { 1 } else { step.years.length() }
+    expect step.between_passes.size * years == step.years.length()
+    for at, shift in step.between_passes {
+      start = step.years.start + at * years
+      expect shift.duration == F64(years)
+      expect shift.rise == height_in(start + years, site) - height_in(start, site)
+    }
+  }
 }
