@@ -1,5 +1,5 @@
-// Most of these compare 20,000 objects with an answer that's worked out by hand. A share's standard
-// error is then at most 0.0036.
+// Most of these compare 50,000 objects with an answer that's worked out by hand. A share's standard
+// error is then at most 0.0023.
 import random
 import ./model { modeled_odds }
 import ./samples { Event, FineEvent, Tempo, fine_site, generated_site, site_of }
@@ -7,12 +7,12 @@ import ./site { Site }
 import ./timeline
 
 // Follows the objects of the first occupation in the text.
-fn places(events: Str) -> List<Place> { places_in(site_of(events)) }
+fn places(events: Str) -> List<Place> { places_in(site_of(events), seed: 7) }
 
-fn places_in(site: Site) -> List<Place> {
+fn places_in(site: Site, seed: Int) -> List<Place> {
   steps = timeline.steps(site, site.groups[0].size)
-  var rng = random.new(7), all = List<Place>()
-  for _ in 0..20_000 {
+  var rng = random.new(seed), all = List<Place>()
+  for _ in 0..50_000 {
     all.push(follow(site.groups[0].occupations[0].years, steps, edit rng) else panic("it exists"))
   }
 
@@ -23,7 +23,7 @@ fn share(all: [Place], top: Int, bottom: Int) -> F64 {
   F64(all.count(place => place.depth() is some(depth) and top <= depth < bottom)) / F64(all.size)
 }
 
-fn is_near(found: F64, expected: F64) -> Bool { (found - expected).abs() < 0.012 }
+fn is_near(found: F64, expected: F64) -> Bool { (found - expected).abs() < 0.01 }
 
 test "unmixed finds fill their own layer evenly" {
   all = places("occupation 1 to 8 1 small pots\ndeposit 1 to 8 14 cm\ndeposit 8 to 500 20 cm")
@@ -164,17 +164,39 @@ test "in any history, an object appears during its period" (events: List<Event>,
   }
 }
 
+// Returns the most by which the share of objects in any range of depths differs from its odds. That
+// covers the share that's eroded away too, which is what all the depths together lack.
+fn widest_gap(counts: [Int], objects: Int, odds: [F64]) -> F64 {
+  var gap = 0.0, lowest = 0.0, highest = 0.0
+  for depth in 0..max(counts.size, odds.size) {
+    gap += F64(counts.get(depth) else 0) / F64(objects) - (odds.get(depth) else 0.0)
+    (lowest, highest) = (min(lowest, gap), max(highest, gap))
+  }
+
+  highest - lowest
+}
+
+// Follows more and more objects, until no share is 0.5% from its odds. That's half of what the
+// rules allow, so that chance seldom hides an error of 1%, and so that two sites that meet the same
+// odds are within 1% of each other. Chance alone fails it in under one history in a million.
+fn expect_odds(site: Site, odds: [F64]) {
+  var counts = List<Int>(), objects = 0
+  for seed in 0..10 {
+    for place in places_in(site, seed) {
+      objects += 1
+      depth = place.depth() else continue
+      if counts.size <= depth { counts.grow_to(depth + 1, 0) }
+      counts[depth] += 1
+    }
+
+    if widest_gap(counts, objects, odds) < 0.005 { break }
+  }
+
+  expect widest_gap(counts, objects, odds) < 0.005
+}
+
 test "in any history, objects end up as the model says" (events: List<FineEvent>, tempo: Tempo) {
   set_time_limit(120s)
   site = fine_site(events, tempo)
-  depths = places_in(site).filter_map(place => place.depth()).sorted()
-
-  // Chance alone opens a gap of 0.018, at any depth, in fewer than one history in 200,000.
-  var modeled = 0.0
-  for depth, odds in modeled_odds(site) {
-    modeled += odds
-    expect (F64(depths.partition_point(each => each <= depth)) / 20_000.0 - modeled).abs() < 0.018
-  }
-
-  expect (F64(depths.size) / 20_000.0 - modeled).abs() < 0.018
+  expect_odds(site, modeled_odds(site))
 }
