@@ -2,7 +2,7 @@
 // error is then at most 0.0023.
 import random
 import ./model { modeled_odds }
-import ./samples { Event, FineEvent, Tempo, fine_site, generated_site, site_of }
+import ./samples { Event, FineEvent, IdleLine, Tempo, fine_site, generated_site, site_of }
 import ./site { Site }
 import ./timeline
 
@@ -199,4 +199,13 @@ test "in any history, objects end up as the model says" (events: List<FineEvent>
   set_time_limit(120s)
   site = fine_site(events, tempo)
   expect_odds(site, modeled_odds(site))
+}
+
+test "in any history, lines that do nothing leave the odds as they were" (
+  events: List<FineEvent>,
+  tempo: Tempo,
+  idle_lines: List<IdleLine>,
+) {
+  set_time_limit(120s)
+  expect_odds(fine_site(events, tempo, idle_lines), modeled_odds(fine_site(events, tempo)))
 }

@@ -64,9 +64,42 @@ fn FineEvent.line(self, tempo: Tempo) -> Text {
   }
 }
 
+pub type Idle =
+  | empty_deposit
+  | empty_erosion
+  | empty_plowing
+  | erosion_that_is_made_good
+  | burrowing_at_no_rate
+  | burrowing_in_place
+  | burrowing_of_another_size
+  | occupation_of_another_kind
+
+// A line that does nothing to small pots. Its years needn't line up with any event's.
+pub data IdleLine { idle: Idle, start: u8, length: u8, depth: Few }
+
+fn IdleLine.line(self, tempo: Tempo) -> Text {
+  start = 1 + Int(@start) % (12 * tempo.years)
+  years = "{start} to {start + 1 + Int(@length) % (12 * tempo.years)}"
+  band = "{centimeters(@depth % 3)} to {centimeters(@depth + 1)}"
+  rate = "{75 / tempo.years} per century"
+  match @idle {
+    :empty_deposit => "deposit {years} 0 cm"
+    :empty_erosion => "erosion {years} 0 cm"
+    :empty_plowing => "plowing {years} 0 cm"
+    :erosion_that_is_made_good => "erosion {years} 1 cm leaving small\ndeposit {years} 1 cm"
+    :burrowing_at_no_rate => "burrowing {years} all {band} 0 per century up 1 cm down 1 cm"
+    :burrowing_in_place => "burrowing {years} small {band} {rate} up 0 cm down 0 cm"
+    :burrowing_of_another_size => {
+      "burrowing {years} tiny {band} {rate} up 1 cm down 1 cm\noccupation {years} 1 tiny pots"
+    }
+    :occupation_of_another_kind => "occupation {years} 5 small beads"
+  }
+}
+
 // The site's first group is small pots, with one occupation.
-pub fn fine_site(events: [FineEvent], tempo: Tempo) -> Site {
-  lines = events.map(event => event.line(tempo)).join("\n")
+pub fn fine_site(events: [FineEvent], tempo: Tempo, idle_lines: [IdleLine] = []) -> Site {
+  lines =
+    (events.map(event => event.line(tempo)) + idle_lines.map(idle => idle.line(tempo))).join("\n")
   site_of("occupation {1 + 2 * tempo.years} to {1 + 7 * tempo.years} 1 small pots\n{lines}")
 }
 
