@@ -14,6 +14,8 @@ pub fn Span.has(self, year: Int) -> Bool { @start <= year < @end }
 
 pub fn Span.length(self) -> Int { @end - @start }
 
+pub spec fn Span.starts_or_ends_in(self, year: Int) -> Bool { year == @start or year == @end }
+
 // A range of depths, which includes its top and not its bottom.
 pub data Band { top: Length, bottom: Length } where top < bottom
 
@@ -43,6 +45,20 @@ pub data Site {
   burrowings: List<Burrowing> = [],
   groups: List<Group> = [],
   intervals: List<Interval> = [],  // From the top down.
+}
+
+// Whether any event starts or ends as this year begins.
+pub spec fn Site.turns_in(self, year: Int) -> Bool {
+  @deposits.any(deposit => deposit.years.starts_or_ends_in(year))
+    or @erosions.any(erosion => erosion.years.starts_or_ends_in(year))
+    or @plowings.any(plowing => plowing.years.starts_or_ends_in(year))
+    or @burrowings.any(burrowing => burrowing.years.starts_or_ends_in(year))
+    or @groups.any(group => group.occupations.any(each => each.years.starts_or_ends_in(year)))
+}
+
+// Whether no event starts or ends inside these years.
+pub spec fn Site.is_steady(self, years: Span) -> Bool {
+  every year in years.start + 1..years.end { not @turns_in(year) }
 }
 
 // Names match whatever their case and spacing, since they're typed once for each bag.

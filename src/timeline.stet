@@ -19,10 +19,31 @@ pub data Step {
   burrowers: List<Burrower>,
 }
 
+// Whether the steps go through each year from `start` to `end` once, in order.
+pub spec fn covers(steps: [Step], start: Int, end: Int) -> Bool {
+  if steps.size == 0 { return start == end }
+  steps[0].years.start == start
+    and steps[steps.size - 1].years.end == end
+    and every at in 1..steps.size { steps[at].years.start == steps[at - 1].years.end }
+}
+
 pub fn steps(site: Site, size: Str) -> List<Step> {
+  // The steps run without a gap through every event, and none starts or ends inside a step.
+  claim every at in 1..result.size { result[at].years.start == result[at - 1].years.end }
+  claim every year: Int {
+    if site.turns_in(year) {
+      result.size > 0 and result[0].years.start <= year <= result[result.size - 1].years.end
+    }
+  }
+
+  claim every step in result { site.is_steady(step.years) and step.years.length() <= 100 }
+
   turns = turning_years(site)
   var ground = Ground(site), all = List<Step>()
   for at in 1..turns.size {
+    invariant if turns.size > 0 { covers(all, turns[0], turns[at - 1]) }
+    invariant every step in all { site.is_steady(step.years) and step.years.length() <= 100 }
+
     stretch = Span { start: turns[at - 1], end: turns[at] }
     all.append(steps_between(site, size, stretch, edit ground))
   }
@@ -32,22 +53,49 @@ pub fn steps(site: Site, size: Str) -> List<Step> {
 
 // Returns the years in which anything starts or ends, in order.
 fn turning_years(site: Site) -> List<Int> {
-  var spans = List<Span>()
-  for deposit in site.deposits { spans.push(deposit.years) }
-  for erosion in site.erosions { spans.push(erosion.years) }
-  for plowing in site.plowings { spans.push(plowing.years) }
-  for burrowing in site.burrowings { spans.push(burrowing.years) }
-  for group in site.groups {
-    spans.append(group.occupations.map(occupation => occupation.years))
+  claim every year: Int {
+    if site.turns_in(year) { result.has(year) }
   }
 
+  claim every at in 1..result.size { result[at - 1] < result[at] }
+  claim result.size != 1
+
+  spans = event_spans(site)
   var years = Set<Int>()
-  for span in spans { years.extend([span.start, span.end]) }
+  for at, span in spans {
+    invariant every done in spans[..at] { years.has(done.start) and years.has(done.end) }
+
+    years.extend([span.start, span.end])
+  }
+
   years.keys().sorted()
+}
+
+fn event_spans(site: Site) -> List<Span> {
+  claim every deposit in site.deposits { result.has(deposit.years) }
+  claim every erosion in site.erosions { result.has(erosion.years) }
+  claim every plowing in site.plowings { result.has(plowing.years) }
+  claim every burrowing in site.burrowings { result.has(burrowing.years) }
+  claim every group in site.groups {
+    every occupation in group.occupations { result.has(occupation.years) }
+  }
+
+  site.deposits.map(deposit => deposit.years)
+    + site.erosions.map(erosion => erosion.years)
+    + site.plowings.map(plowing => plowing.years)
+    + site.burrowings.map(burrowing => burrowing.years)
+    + site.groups.flat_map(group => group.occupations.map(occupation => occupation.years))
 }
 
 // Divides a stretch in which nothing starts or ends into steps of nearly equal length.
 fn steps_between(site: Site, size: Str, stretch: Span, edit ground: Ground) -> List<Step> {
+  claim covers(result, stretch.start, stretch.end)
+  claim every step in result {
+    stretch.start <= step.years.start
+      and step.years.end <= stretch.end
+      and step.years.length() <= 100
+  }
+
   plow_reach = deepest_plow(site, stretch.start)
   is_too_heavy = site.erosions.all(erosion => {
     not erosion.years.has(stretch.start) or erosion.thickness == 0 or erosion.sizes_left.has(size)
@@ -61,21 +109,31 @@ fn steps_between(site: Site, size: Str, stretch: Span, edit ground: Ground) -> L
   length = stretch.length()
   longest = if plow_reach > 0 { longest_plowed_step } else { century }
   count = length.ceil_div(longest)
-  List.filled_by(count, at => {
+  var all = List<Step>()
+  for at in 0..count {
+    invariant covers(all, stretch.start, stretch.start + length * at / count)
+    invariant every step in all {
+      stretch.start <= step.years.start
+        and step.years.end <= stretch.end
+        and step.years.length() <= 100
+    }
+
     start = stretch.start + length * at / count
     end = stretch.start + length * (at + 1) / count
     years = Span { start, end }
     parts: List<Span> = if plow_reach > 0 { each_year(years) } else { [years] }
     between_passes = parts.map(part => ground.advance(part))
-    Step {
+    all.push(Step {
       years,
       shift: Shift.joined(between_passes),
       is_too_heavy,
       plow_reach,
       between_passes,
       burrowers,
-    }
-  })
+    })
+  }
+
+  all
 }
 
 fn each_year(years: Span) -> List<Span> {
