@@ -27,6 +27,30 @@ pub spec fn covers(steps: [Step], start: Int, end: Int) -> Bool {
     and every at in 1..steps.size { steps[at].years.start == steps[at - 1].years.end }
 }
 
+// Whether the step has the plow, the burrowers and the lag that the site gives this size that year.
+pub spec fn Step.has_events_of(self, site: Site, size: Str, year: Int) -> Bool {
+  @has_plow_of(site, year) and @has_burrowers_of(site, size, year) and @has_lag_of(site, size, year)
+}
+
+pub spec fn Step.has_plow_of(self, site: Site, year: Int) -> Bool {
+  site.plowings.all(each => not each.years.has(year) or each.reach <= @plow_reach)
+    and (@plow_reach == 0
+      or site.plowings.any(each => each.years.has(year) and each.reach == @plow_reach))
+}
+
+pub spec fn Step.has_burrowers_of(self, site: Site, size: Str, year: Int) -> Bool {
+  at_work = site.burrowings.filter(
+    each => each.years.has(year) and (each.size is none or each.size == size)
+  )
+  identical(@burrowers, at_work.map(each => each.burrower))
+}
+
+pub spec fn Step.has_lag_of(self, site: Site, size: Str, year: Int) -> Bool {
+  @is_too_heavy != site.erosions.any(each => {
+    each.years.has(year) and each.thickness > 0 and not each.sizes_left.has(size)
+  })
+}
+
 pub fn steps(site: Site, size: Str) -> List<Step> {
   // The steps run without a gap through every event, and none starts or ends inside a step.
   claim every at in 1..result.size { result[at].years.start == result[at - 1].years.end }
@@ -38,17 +62,44 @@ pub fn steps(site: Site, size: Str) -> List<Step> {
 
   claim every step in result { site.is_steady(step.years) and step.years.length() <= 100 }
 
+  // Each has just the events of its own years.
+  claim every step in result { step.has_events_of(site, size, step.years.start) }
+
   turns = turning_years(site)
   var ground = Ground(site), all = List<Step>()
   for at in 1..turns.size {
     invariant if turns.size > 0 { covers(all, turns[0], turns[at - 1]) }
     invariant every step in all { site.is_steady(step.years) and step.years.length() <= 100 }
+    invariant every step in all { step.has_events_of(site, size, step.years.start) }
 
     stretch = Span { start: turns[at - 1], end: turns[at] }
-    all.append(steps_between(site, size, stretch, edit ground))
+    next = steps_between(site, size, stretch, edit ground)
+    prove site.is_steady(stretch)
+    prove every step in next { step.has_events_of(site, size, step.years.start) } by {
+      events_last(step, site, size, stretch, step.years.start)
+    }
+
+    all.append(next)
   }
 
   all
+}
+
+proof fn events_last(step: Step, site: Site, size: Str, stretch: Span, year: Int) {
+  require site.is_steady(stretch), stretch.has(year), step.has_events_of(site, size, stretch.start)
+  claim step.has_events_of(site, size, year)
+
+  prove every each in site.plowings { each.years.has(year) == each.years.has(stretch.start) } by {
+    prove site.turns_in(each.years.start) and site.turns_in(each.years.end)
+  }
+
+  prove every each in site.erosions { each.years.has(year) == each.years.has(stretch.start) } by {
+    prove site.turns_in(each.years.start) and site.turns_in(each.years.end)
+  }
+
+  prove every each in site.burrowings { each.years.has(year) == each.years.has(stretch.start) } by {
+    prove site.turns_in(each.years.start) and site.turns_in(each.years.end)
+  }
 }
 
 // Returns the years in which anything starts or ends, in order.
@@ -90,6 +141,7 @@ fn event_spans(site: Site) -> List<Span> {
 // Divides a stretch in which nothing starts or ends into steps of nearly equal length.
 fn steps_between(site: Site, size: Str, stretch: Span, edit ground: Ground) -> List<Step> {
   claim covers(result, stretch.start, stretch.end)
+  claim every step in result { step.has_events_of(site, size, stretch.start) }
   claim every step in result {
     stretch.start <= step.years.start
       and step.years.end <= stretch.end
@@ -117,6 +169,8 @@ fn steps_between(site: Site, size: Str, stretch: Span, edit ground: Ground) -> L
         and step.years.end <= stretch.end
         and step.years.length() <= 100
     }
+
+    invariant every step in all { step.has_events_of(site, size, stretch.start) }
 
     start = stretch.start + length * at / count
     end = stretch.start + length * (at + 1) / count
