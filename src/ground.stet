@@ -1,7 +1,8 @@
 // Works out when the ground moves. Its height is all deposit so far less all erosion, rounded up to
 // a millimeter. So it rises as a millimeter begins to build up, and falls once that's all gone.
 import big { Integer }
-import ./site { Site, Span }
+import ./height { Change, changes, gain, is_even, is_exact, soil }
+import ./site { Site, Span, Year }
 
 // How the ground moves during years in which soil builds up at one pace. They include a rise just
 // as they begin, and a fall just as they end.
@@ -51,36 +52,123 @@ pub type Ground {
   unfilled: Integer,  // What the soil lacks of the ground's height, which is under a millimeter.
 }
 
+// Whether this is the site's ground as the year begins.
+pub spec fn Ground.is_at(self, site: Site, year: Int) -> Bool {
+  unit = @millimeter.value()
+  all = changes(site)
+  is_exact(all, unit)
+    and lists_changes(@gain_changes, all, unit)
+    and @yearly_gain.value() == gain(all, unit, year - 1)
+    and 0 <= @unfilled.value() < unit
+    and soil(all, unit, year) + @unfilled.value() == height.at(site, year) * unit
+}
+
+spec fn listed(gain_changes: Map<Int, Integer>, year: Year) -> Int {
+  if gain_changes.get(year) is some(change) { change.value() } else { 0 }
+}
+
+spec fn lists_changes(gain_changes: Map<Int, Integer>, all: [Change], unit: Int) -> Bool {
+  every year: Year {
+    listed(gain_changes, year) == gain(all, unit, year) - gain(all, unit, year - 1)
+  }
+}
+
 // Returns the ground before any event.
 pub fn Ground.new(site: Site) -> Ground {
-  events = site.deposits.map(deposit => (deposit.years, Int(deposit.thickness)))
-    + site.erosions.map(erosion => (erosion.years, -erosion.thickness))
-
-  var millimeter = Integer.from_int(1)
-  for (years, _) in events {
-    length = Integer.from_int(years.length())
-    common = millimeter.magnitude.gcd(length.magnitude).to_integer()
-    millimeter = millimeter.mul(divide(length, common).quotient)
+  claim every year: Year {
+    if changes(site).all(change => year <= change.years.start) { result.is_at(site, year) }
   }
+
+  events = site.deposits.map(each => Change { years: each.years, thickness: each.thickness })
+    + site.erosions.map(each => Change { years: each.years, thickness: -each.thickness })
+
+  millimeter = common_multiple(events)
+  zero = Integer.from_int(0)
+  prove events == changes(site)
+  prove every year: Year {
+    if events.all(change => year <= change.years.start) {
+      gain(events, millimeter.value(), year - 1) == 0
+        and soil(events, millimeter.value(), year) == 0
+        and height.at(site, year) == 0
+    }
+  } by {
+    height.nothing_before(site, millimeter.value(), year)
+  }
+
+  Ground {
+    millimeter,
+    gain_changes: gain_changes(events, millimeter),
+    yearly_gain: zero,
+    unfilled: zero,
+  }
+}
+
+// Returns the least number that the length of every event divides.
+fn common_multiple(events: [Change]) -> Integer {
+  claim is_exact(events, result.value())
+
+  var multiple = Integer.from_int(1)
+  for at, event in events {
+    invariant is_exact(events[..at], multiple.value())
+
+    length = event.years.length()
+    division = divide(multiple, Integer.from_int(length))
+    rest = division.remainder.to_int() else panic("it's below the length")
+    common = length.gcd(rest)
+    factor = length / common
+    proof height.multiple_is_exact(events[..at], multiple.value(), factor)
+    prove rest * factor == rest / common * length
+    prove multiple.value() * factor == (division.quotient.value() * factor + rest / common) * length
+    multiple = multiple.mul_int(factor)
+  }
+
+  multiple
+}
+
+fn gain_changes(events: [Change], millimeter: Integer) -> Map<Int, Integer> {
+  proved require is_exact(events, millimeter.value())
+  claim lists_changes(result, events, millimeter.value())
 
   zero = Integer.from_int(0)
-  var gain_changes = Map<Int, Integer>()
-  for (years, thickness) in events {
-    gain = divide(millimeter.mul_int(thickness), Integer.from_int(years.length())).quotient
-    gain_changes[years.start] = gain_changes.get_or_insert(years.start, zero).add(gain)
-    gain_changes[years.end] = gain_changes.get_or_insert(years.end, zero).sub(gain)
+  var by_year = Map<Int, Integer>()
+  for at, event in events {
+    invariant lists_changes(by_year, events[..at], millimeter.value())
+
+    years = event.years
+    yearly = divide(millimeter, Integer.from_int(years.length())).quotient.mul_int(event.thickness)
+    prove yearly.value() == event.per_year(millimeter.value())
+    by_year[years.start] = by_year.get_or_insert(years.start, zero).add(yearly)
+    by_year[years.end] = by_year.get_or_insert(years.end, zero).sub(yearly)
   }
 
-  Ground { millimeter, gain_changes, yearly_gain: zero, unfilled: zero }
+  by_year
 }
 
 // Goes through the next years of the history. No deposit or erosion may start or end inside them.
 pub fn Ground.advance(edit self, years: Span) -> Shift {
+  claim every site: Site {
+    if (old self).is_at(site, years.start) and is_even(changes(site), years) {
+      @is_at(site, years.end)
+        and result.rise == height.at(site, years.end) - height.at(site, years.start)
+    }
+  }
+
   if @gain_changes.get(years.start) is some(change) { @yearly_gain = @yearly_gain.add(change) }
   is_building = @yearly_gain.sign() > 0
   starts_with_rise = is_building and @unfilled.is_zero()
   lost = divide(@unfilled.sub(@yearly_gain.mul_int(years.length())), @millimeter)
+  spec rise = -lost.quotient.value()
   @unfilled = lost.remainder
+  prove every site: Site {
+    if (old self).is_at(site, years.start) and is_even(changes(site), years) {
+      @is_at(site, years.end) and rise == height.at(site, years.end) - height.at(site, years.start)
+    }
+  } by {
+    prove @yearly_gain.value() == gain(changes(site), @millimeter.value(), years.start)
+    height.soil_builds_evenly(changes(site), @millimeter.value(), years)
+    height.in_any_unit(site, @millimeter.value(), years.end, height.at(site, years.start) + rise)
+  }
+
   Shift {
     duration: F64(years.length()),
     rise: lost.quotient.neg().to_int() else panic("the events' thicknesses add up to an Int"),

@@ -1,6 +1,7 @@
 // Cuts a site's history into the steps that a trial takes. Nothing here is left to chance.
 import ./ground { Ground, Shift }
-import ./site { Burrower, Site, Span }
+import ./height { changes, is_even }
+import ./site { Burrower, Site, Span, Year }
 import ./soil { Length }
 
 const century = 100
@@ -51,6 +52,24 @@ pub spec fn Step.has_lag_of(self, site: Site, size: Str, year: Int) -> Bool {
   })
 }
 
+// Whether the ground moves as its height says, over the step and between any two passes of the
+// plow.
+pub spec fn Step.has_ground_of(self, site: Site) -> Bool {
+  @shift.rise == height.at(site, @years.end) - height.at(site, @years.start)
+    and follow_ground(@between_passes, site, @years, @plow_reach > 0)
+}
+
+spec fn follow_ground(shifts: [Shift], site: Site, years: Span, is_yearly: Bool) -> Bool {
+  if not is_yearly {
+    return shifts.size == 1
+      and shifts[0].rise == height.at(site, years.end) - height.at(site, years.start)
+  }
+
+  shifts.size == years.end - years.start and every at in 0..shifts.size {
+    shifts[at].rise == height.at(site, years.start + at + 1) - height.at(site, years.start + at)
+  }
+}
+
 pub fn steps(site: Site, size: Str) -> List<Step> {
   // The steps run without a gap through every event, and none starts or ends inside a step.
   claim every at in 1..result.size { result[at].years.start == result[at - 1].years.end }
@@ -64,10 +83,17 @@ pub fn steps(site: Site, size: Str) -> List<Step> {
 
   // Each has just the events of its own years.
   claim every step in result { step.has_events_of(site, size, step.years.start) }
+  claim every step in result { step.has_ground_of(site) }
 
   turns = turning_years(site)
   var ground = Ground(site), all = List<Step>()
+  prove every change in changes(site) { site.turns_in(change.years.start) }
+  prove every year in turns { turns[0] <= year }
+  prove every change in changes(site) { turns[0] <= change.years.start }
+  prove if turns.size > 0 { ground.is_at(site, turns[0]) }
   for at in 1..turns.size {
+    invariant if turns.size > 0 { ground.is_at(site, turns[at - 1]) }
+    invariant every step in all { step.has_ground_of(site) }
     invariant if turns.size > 0 { covers(all, turns[0], turns[at - 1]) }
     invariant every step in all { site.is_steady(step.years) and step.years.length() <= 100 }
     invariant every step in all { step.has_events_of(site, size, step.years.start) }
@@ -103,7 +129,7 @@ proof fn events_last(step: Step, site: Site, size: Str, stretch: Span, year: Int
 }
 
 // Returns the years in which anything starts or ends, in order.
-fn turning_years(site: Site) -> List<Int> {
+fn turning_years(site: Site) -> List<Year> {
   claim every year: Int {
     if site.turns_in(year) { result.has(year) }
   }
@@ -112,7 +138,7 @@ fn turning_years(site: Site) -> List<Int> {
   claim result.size != 1
 
   spans = event_spans(site)
-  var years = Set<Int>()
+  var years = Set<Year>()
   for at, span in spans {
     invariant every done in spans[..at] { years.has(done.start) and years.has(done.end) }
 
@@ -140,6 +166,9 @@ fn event_spans(site: Site) -> List<Span> {
 
 // Divides a stretch in which nothing starts or ends into steps of nearly equal length.
 fn steps_between(site: Site, size: Str, stretch: Span, edit ground: Ground) -> List<Step> {
+  proved require site.is_steady(stretch), ground.is_at(site, stretch.start)
+  claim ground.is_at(site, stretch.end)
+  claim every step in result { step.has_ground_of(site) }
   claim covers(result, stretch.start, stretch.end)
   claim every step in result { step.has_events_of(site, size, stretch.start) }
   claim every step in result {
@@ -162,7 +191,10 @@ fn steps_between(site: Site, size: Str, stretch: Span, edit ground: Ground) -> L
   longest = if plow_reach > 0 { longest_plowed_step } else { century }
   count = length.ceil_div(longest)
   var all = List<Step>()
+  all.reserve(count)
   for at in 0..count {
+    invariant ground.is_at(site, stretch.start + length * at / count)
+    invariant every step in all { step.has_ground_of(site) }
     invariant covers(all, stretch.start, stretch.start + length * at / count)
     invariant every step in all {
       stretch.start <= step.years.start
@@ -175,8 +207,7 @@ fn steps_between(site: Site, size: Str, stretch: Span, edit ground: Ground) -> L
     start = stretch.start + length * at / count
     end = stretch.start + length * (at + 1) / count
     years = Span { start, end }
-    parts: List<Span> = if plow_reach > 0 { each_year(years) } else { [years] }
-    between_passes = parts.map(part => ground.advance(part))
+    between_passes = shifts(years, plow_reach > 0, edit ground, proof_only(site))
     all.push(Step {
       years,
       shift: Shift.joined(between_passes),
@@ -190,8 +221,32 @@ fn steps_between(site: Site, size: Str, stretch: Span, edit ground: Ground) -> L
   all
 }
 
-fn each_year(years: Span) -> List<Span> {
-  List.filled_by(years.length(), at => Span { start: years.start + at, end: years.start + at + 1 })
+// Moves the ground through some years, either all at once or one at a time.
+fn shifts(years: Span, is_yearly: Bool, edit ground: Ground, site: ProofOnly<Site>) -> List<Shift> {
+  proved require site.is_steady(years), ground.is_at(site, years.start)
+  claim ground.is_at(site, years.end) and follow_ground(result, site, years, is_yearly)
+  claim result.sum(shift => shift.rise) == height.at(site, years.end) - height.at(site, years.start)
+
+  prove every change in changes(site) {
+    site.turns_in(change.years.start) and site.turns_in(change.years.end)
+  }
+
+  prove is_even(changes(site), years)
+  if not is_yearly { return [ground.advance(years)] }
+  var all = List<Shift>()
+  all.reserve(years.length())
+  for year in years.start..years.end {
+    invariant ground.is_at(site, year) and all.size == year - years.start
+    invariant every at in 0..all.size {
+      all[at].rise == height.at(site, years.start + at + 1) - height.at(site, years.start + at)
+    }
+
+    invariant all.sum(shift => shift.rise) == height.at(site, year) - height.at(site, years.start)
+
+    all.push(ground.advance(Span { start: year, end: year + 1 }))
+  }
+
+  all
 }
 
 // Returns 0 if nobody plows that year.
