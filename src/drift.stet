@@ -15,6 +15,11 @@ type Object {
 // Drops an object at a random moment of its period, and returns where it is after these steps. That
 // is none if they end before it's dropped.
 pub fn follow(period: Span, steps: [Step], edit rng: Rng) -> Place? {
+  // The moment is drawn within a step, so a step that began earlier could drop the object too soon.
+  proved require steps.all(
+    step => step.years.end <= period.start or step.years.start >= period.start
+  )
+
   // No object exists before its period begins, and each one does by the time that it ends.
   claim if steps.all(step => step.years.end <= period.start) { result is none }
   claim if steps.any(step => step.years.end >= period.end) { result is not none }
@@ -24,19 +29,45 @@ pub fn follow(period: Span, steps: [Step], edit rng: Rng) -> Place? {
 
   year = rng.between(period.start, period.end - 1)
   first = try steps.find_where(step => year < step.years.end)
+  follow_from_drop(steps[first..], edit rng)
+}
+
+// Drops an object during the first of these steps, and returns where it is after the last.
+fn follow_from_drop(steps: [Step], edit rng: Rng) -> Place {
+  require steps.size > 0
+  claim if steps.all(step => spares(step)) { result != :eroded }
+
   var object = Object { place: :surface, exposure_left: draw_exposure(edit rng) }
 
   // It meets only the part of that step that's still to come, so the finds in a growing layer are
   // spread evenly through it. That's never the whole step, since a rise as it begins comes first.
-  years = (steps[first].shift.duration * (1.0 - rng.float())).nextafter(0.0)
-  object.undergo(steps[first], years, edit rng)
+  years = (steps[0].shift.duration * (1.0 - rng.float())).nextafter(0.0)
+  object.undergo(steps[0], years, edit rng)
 
-  for step in steps[first + 1..] {
+  for step in steps[1..] {
     if object.place == :eroded { break }
     object.undergo(step, step.shift.duration, edit rng)
   }
 
   object.place
+}
+
+// Nothing that happened before an object's period can move it. With the same luck, it ends up in
+// the same place whether or not the steps that began earlier are there at all.
+pub proof fn earlier_steps_are_ignored(period: Span, steps: [Step], earlier: Size, luck: Rng) {
+  require steps.all(step => step.years.end <= period.start or step.years.start >= period.start)
+  require earlier <= steps.size, steps[..earlier].all(step => step.years.start < period.start)
+  claim fate(period, steps, luck) == fate(period, steps[earlier..], luck)
+}
+
+// For claims, which can't make a call that edits its argument.
+fn fate(period: Span, steps: [Step], luck: Rng) -> Place? {
+  proved require steps.all(
+    step => step.years.end <= period.start or step.years.start >= period.start
+  )
+
+  var rng = copy luck
+  follow(period, steps, edit rng)
 }
 
 spec fn spares(step: Step) -> Bool {

@@ -70,20 +70,25 @@ spec fn follow_ground(shifts: [Shift], site: Site, years: Span, is_yearly: Bool)
   }
 }
 
-pub fn steps(site: Site, size: Str) -> List<Step> {
-  // The steps run without a gap through every event, and none starts or ends inside a step.
-  claim every at in 1..result.size { result[at].years.start == result[at - 1].years.end }
-  claim every year: Int {
+// Whether these steps are the site's whole history, as objects of this size meet it.
+pub spec fn is_history(steps: [Step], site: Site, size: Str) -> Bool {
+  has_no_gap = every at in 1..steps.size { steps[at].years.start == steps[at - 1].years.end }
+  has_every_event = every year: Int {
     if site.turns_in(year) {
-      result.size > 0 and result[0].years.start <= year <= result[result.size - 1].years.end
+      steps.size > 0 and steps[0].years.start <= year <= steps[steps.size - 1].years.end
     }
   }
 
-  claim every step in result { site.is_steady(step.years) and step.years.length() <= 100 }
+  has_no_gap and has_every_event and every step in steps {
+    site.is_steady(step.years)
+      and step.has_events_of(site, size, step.years.start)
+      and step.has_ground_of(site)
+  }
+}
 
-  // Each has just the events of its own years.
-  claim every step in result { step.has_events_of(site, size, step.years.start) }
-  claim every step in result { step.has_ground_of(site) }
+pub fn steps(site: Site, size: Str) -> List<Step> {
+  claim is_history(result, site, size)
+  claim every step in result { step.years.length() <= 100 }
 
   turns = turning_years(site)
   var ground = Ground(site), all = List<Step>()

@@ -2,7 +2,7 @@
 import parallel
 import random { Rng }
 import ./drift
-import ./site { Group, Interval, Site }
+import ./site { Group, Site }
 import ./tally { Tally }
 import ./timeline { Step }
 
@@ -14,29 +14,45 @@ pub data Trial { tallies: List<Tally> }
 pub fn run(site: Site, count: Size, seed: Int) -> List<Trial> uses nothing {
   claim result.size == count
 
+  // Every trial counts each object of each group, once.
+  claim every trial in result {
+    trial.tallies.size == site.groups.size and every at, group in site.groups {
+      trial.tallies[at].objects == dropped(group)
+        and trial.tallies[at].dug.size == site.intervals.size
+    }
+  }
+
   timelines = site.groups.map(group => timeline.steps(site, group.size))
   parallel.filled_by(count, number => {
     var rng = random.stream(seed, number), tallies = List<Tally>()
     for at, group in site.groups {
-      tallies.push(dig(group, timelines[at], site.intervals, edit rng))
+      invariant tallies.size == at and every done, tally in tallies {
+        tally.objects == dropped(site.groups[done]) and tally.dug.size == site.intervals.size
+      }
+
+      tallies.push(dig(site, group, timelines[at], edit rng))
     }
 
     Trial { tallies }
   })
 }
 
-fn dig(group: Group, steps: [Step], intervals: [Interval], edit rng: Rng) -> Tally {
-  // Each object that was dropped is counted, once.
-  claim result.objects == group.occupations.sum(occupation => occupation.objects)
+spec fn dropped(group: Group) -> Int { group.occupations.sum(occupation => occupation.objects) }
 
-  var tally = Tally(intervals.size)
+fn dig(site: Site, group: Group, steps: [Step], edit rng: Rng) -> Tally {
+  proved require any each in site.groups { identical(each, group) }
+  proved require timeline.is_history(steps, site, group.size)
+  claim result.objects == dropped(group) and result.dug.size == site.intervals.size
+
+  var tally = Tally(site.intervals.size)
   for at, occupation in group.occupations {
+    prove site.turns_in(occupation.years.start)
     for done in 0..occupation.objects {
       invariant tally.objects == group.occupations[..at].sum(each => each.objects) + done
 
       place = drift.follow(occupation.years, steps, edit rng)
         else panic("the steps run to the end of every occupation")
-      tally.add(place, intervals)
+      tally.add(place, site.intervals)
     }
   }
 
