@@ -4,12 +4,14 @@ import ./ground { Shift }
 import ./site { Burrower, Span }
 import ./soil { Place }
 import ./timeline { Step }
+import ./trail { Trail }
 
 type Object {
   place: Place,
   // Burrowers strike at random moments. Rate times time runs this down, and at 0 the object is
   // moved. It carries over between steps, so their length doesn't change how often that happens.
   exposure_left: F64,
+  trail: ProofOnly<Trail>,  // Through the latest step.
 }
 
 // Drops an object at a random moment of its period, and returns where it is after these steps. That
@@ -37,7 +39,11 @@ fn follow_from_drop(steps: [Step], edit rng: Rng) -> Place {
   require steps.size > 0
   claim if steps.all(step => spares(step)) { result != :eroded }
 
-  var object = Object { place: :surface, exposure_left: draw_exposure(edit rng) }
+  var object = Object {
+    place: :surface,
+    exposure_left: draw_exposure(edit rng),
+    trail: proof_only(Trail { start: :surface, moves: [] }),
+  }
 
   // It meets only the part of that step that's still to come, so the finds in a growing layer are
   // spread evenly through it. That's never the whole step, since a rise as it begins comes first.
@@ -85,18 +91,42 @@ fn Object.undergo(edit self, step: Step, years: F64, edit rng: Rng) {
     if min(before, before + rise) >= step.plow_reach { @place.depth() == before + rise }
   }
 
+  // Whatever burrows, the plow moves it only from within its depth to within it. Nothing else moves
+  // it but the step's burrowers and the ground, which makes each of its moves once.
+  claim @trail.start == old @place and @trail.leads_to(@place, step)
+  claim if years >= step.shift.duration
+      and @place != :eroded
+      and step.between_passes.sum(shift => shift.rise) == step.shift.rise {
+    @trail.rise() == step.shift.rise
+  }
+
+  @trail = proof_only(Trail { start: @place, moves: [] })
+
   // The plow passes at both ends of each year. It turns in a new object before the rain can take
   // it, and it cuts as deep as it ever does, whether the ground is rising or falling.
-  @place = soil.plow(@place, step.plow_reach, edit rng)
+  @plow(step, edit rng)
   if @can_skip_passes(step, years) { return @wander(step, step.shift, years, edit rng) }
 
+  is_whole = years >= step.shift.duration
   var years_after = step.shift.duration
-  for shift in step.between_passes {
+  for at, shift in step.between_passes {
+    invariant @trail.start == old @place and @trail.leads_to(@place, step)
+    invariant if is_whole and @place != :eroded {
+      @trail.rise() == step.between_passes[..at].sum(each => each.rise)
+    }
+
     years_after -= shift.duration
-    if years <= years_after { continue }
-    @wander(step, shift, min(years - years_after, shift.duration), edit rng)
-    @place = soil.plow(@place, step.plow_reach, edit rng)
+    part = if is_whole { shift.duration } else { min(years - years_after, shift.duration) }
+    if part <= 0.0 { continue }
+    @wander(step, shift, part, edit rng)
+    @plow(step, edit rng)
   }
+}
+
+inline fn Object.plow(edit self, step: Step, edit rng: Rng) {
+  spec from = @place
+  @place = soil.plow(@place, step.plow_reach, edit rng)
+  @trail = proof_only(@trail.then(:plow, from, @place))
 }
 
 // More passes change no odds if nothing happens between them, or if they can't reach the object.
@@ -117,10 +147,21 @@ inline fn Object.wander(edit self, step: Step, shift: Shift, years: F64, edit rn
   claim if old @place == :eroded { @place == :eroded }
   claim if old @place != :eroded and (shift.rise >= 0 or step.is_too_heavy) { @place != :eroded }
 
+  claim @trail.start == old @trail.start
+  claim if (old @trail).leads_to(old @place, step) { @trail.leads_to(@place, step) }
+  claim if @place != :eroded {
+    @trail.rise() == (old @trail).rise() + shift.rise_in(shift.moves_left(years))
+  }
+
   var years_left = years, moves_left = shift.moves_left(years)
   if step.burrowers.is_empty() { return @move_ground(shift, moves_left, step.is_too_heavy) }
 
   while @place.depth() is some(depth) {
+    invariant @trail.start == old @trail.start
+    invariant if (old @trail).leads_to(old @place, step) { @trail.leads_to(@place, step) }
+    invariant @trail.rise()
+      == (old @trail).rise() + shift.rise_in(shift.moves_left(years) - moves_left)
+
     rate = total_rate(step.burrowers, depth)
     steady = steady_moves(step.burrowers, shift, depth, moves_left)
     until = if steady < moves_left { shift.next_move(moves_left - steady) } else { 0.0 }
@@ -141,22 +182,29 @@ inline fn Object.wander(edit self, step: Step, shift: Shift, years: F64, edit rn
       @exposure_left = draw_exposure(edit rng)
       at = rng.weighted(step.burrowers.map(burrower => rate_at(burrower, depth)))
         else panic("some burrower's rate is above 0")
+      spec from = @place
       @place = soil.burrow(@place, step.burrowers[at].up, step.burrowers[at].down, edit rng)
+      @trail = proof_only(@trail.then(:burrower, from, @place))
     }
   }
 }
 
 fn Object.move_ground(edit self, shift: Shift, moves: Size, is_too_heavy: Bool) {
+  spec from = @place
   @place = if shift.rise >= 0 {
     soil.bury(@place, moves)
   } else {
     soil.erode(@place, moves, is_too_heavy)
   }
+
+  @trail = proof_only(@trail.then(:ground(shift.rise_in(moves)), from, @place))
 }
 
 // Returns how many of the ground's remaining moves it can make before one carries an object into or
 // out of a burrower's band.
 fn steady_moves(burrowers: [Burrower], shift: Shift, depth: Int, moves_left: Size) -> Size {
+  claim result <= moves_left
+
   if moves_left == 0 { return 0 }
   var steady = moves_left
   for burrower in burrowers {

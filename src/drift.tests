@@ -51,6 +51,21 @@ test "a plow reaches the upper part of a buried layer" {
   expect is_near(share(all, 200, 300), 0.5)
 }
 
+test "among burrowers, the plow still stops exactly at its depth" {
+  history = """
+    occupation 1 to 2 1 small pots
+    plowing 3 to 23 2 cm
+    burrowing 3 to 23 all 0 to 9 cm 20 per century up 0 cm down 0 cm
+    """
+  expect share(places("{history}\ndeposit 2 to 3 2 cm"), 20, 21) == 1.0
+  expect share(places("{history}\ndeposit 2 to 3 2 cm\ndeposit 3 to 23 0.7 cm"), 27, 28) == 1.0
+  expect share(places("{history}\ndeposit 2 to 3 2.7 cm\nerosion 3 to 23 0.7 cm"), 20, 21) == 1.0
+
+  turned = places("{history}\ndeposit 2 to 3 1.9 cm")
+  expect share(turned, 0, 20) == 1.0
+  expect is_near(share(turned, 0, 10), 0.5)
+}
+
 test "a rise as a year begins comes after that moment's plowing" {
   all = places("occupation 1 to 2 1 small pots\nplowing 2 to 4 0.2 cm\ndeposit 2 to 4 0.2 cm")
 

@@ -29,6 +29,11 @@ pub fn Shift.moves_after_start(self) -> Size {
 // Returns how long before the end the ground next moves, when this many moves are still to come.
 pub fn Shift.next_move(self, moves_left: Int) -> F64 { (F64(moves_left - 1) + @left_over) / @pace }
 
+// How far the ground rises in this many of the moves.
+pub spec fn Shift.rise_in(self, moves: Int) -> Int {
+  if @rise >= 0 { moves } else { -moves }
+}
+
 pub fn Shift.ends_with_fall(self) -> Bool { @rise < 0 and @left_over == 0.0 }
 
 // Joins shifts that follow one another at the same pace.

@@ -56,6 +56,7 @@ pub spec fn Step.has_lag_of(self, site: Site, size: Str, year: Int) -> Bool {
 // plow.
 pub spec fn Step.has_ground_of(self, site: Site) -> Bool {
   @shift.rise == height.at(site, @years.end) - height.at(site, @years.start)
+    and @shift.rise == @between_passes.sum(shift => shift.rise)
     and follow_ground(@between_passes, site, @years, @plow_reach > 0)
 }
 
