@@ -14,23 +14,38 @@ type Object {
   trail: ProofOnly<Trail>,  // Through the latest step.
 }
 
+// The moment of a drop is drawn within a step, so one that straddled the period's start or end
+// could drop an object outside it.
+pub spec fn can_drop_in(period: Span, steps: [Step]) -> Bool {
+  in_order = every at in 1..steps.size { steps[at].years.start == steps[at - 1].years.end }
+  in_order and every step in steps {
+    not (step.years.start < period.start < step.years.end)
+      and not (step.years.start < period.end < step.years.end)
+  }
+}
+
 // Drops an object at a random moment of its period, and returns where it is after these steps. That
 // is none if they end before it's dropped.
 pub fn follow(period: Span, steps: [Step], edit rng: Rng) -> Place? {
-  // The moment is drawn within a step, so a step that began earlier could drop the object too soon.
   proved require steps.all(
     step => step.years.end <= period.start or step.years.start >= period.start
   )
+
+  proved require every at in 1..steps.size { steps[at].years.start == steps[at - 1].years.end }
 
   // No object exists before its period begins, and each one does by the time that it ends.
   claim if steps.all(step => step.years.end <= period.start) { result is none }
   claim if steps.any(step => step.years.end >= period.end) { result is not none }
 
-  // Nothing is eroded away unless the ground falls, under an erosion that takes its size.
-  claim if steps.all(step => spares(step)) { result != some(Place.eroded) }
+  // Nothing is eroded away unless the ground falls once its period has begun, under an erosion that
+  // takes its size.
+  claim if steps.all(step => step.years.start < period.start or spares(step)) {
+    result != some(Place.eroded)
+  }
 
   year = rng.between(period.start, period.end - 1)
   first = try steps.find_where(step => year < step.years.end)
+  prove every at in first..steps.size { steps[at].years.start >= period.start }
   follow_from_drop(steps[first..], edit rng)
 }
 
@@ -61,7 +76,7 @@ fn follow_from_drop(steps: [Step], edit rng: Rng) -> Place {
 // Nothing that happened before an object's period can move it. With the same luck, it ends up in
 // the same place whether or not the steps that began earlier are there at all.
 pub proof fn earlier_steps_are_ignored(period: Span, steps: [Step], earlier: Size, luck: Rng) {
-  require steps.all(step => step.years.end <= period.start or step.years.start >= period.start)
+  require can_drop_in(period, steps)
   require earlier <= steps.size, steps[..earlier].all(step => step.years.start < period.start)
   claim fate(period, steps, luck) == fate(period, steps[earlier..], luck)
 }
@@ -72,11 +87,13 @@ fn fate(period: Span, steps: [Step], luck: Rng) -> Place? {
     step => step.years.end <= period.start or step.years.start >= period.start
   )
 
+  proved require every at in 1..steps.size { steps[at].years.start == steps[at - 1].years.end }
+
   var rng = copy luck
   follow(period, steps, edit rng)
 }
 
-spec fn spares(step: Step) -> Bool {
+pub spec fn spares(step: Step) -> Bool {
   step.is_too_heavy or (step.shift.rise >= 0 and step.between_passes.all(shift => shift.rise >= 0))
 }
 

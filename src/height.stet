@@ -160,3 +160,14 @@ pub proof fn nothing_before(site: Site, unit: Int, year: Int) {
 
   prove soil(changes(site), product_of_lengths(changes(site)), year) == 0
 }
+
+pub proof fn never_falls_between(site: Site, start: Int, end: Int) {
+  require start <= end, every year in start..end { deposit_keeps_up(site, year) }
+  claim at(site, end) >= at(site, start)
+  decreases end - start
+
+  if start < end {
+    never_falls_between(site, start, end - 1)
+    never_falls(site, end - 1)
+  }
+}

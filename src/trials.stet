@@ -2,7 +2,8 @@
 import parallel
 import random { Rng }
 import ./drift
-import ./site { Group, Site }
+import ./height
+import ./site { Group, Site, Year }
 import ./tally { Tally }
 import ./timeline { Step }
 
@@ -22,12 +23,23 @@ pub fn run(site: Site, count: Size, seed: Int) -> List<Trial> uses nothing {
     }
   }
 
+  // No object is eroded away if none is ever at risk.
+  claim every trial in result {
+    every at, group in site.groups {
+      if is_safe(group, site) { trial.tallies[at].eroded == 0 }
+    }
+  }
+
   timelines = site.groups.map(group => timeline.steps(site, group.size))
   parallel.filled_by(count, number => {
     var rng = random.stream(seed, number), tallies = List<Tally>()
     for at, group in site.groups {
       invariant tallies.size == at and every done, tally in tallies {
         tally.objects == dropped(site.groups[done]) and tally.dug.size == site.intervals.size
+      }
+
+      invariant every done, tally in tallies {
+        if is_safe(site.groups[done], site) { tally.eroded == 0 }
       }
 
       tallies.push(dig(site, group, timelines[at], edit rng))
@@ -39,16 +51,65 @@ pub fn run(site: Site, count: Size, seed: Int) -> List<Trial> uses nothing {
 
 spec fn dropped(group: Group) -> Int { group.occupations.sum(occupation => occupation.objects) }
 
+// Whether erosion can take an object of this size from the surface in this year.
+spec fn is_risky(year: Int, site: Site, size: Str) -> Bool {
+  not height.deposit_keeps_up(site, year) and site.erosions.any(erosion => {
+    erosion.years.has(year) and not erosion.sizes_left.has(size)
+  })
+}
+
+spec fn is_safe(group: Group, site: Site) -> Bool {
+  every occupation in group.occupations {
+    every year: Year {
+      if year >= occupation.years.start { not is_risky(year, site, group.size) }
+    }
+  }
+}
+
+// Nothing is eroded away in years when deposit keeps up with erosion, or when that leaves its size.
+pub proof fn safe_years_spare(step: Step, site: Site, size: Str) {
+  require site.is_steady(step.years),
+    step.has_lag_of(site, size, step.years.start),
+    step.has_ground_of(site)
+  require every year in step.years.start..step.years.end { not is_risky(year, site, size) }
+  claim drift.spares(step)
+
+  if not step.is_too_heavy {
+    prove every year in step.years.start..step.years.end {
+      height.deposit_keeps_up(site, year)
+    } by {
+      prove every each in site.erosions { site.turns_in(each.years.end) }
+      prove not is_risky(year, site, size)
+    }
+
+    height.never_falls_between(site, step.years.start, step.years.end)
+    prove every at in 0..step.between_passes.size { step.between_passes[at].rise >= 0 } by {
+      height.never_falls(site, step.years.start + at)
+    }
+  }
+}
+
 fn dig(site: Site, group: Group, steps: [Step], edit rng: Rng) -> Tally {
   proved require any each in site.groups { identical(each, group) }
   proved require timeline.is_history(steps, site, group.size)
   claim result.objects == dropped(group) and result.dug.size == site.intervals.size
+  claim if is_safe(group, site) { result.eroded == 0 }
 
   var tally = Tally(site.intervals.size)
   for at, occupation in group.occupations {
-    prove site.turns_in(occupation.years.start)
+    invariant if is_safe(group, site) { tally.eroded == 0 }
+
+    prove site.turns_in(occupation.years.start) and site.turns_in(occupation.years.end)
+    prove drift.can_drop_in(occupation.years, steps)
+    prove every step in steps {
+      if is_safe(group, site) and step.years.start >= occupation.years.start { drift.spares(step) }
+    } by {
+      safe_years_spare(step, site, group.size)
+    }
+
     for done in 0..occupation.objects {
       invariant tally.objects == group.occupations[..at].sum(each => each.objects) + done
+      invariant if is_safe(group, site) { tally.eroded == 0 }
 
       place = drift.follow(occupation.years, steps, edit rng)
         else panic("the steps run to the end of every occupation")
