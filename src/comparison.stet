@@ -11,6 +11,21 @@ pub data Entry {
   is_flagged: Bool,
 }
 
+// Whether the share of trials that put at least the cataloged count here is below the threshold.
+pub spec fn is_rare(
+  catalog: Catalog,
+  all_trials: [Trial],
+  group: Int,
+  interval: Int,
+  threshold: Threshold,
+) -> Bool {
+  found = catalog.counts.get(group)?.get(interval) else return false
+  hits = all_trials.count(
+    trial => trial.tallies.get(group)?.dug.get(interval) is some(dug) and dug >= found
+  )
+  hits * 1_000_000 < threshold.millionths * all_trials.size
+}
+
 pub fn entry(
   catalog: Catalog,
   all_trials: [Trial],
@@ -24,6 +39,7 @@ pub fn entry(
   spec found = catalog.counts[group][interval]
   spec hits = all_trials.count(trial => trial.tallies[group].dug[interval] >= found)
   claim result.is_flagged == (hits * 1_000_000 < threshold.millionths * all_trials.size)
+  claim result.is_flagged == is_rare(catalog, all_trials, group, interval, threshold)
   claim result.cataloged == found
   claim result.as_many.hits == hits and result.as_many.trials == all_trials.size
 

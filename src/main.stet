@@ -38,7 +38,7 @@ fn run(options: Options) -> Text {
   site = read_input(options.site, text => site_file.parse(text))
   found = read_input(options.catalog, text => catalog.parse(text, site))
   all_trials = trials.run(site, options.trials, options.seed)
-  report.write(site, found, all_trials, options.seed, options.threshold)
+  report.draft(site, found, all_trials, options.seed, options.threshold).text(site)
 }
 
 fn main() -> u8 {

@@ -2,32 +2,88 @@
 import printf
 import unicode
 import ./catalog { Catalog }
-import ./comparison { Entry }
+import ./comparison { Entry, is_rare }
 import ./layer { Position }
 import ./rarity { Frequency, Spread, Threshold }
-import ./site { Band, Group, Site }
+import ./site { Band, Group, Interval, Site }
 import ./tally { Tally }
 import ./timeline
 import ./trials { Trial }
 
-pub fn write(
+// The report's parts, in the order that they're printed.
+pub data Report { heading: Text, tables: List<Table>, oddities: List<Oddity>, cautions: List<Text> }
+
+// One group's counts. It has a row of headings, and then a row for each interval.
+pub data Table { caption: Text, rows: List<List<Text>> }
+
+// An entry that lies outside its own layer, or that's flagged.
+pub data Oddity { group: Int, interval: Int, position: Position, entry: Entry }
+
+pub fn draft(
   site: Site,
   catalog: Catalog,
   all_trials: [Trial],
   seed: Int,
   threshold: Threshold,
-) -> Text {
-  var report = "{counted(all_trials.size, "trial", "trials")} with seed {seed}. "
-  report += "An entry is flagged if under {threshold} of them put as many finds there.\n"
+) -> Report {
+  // An interval's row says FLAGGED exactly when its entry is rare.
+  claim result.tables.size == site.groups.size
+  claim every group, table in result.tables {
+    table.rows.size == 1 + site.intervals.size and every at in 0..site.intervals.size {
+      shows(
+        table.rows[1 + at],
+        site.intervals[at],
+        is_rare(catalog, all_trials, group, at, threshold),
+      )
+    }
+  }
 
-  var oddities = List<Oddity>(), cautions = List<Text>()
+  // The flagged oddities are just the rare entries.
+  claim every oddity in result.oddities {
+    oddity.entry.is_flagged
+      == is_rare(catalog, all_trials, oddity.group, oddity.interval, threshold)
+  }
+
+  claim every group in 0..site.groups.size {
+    every at in 0..site.intervals.size {
+      if is_rare(catalog, all_trials, group, at, threshold) { lists(result.oddities, group, at) }
+    }
+  }
+
+  var heading = "{counted(all_trials.size, "trial", "trials")} with seed {seed}. "
+  heading += "An entry is flagged if under {threshold} of them put as many finds there.\n"
+
+  var tables = List<Table>(), oddities = List<Oddity>(), cautions = List<Text>()
   for at, group in site.groups {
+    invariant tables.size == at
+    invariant every done, table in tables {
+      table.rows.size == 1 + site.intervals.size and every row in 0..site.intervals.size {
+        shows(
+          table.rows[1 + row],
+          site.intervals[row],
+          is_rare(catalog, all_trials, done, row, threshold),
+        )
+      }
+    }
+
+    invariant every oddity in oddities {
+      oddity.entry.is_flagged
+        == is_rare(catalog, all_trials, oddity.group, oddity.interval, threshold)
+    }
+
+    invariant every done in 0..at {
+      every row in 0..site.intervals.size {
+        if is_rare(catalog, all_trials, done, row, threshold) { lists(oddities, done, row) }
+      }
+    }
+
     entries = List.filled_by(site.intervals.size, interval => {
       comparison.entry(catalog, all_trials, at, interval, threshold)
     })
 
-    report += "\n{title(group)}\n{fates(all_trials, at)}\n{count_table(site, entries)}"
-    oddities.append(find_oddities(site, group, entries))
+    caption = "{title(group)}\n{fates(all_trials, at)}"
+    tables.push(Table { caption, rows: count_rows(site, entries) })
+    oddities.append(find_oddities(site, at, entries))
     if total_caution(group, catalog.counts[at].sum(), comparison.total_dug(all_trials, at))
         is some(caution) {
       cautions.push(caution)
@@ -46,10 +102,57 @@ pub fn write(
     cautions.push("A threshold of {threshold} needs at least {needed} trials to be reliable.")
   }
 
-  report += "\n{oddity_list(oddities)}"
-  if not cautions.is_empty() { report += "\nCautions\n" }
-  for caution in cautions { report += "- {caution}\n" }
-  report
+  // The rarest come first.
+  oddities.sort_by(oddity => oddity.entry.as_many.hits)
+  Report { heading, tables, oddities, cautions }
+}
+
+spec fn shows(row: [Text], interval: Interval, is_flagged: Bool) -> Bool {
+  row.size >= 5 and row[0] == interval.name and (row[row.size - 1] == "FLAGGED") == is_flagged
+}
+
+spec fn lists(oddities: [Oddity], group: Int, interval: Int) -> Bool {
+  any oddity in oddities { oddity.group == group and oddity.interval == interval }
+}
+
+pub fn Report.text(self, site: Site) -> Text {
+  // Every table and every oddity is printed, once.
+  claim result
+    == @heading
+      + @tables.flat_map(table => table.text().bytes)
+      + "\n{summary(@oddities)}"
+      + @oddities.flat_map(oddity => oddity.text(site).bytes)
+      + caution_list(@cautions)
+
+  tables = @tables.map(table => table.text()).join("")
+  oddities = @oddities.map(oddity => oddity.text(site)).join("")
+  prove tables.bytes == @tables.flat_map(table => table.text().bytes)
+  prove oddities.bytes == @oddities.flat_map(oddity => oddity.text(site).bytes)
+  "{@heading}{tables}\n{summary(@oddities)}{oddities}{caution_list(@cautions)}"
+}
+
+const alignments: List<unicode.Align> = [:left, :right, :right, :right, :right, :right]
+
+fn Table.text(self) -> Text {
+  claim result.ends_with(unicode.format_table(@rows, alignments))
+
+  "\n{@caption}\n{unicode.format_table(@rows, alignments)}"
+}
+
+fn Oddity.text(self, site: Site) -> Text {
+  claim result.starts_with("FLAGGED") == @entry.is_flagged
+
+  verdict = if @entry.is_flagged { "FLAGGED " } else { "ordinary" }
+  interval = printf.replace_control_chars(site.intervals[@interval].name)
+  finds = "{title(site.groups[@group])}: {@entry.cataloged} in {interval}, {describe(@position)}"
+  "{verdict}  {finds}\n"
+    + "          Mixing alone put at least that many there in {how_often(@entry.as_many)}.\n"
+}
+
+fn caution_list(cautions: [Text]) -> Text {
+  var list = if cautions.is_empty() { "" } else { "\nCautions\n" }
+  for caution in cautions { list += "- {caution}\n" }
+  list
 }
 
 // The number dropped is the user's guess, and a wrong one makes every entry look too rare or too
@@ -63,19 +166,34 @@ fn range(spread: Spread) -> Text {
   if spread.low == spread.high { "{spread.low}" } else { "{spread.low}-{spread.high}" }
 }
 
-data Oddity { finds: Text, entry: Entry }
+fn find_oddities(site: Site, group: Int, entries: [Entry]) -> List<Oddity> {
+  claim every oddity in result {
+    oddity.group == group
+      and 0 <= oddity.interval < entries.size
+      and identical(oddity.entry, entries[oddity.interval])
+  }
 
-// An oddity is an entry that lies outside its own layer, or that's flagged.
-fn find_oddities(site: Site, group: Group, entries: [Entry]) -> List<Oddity> {
-  steps = timeline.steps(site, group.size)
+  claim every at, entry in entries {
+    if entry.is_flagged and entry.cataloged > 0 { lists(result, group, at) }
+  }
+
+  steps = timeline.steps(site, site.groups[group].size)
   var oddities = List<Oddity>()
   for at, entry in entries {
+    invariant every oddity in oddities {
+      oddity.group == group
+        and 0 <= oddity.interval < at
+        and identical(oddity.entry, entries[oddity.interval])
+    }
+
+    invariant every done in 0..at {
+      if entries[done].is_flagged and entries[done].cataloged > 0 { lists(oddities, group, done) }
+    }
+
     if entry.cataloged == 0 { continue }
-    interval = site.intervals[at]
-    position = layer.position(interval.band, group, steps)
+    position = layer.position(site.intervals[at].band, site.groups[group], steps)
     if position == :inside and not entry.is_flagged { continue }
-    place = "{printf.replace_control_chars(interval.name)}, {describe(position)}"
-    oddities.push(Oddity { finds: "{title(group)}: {entry.cataloged} in {place}", entry })
+    oddities.push(Oddity { group, interval: at, position, entry })
   }
 
   oddities
@@ -89,21 +207,13 @@ table describe(position: Position) -> Str {
   :layers_eroded => "though its own layer was eroded away"
 }
 
-// The rarest come first.
-fn oddity_list(oddities: [Oddity]) -> Text {
+fn summary(oddities: [Oddity]) -> Text {
   if oddities.is_empty() {
     return "No find lies outside its own layer, and no entry is flagged.\n"
   }
 
   flagged = oddities.count(oddity => oddity.entry.is_flagged)
-  var list = "{counted(oddities.size, "oddity", "oddities")}, {flagged} flagged\n"
-  for oddity in oddities.sorted_by(each => each.entry.as_many.hits) {
-    verdict = if oddity.entry.is_flagged { "FLAGGED " } else { "ordinary" }
-    list += "{verdict}  {oddity.finds}\n"
-    list += "          Mixing alone put at least that many there in {how_often(oddity.entry.as_many)}.\n"
-  }
-
-  list
+  "{counted(oddities.size, "oddity", "oddities")}, {flagged} flagged\n"
 }
 
 fn how_often(frequency: Frequency) -> Text {
@@ -131,22 +241,28 @@ fn mean(all_trials: [Trial], group: Int, count: fn(Tally) -> Int) -> F64 {
   F64(all_trials.sum(trial => count(trial.tallies[group]))) / F64(all_trials.size)
 }
 
-fn count_table(site: Site, entries: [Entry]) -> Text {
-  var rows: List<List<Text>> = [["interval", "cm", "catalog", "mean", "95% range", "as many"]]
-  for at, entry in entries {
-    var row: List<Text> = [
-      site.intervals[at].name,
-      depths(site.intervals[at].band),
-      "{entry.cataloged}",
-      entry.simulated.mean.to_fixed(2),
-      range(entry.simulated),
-    ]
-    if entry.cataloged > 0 { row.push(entry.as_many.percent()) }
-    if entry.is_flagged { row.push("FLAGGED") }
-    rows.push(row)
-  }
+fn count_rows(site: Site, entries: [Entry]) -> List<List<Text>> {
+  claim result.size == 1 + entries.size
+  claim every at, entry in entries { shows(result[1 + at], site.intervals[at], entry.is_flagged) }
 
-  unicode.format_table(rows, [:left, :right, :right, :right, :right, :right])
+  var rows: List<List<Text>> = [["interval", "cm", "catalog", "mean", "95% range", "as many"]]
+  for at, entry in entries { rows.push(count_row(site.intervals[at], entry)) }
+  rows
+}
+
+fn count_row(interval: Interval, entry: Entry) -> List<Text> {
+  claim shows(result, interval, entry.is_flagged)
+
+  var row: List<Text> = [
+    interval.name,
+    depths(interval.band),
+    "{entry.cataloged}",
+    entry.simulated.mean.to_fixed(2),
+    range(entry.simulated),
+  ]
+  if entry.cataloged > 0 { row.push(entry.as_many.percent()) }
+  if entry.is_flagged { row.push("FLAGGED") }
+  row
 }
 
 fn depths(band: Band) -> Text { "{centimeters(band.top)}-{centimeters(band.bottom)}" }
