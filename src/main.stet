@@ -35,6 +35,22 @@ fn read_input<T: Owned>(file: cli.File, parse: fn(Str) -> T fails Problem) -> T 
 }
 
 fn run(options: Options) -> Text {
+  // The trials are the ones that were asked for, and they're judged by the user's threshold.
+  claim before report.draft(site, _, all_trials, seed, threshold) {
+    threshold == options.threshold
+      and seed == options.seed
+      and any trials.run(tried, count, tried_seed) returned made {
+        identical(tried, site)
+          and count == options.trials
+          and tried_seed == seed
+          and identical(made, all_trials)
+      }
+  }
+
+  claim if succeeds {
+    any report.draft(site, _, _, _, _) returned draft { result == draft.text(site) }
+  }
+
   site = read_input(options.site, text => site_file.parse(text))
   found = read_input(options.catalog, text => catalog.parse(text, site))
   all_trials = trials.run(site, options.trials, options.seed)
@@ -42,6 +58,19 @@ fn run(options: Options) -> Text {
 }
 
 fn main() -> u8 {
+  // Nothing but the seed is left to chance.
+  claim never uses Random
+  claim never uses Clock
+
+  // The report that's printed is the one for the command line's options.
+  claim before run(options) {
+    any cli.read<Options>(_, _, _, _, _) returned given { identical(given, options) }
+  }
+
+  claim every run(_) returned output {
+    if result == 0 { io.printed() == output.bytes }
+  }
+
   options = cli.read<Options>("drift") catch e { return cli.report(e) }
   output = run(options) catch e {
     return io.report(2, "drift: {system.unquoted_line(e.message)}")

@@ -11,8 +11,13 @@ type Keyword = deposit | erosion | plowing | burrowing | occupation | interval
 const every_size = "all"
 
 pub fn parse(text: Str) -> Site {
+  // No depth is in two intervals, so there's never a choice of where to bag a find.
+  claim if succeeds { are_apart(result.intervals) }
+
   var site = Site {}, sizes_named = List<(Int, Text)>()
   for index, line in text.trim_prefix("\u{feff}").lines() {
+    invariant are_apart(site.intervals)
+
     var phrase = Phrase(line)
     if phrase.is_done() { continue }
     sizes = read_line(edit site, edit phrase) catch mistake {
@@ -39,8 +44,18 @@ pub fn parse(text: Str) -> Site {
   site
 }
 
+spec fn are_apart(intervals: [Interval]) -> Bool {
+  every a, first in intervals {
+    every b, second in intervals {
+      a == b or first.band.bottom <= second.band.top or second.band.bottom <= first.band.top
+    }
+  }
+}
+
 // Adds a line to the site, and returns the sizes that it expects an occupation to have.
 fn read_line(edit site: Site, edit phrase: Phrase) -> List<Text> {
+  claim if are_apart(old site.intervals) { are_apart(site.intervals) }
+
   var sizes = List<Text>()
   match read_keyword(edit phrase) {
     :deposit => site.deposits.push(Deposit { years: phrase.span(), thickness: phrase.length() })
