@@ -67,6 +67,53 @@ test "the same sherd under a plow is flagged only by a threshold above its chanc
   })
 }
 
+type Interval = top | base
+type Kind = roman | glazed
+type Handful = Int where 0 <= it <= 4
+data Bag { interval: Interval, kind: Kind, count: Handful }
+
+// With 20 trials, each of these twentieths can tie with an entry.
+type Twentieths = Int where 1 <= it <= 20
+
+test "for any catalog, FLAGGED is printed for just the entries below the threshold" (
+  bags: List<Bag>,
+  threshold: Twentieths,
+  seed: u8,
+) with scenarios {
+  rows = bags.map(bag => "{bag.interval.name},{bag.kind.name} pots,small,{bag.count}")
+  all_trials = trials.run(site_file.parse(plowed_site), 20, seed)
+  with_tool(() => {
+    write_file("site", plowed_site)
+    write_file("finds", "interval,kind,size,count\n{rows.join("\n")}")
+    report = run_command("site finds --trials 20 --seed {seed} --threshold {threshold * 5}%").stdout
+    tables = report.split_text("\n\n").list()[1..]
+
+    var flags = 0
+    for group, kind in ["Roman", "Glazed"] {
+      expect tables[group].starts_with("{kind} pots, small\n")
+      for at, interval in ["Top", "Base"] {
+        found = bags.sum(bag => if Int(bag.kind) == group and Int(bag.interval) == at {
+          bag.count
+        } else {
+          0
+        })
+
+        hits = all_trials.count(trial => trial.tallies[group].dug[at] >= found)
+        is_rare = hits < threshold
+        if is_rare { flags += 1 }
+
+        cells = tables[group].lines()[3 + at].words().list()
+        expect cells[0] == interval and cells[2] == "{found}"
+        expect found == 0 or cells[5] == "{hits * 5}%"
+        expect cells.has("FLAGGED") == is_rare
+        expect report.contains("\nFLAGGED   {kind} pots, small: {found} in {interval}, ") == is_rare
+      }
+    }
+
+    expect report.count("FLAGGED") == 2 * flags
+  })
+}
+
 test "finds in their own layer are an oddity only if there are too many" with scenarios {
   with_tool(() => {
     write_file("finds", "interval,kind,size,count\nBase,Roman pots,small,8")

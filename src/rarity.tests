@@ -8,6 +8,12 @@ test "a threshold is a percentage in range" {
   expect Threshold.read(each("0.05", "5", "0%", "-1%", "100.1%", "0.00001%", "%", "")) is none
 }
 
+test "a threshold is read to its last decimal, and printed as it was read" (threshold: Threshold) {
+  typed = "{threshold.millionths / 10_000}.{(threshold.millionths % 10_000).zero_pad(4)}%"
+  expect Threshold.read(typed) == threshold
+  expect Threshold.read("{threshold}") == threshold
+}
+
 test "a tie with the threshold isn't below it" {
   expect not Frequency { hits: 5, trials: 100 }.is_below(five_percent)
   expect Frequency { hits: 5, trials: 101 }.is_below(five_percent)
