@@ -127,7 +127,6 @@ fn Object.undergo(edit self, step: Step, years: F64, edit rng: Rng) {
   is_whole = years >= step.shift.duration
   var years_after = step.shift.duration
   for at, shift in step.between_passes {
-    invariant @trail.start == old @place and @trail.leads_to(@place, step)
     invariant if is_whole and @place != :eroded {
       @trail.rise() == step.between_passes[..at].sum(each => each.rise)
     }

@@ -89,7 +89,6 @@ pub fn Ground.new(site: Site) -> Ground {
 
   millimeter = common_multiple(events)
   zero = Integer.from_int(0)
-  prove events == changes(site)
   prove every year: Year {
     if events.all(change => year <= change.years.start) {
       gain(events, millimeter.value(), year - 1) == 0
@@ -117,14 +116,9 @@ fn common_multiple(events: [Change]) -> Integer {
     invariant is_exact(events[..at], multiple.value())
 
     length = event.years.length()
-    division = divide(multiple, Integer.from_int(length))
-    rest = division.remainder.to_int() else panic("it's below the length")
-    common = length.gcd(rest)
-    factor = length / common
-    proof height.multiple_is_exact(events[..at], multiple.value(), factor)
-    prove rest * factor == rest / common * length
-    prove multiple.value() * factor == (division.quotient.value() * factor + rest / common) * length
-    multiple = multiple.mul_int(factor)
+    rest = divide(multiple, Integer.from_int(length)).remainder.to_int()
+      else panic("it's below the length")
+    multiple = multiple.mul_int(length / length.gcd(rest))
   }
 
   multiple

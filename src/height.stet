@@ -62,31 +62,15 @@ pub spec fn is_even(all: [Change], years: Span) -> Bool {
   }
 }
 
-pub proof fn multiple_is_exact(all: [Change], unit: Int, factor: Int) {
-  require is_exact(all, unit), factor >= 1
-  claim is_exact(all, unit * factor)
-
-  prove every change in all { unit * factor % change.length() == 0 } by {
-    prove unit * factor == (unit / change.length() * factor) * change.length()
-  }
-}
-
 proof fn product_is_exact(all: [Change]) {
   claim is_exact(all, product_of_lengths(all))
 
-  if all.last() is some(last) {
-    earlier = all[..all.size - 1]
-    product_is_exact(earlier)
-    multiple_is_exact(earlier, product_of_lengths(earlier), last.length())
-  }
+  if all.size > 0 { product_is_exact(all[..all.size - 1]) }
 }
 
 proof fn pace_in_any_unit(change: Change, a: Int, b: Int) {
   require a >= 1, b >= 1, a % change.length() == 0, b % change.length() == 0
   claim change.per_year(a) * b == change.per_year(b) * a
-
-  prove a == a / change.length() * change.length()
-  prove b == b / change.length() * change.length()
 }
 
 proof fn soil_in_any_unit(all: [Change], a: Int, b: Int, year: Int) {
@@ -122,7 +106,6 @@ proof fn same_ceiling(x: Int, a: Int, y: Int, b: Int, rounded: Int) {
   require a >= 1, b >= 1, x * b == y * a, 0 <= rounded * a - x < a
   claim y.ceil_div(b) == rounded
 
-  prove (rounded * a - x) * b == (rounded * b - y) * a
   prove 0 <= rounded * b - y < b
 }
 

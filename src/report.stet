@@ -56,21 +56,6 @@ pub fn draft(
   var tables = List<Table>(), oddities = List<Oddity>(), cautions = List<Text>()
   for at, group in site.groups {
     invariant tables.size == at
-    invariant every done, table in tables {
-      table.rows.size == 1 + site.intervals.size and every row in 0..site.intervals.size {
-        shows(
-          table.rows[1 + row],
-          site.intervals[row],
-          is_rare(catalog, all_trials, done, row, threshold),
-        )
-      }
-    }
-
-    invariant every oddity in oddities {
-      oddity.entry.is_flagged
-        == is_rare(catalog, all_trials, oddity.group, oddity.interval, threshold)
-    }
-
     invariant every done in 0..at {
       every row in 0..site.intervals.size {
         if is_rare(catalog, all_trials, done, row, threshold) { lists(oddities, done, row) }

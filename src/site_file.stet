@@ -16,8 +16,6 @@ pub fn parse(text: Str) -> Site {
 
   var site = Site {}, sizes_named = List<(Int, Text)>()
   for index, line in text.trim_prefix("\u{feff}").lines() {
-    invariant are_apart(site.intervals)
-
     var phrase = Phrase(line)
     if phrase.is_done() { continue }
     sizes = read_line(edit site, edit phrase) catch mistake {

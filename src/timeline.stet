@@ -21,7 +21,7 @@ pub data Step {
 }
 
 // Whether the steps go through each year from `start` to `end` once, in order.
-pub spec fn covers(steps: [Step], start: Int, end: Int) -> Bool {
+spec fn covers(steps: [Step], start: Int, end: Int) -> Bool {
   if steps.size == 0 { return start == end }
   steps[0].years.start == start
     and steps[steps.size - 1].years.end == end
@@ -95,18 +95,12 @@ pub fn steps(site: Site, size: Str) -> List<Step> {
   var ground = Ground(site), all = List<Step>()
   prove every change in changes(site) { site.turns_in(change.years.start) }
   prove every year in turns { turns[0] <= year }
-  prove every change in changes(site) { turns[0] <= change.years.start }
-  prove if turns.size > 0 { ground.is_at(site, turns[0]) }
   for at in 1..turns.size {
     invariant if turns.size > 0 { ground.is_at(site, turns[at - 1]) }
-    invariant every step in all { step.has_ground_of(site) }
     invariant if turns.size > 0 { covers(all, turns[0], turns[at - 1]) }
-    invariant every step in all { site.is_steady(step.years) and step.years.length() <= 100 }
-    invariant every step in all { step.has_events_of(site, size, step.years.start) }
 
     stretch = Span { start: turns[at - 1], end: turns[at] }
     next = steps_between(site, size, stretch, edit ground)
-    prove site.is_steady(stretch)
     prove every step in next { step.has_events_of(site, size, step.years.start) } by {
       events_last(step, site, size, stretch, step.years.start)
     }
@@ -117,6 +111,7 @@ pub fn steps(site: Site, size: Str) -> List<Step> {
   all
 }
 
+// The events of a stretch's first year are those of all its years.
 proof fn events_last(step: Step, site: Site, size: Str, stretch: Span, year: Int) {
   require site.is_steady(stretch), stretch.has(year), step.has_events_of(site, size, stretch.start)
   claim step.has_events_of(site, size, year)

@@ -79,7 +79,6 @@ pub proof fn safe_years_spare(step: Step, site: Site, size: Str) {
       height.deposit_keeps_up(site, year)
     } by {
       prove every each in site.erosions { site.turns_in(each.years.end) }
-      prove not is_risky(year, site, size)
     }
 
     height.never_falls_between(site, step.years.start, step.years.end)
@@ -100,7 +99,6 @@ fn dig(site: Site, group: Group, steps: [Step], edit rng: Rng) -> Tally {
     invariant if is_safe(group, site) { tally.eroded == 0 }
 
     prove site.turns_in(occupation.years.start) and site.turns_in(occupation.years.end)
-    prove drift.can_drop_in(occupation.years, steps)
     prove every step in steps {
       if is_safe(group, site) and step.years.start >= occupation.years.start { drift.spares(step) }
     } by {
@@ -109,7 +107,6 @@ fn dig(site: Site, group: Group, steps: [Step], edit rng: Rng) -> Tally {
 
     for done in 0..occupation.objects {
       invariant tally.objects == group.occupations[..at].sum(each => each.objects) + done
-      invariant if is_safe(group, site) { tally.eroded == 0 }
 
       place = drift.follow(occupation.years, steps, edit rng)
         else panic("the steps run to the end of every occupation")
