@@ -27,11 +27,7 @@ pub spec fn can_drop_in(period: Span, steps: [Step]) -> Bool {
 // Drops an object at a random moment of its period, and returns where it is after these steps. That
 // is none if they end before it's dropped.
 pub fn follow(period: Span, steps: [Step], edit rng: Rng) -> Place? {
-  proved require steps.all(
-    step => step.years.end <= period.start or step.years.start >= period.start
-  )
-
-  proved require every at in 1..steps.size { steps[at].years.start == steps[at - 1].years.end }
+  proved require can_drop_in(period, steps)
 
   // No object exists before its period begins, and each one does by the time that it ends.
   claim if steps.all(step => step.years.end <= period.start) { result is none }
@@ -83,11 +79,7 @@ pub proof fn earlier_steps_are_ignored(period: Span, steps: [Step], earlier: Siz
 
 // For claims, which can't make a call that edits its argument.
 fn fate(period: Span, steps: [Step], luck: Rng) -> Place? {
-  proved require steps.all(
-    step => step.years.end <= period.start or step.years.start >= period.start
-  )
-
-  proved require every at in 1..steps.size { steps[at].years.start == steps[at - 1].years.end }
+  proved require can_drop_in(period, steps)
 
   var rng = copy luck
   follow(period, steps, edit rng)

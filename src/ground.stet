@@ -12,10 +12,12 @@ pub data Shift {
   pace: F64,       // Millimeters a year, whichever way.
   left_over: F64,  // How much of a millimeter builds up or erodes after the last move.
   starts_with_rise: Bool,
-} where duration > 0.0 and (rise > 0 or not starts_with_rise)
+} where duration > 0.0 and -(1 << 56) <= rise <= 1 << 56 and (rise > 0 or not starts_with_rise)
 
 // Returns how many of the moves are still to come, this long before the end.
 pub fn Shift.moves_left(self, years_left: F64) -> Size {
+  claim result <= @rise.abs() and if years_left >= @duration { result == @rise.abs() }
+
   if years_left >= @duration { return @rise.abs() }
 
   // The limits only correct a float's rounding.

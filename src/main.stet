@@ -47,6 +47,7 @@ fn run(options: Options) -> Text {
       }
   }
 
+  claim before report.draft(site, found, _, _, _) { catalog.parse(_, site) returned found }
   claim if succeeds {
     any report.draft(site, _, _, _, _) returned draft { result == draft.text(site) }
   }
@@ -67,6 +68,7 @@ fn main() -> u8 {
     any cli.read<Options>(_, _, _, _, _) returned given { identical(given, options) }
   }
 
+  claim if result == 0 { run returned _ or cli.read<Options> failed }
   claim every run(_) returned output {
     if result == 0 { io.printed() == output.bytes }
   }

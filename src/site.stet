@@ -10,9 +10,18 @@ pub type Rate = F64 where 0.0 <= it <= 1_000_000.0  // Moves per object per cent
 // From the beginning of `start` to the beginning of `end`.
 pub data Span { start: Year, end: Year } where start < end
 
-pub fn Span.has(self, year: Int) -> Bool { @start <= year < @end }
+pub fn Span.has(self, year: Int) -> Bool {
+  // A span stops as its second year begins.
+  claim result == (year >= @start and year <= @end - 1)
 
-pub fn Span.length(self) -> Int { @end - @start }
+  @start <= year < @end
+}
+
+pub fn Span.length(self) -> Int {
+  claim @start + result == @end
+
+  @end - @start
+}
 
 pub spec fn Span.starts_or_ends_in(self, year: Int) -> Bool { year == @start or year == @end }
 

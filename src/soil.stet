@@ -9,6 +9,9 @@ pub type Place = surface | buried(Depth) | eroded
 
 // Returns 0 for the surface, and none for an object that has left the column.
 pub fn Place.depth(self) -> Int? {
+  claim (result is none) == (self == :eroded) and (result == 0) == (self == :surface)
+  claim if self is :buried(depth) { result == depth }
+
   match self {
     :surface => 0
     :buried(depth) => depth
