@@ -76,25 +76,52 @@ be in the site file, though their case and spacing can differ.
 
 ## What's proved, and what's only tested
 
-Proved, for every call that returns:
+These are proved, for every call that returns. Under each is where its proof stops.
 
-- Digging a trial counts each dropped object once, as buried, on the surface or eroded away. An
-  object is bagged at most once, and only with an interval that holds its depth.
-- An object doesn't exist after steps that all end by the start of its period, and does exist once
-  they reach its end.
-- The plow moves only objects within its depth, and leaves them within it. Where nothing burrows, an
-  object that stays below the plow keeps its place in the soil.
-- An object is eroded away only if the ground falls in some step, and that step doesn't leave its
-  size behind.
-- An entry is flagged exactly when the share of trials with at least its count is below the
-  threshold. One with no finds, or that every trial matches, is never flagged.
+- **No object is lost.** Every trial counts each dropped object once, as buried, on the surface or
+  eroded away. An object is bagged at most once, only with an interval that holds its depth, and
+  always if there is one. A site file that's accepted has no overlapping intervals.
+  - That the depth that's bagged is the one that the object reached is only tested.
+- **The steps are the site's history.** They run without a gap through every event, and no event
+  starts or ends inside one. Each has the deepest plow of its years, the burrowers for a size, and
+  whether erosion leaves that size. Each kind is run through the steps for its own size.
+  - That an object meets each step after its drop, once and in order, is only tested.
+- **The ground follows its rule.** Over each step, and each plowed year, it moves by just the change
+  in all deposit less all erosion, rounded up.
+  - The moments of its moves within those years are only tested.
+- **No object exists before its period begins,** and nothing that happened before then can move it.
+  With the same random numbers, it ends up in the same place if the earlier steps are left out.
+  - The moment of the drop within the period, and that the object misses what came before that
+    moment, are only tested.
+- **The plow moves only objects within its depth,** and leaves them within it, whatever burrows.
+  Nothing else moves an object in a step but the ground, and a burrower by at most its `up` or
+  `down`. Where nothing burrows, an object that stays below the plow keeps its place in the soil.
+  - That the plow spreads objects evenly, and that burrowers keep to their depths and rates, are
+    only tested.
+- **Nothing is eroded away in a step when deposit keeps up with erosion,** or when the erosion
+  leaves its size. If that holds from a kind's first occupation on, no trial loses any of it.
+  - How many are eroded away in other years is only tested.
+- **An entry is flagged exactly when** the share of trials with at least its count is below the
+  threshold. One with no finds, or that every trial matches, is never flagged. Just the flagged
+  entries have a table row that ends in FLAGGED, and an oddity that starts with it. A run that
+  succeeds prints every table and oddity, for the threshold, trials and seed of its options.
+  - The names and numbers beside a flag, the order of the oddities, the cautions and reading the
+    threshold's digits are only tested. A library lines the rows up.
+- **Only the seed is left to chance.** The program uses no clock, and no other random numbers.
+  - That a seed repeats on any number of cores is tested too, since the proof takes that as given.
 
-Only tested: reading the two files, cutting the history into steps with the right events in each,
-working out when the ground moves (and so that it never falls while deposit keeps up with erosion),
-the odds of where an object ends up (against answers worked by hand, and a year-by-year model on
-generated histories, with lines that do nothing), that an unmixed find lies within the deposit that
-it was dropped in, finding a find's own layer (and so that an interval that only touches it doesn't
-count), the printed report, and that a seed repeats on any number of cores.
+Only tested:
+
+- Reading the two files.
+- The odds of where an object ends up. They're within 1% of answers worked by hand. On small
+  generated histories, the share in every range of depths is within 0.5% of a year-by-year model's,
+  with and without lines that do nothing.
+- That an unmixed find lies within the deposit that it was dropped in.
+- Finding a find's own layer, and so that an interval that only touches it doesn't count.
+
+Checked as it runs: indexes, sums and ranges that the compiler couldn't prove safe, and that every
+object has been dropped by the time of the dig. If one of those failed, the program would stop with
+no report.
 
 Time grows with objects, trials and the length of the history, above all its plowed years. On four
 cores the example takes under a second, and with 150,000 trials about 50 seconds and 60 MB.
