@@ -14,6 +14,12 @@ test "bags from the same interval are added up, however they're typed" {
   expect counts("{header}B,Roman pots,small,3\n b , roman  POTS ,Small, 4 ")[0] == [0, 7, 0, 0]
 }
 
+test "every kind of space is read the same way" {
+  space = each(" ", "\t", "\u{a0}", "\u{2009}", "\u{202f}", "\u{3000}")
+  text = "interval , kind,size,count \n B ,Roman pots, small , 3 \n , , , \n"
+  expect counts(text.replace(" ", space))[0] == [0, 3, 0, 0]
+}
+
 test "a spreadsheet's export may have other columns, semicolons and empty rows" {
   text = "\u{feff}Bag;Count;Size;Kind;Interval\r\n\"7; wet\";2;small;Roman pots;A\r\n;;;;\r\n"
   expect counts(text)[0] == [2, 0, 0, 0]

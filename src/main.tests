@@ -417,6 +417,23 @@ test "a layer that's thinned as it builds up keeps its finds, under the plow" wi
   expect_report(site, "Layer,pottery,small,59\nNatural,pottery,small,1", expected)
 }
 
+test "a no-break space in a kind's name doesn't make it another kind" with scenarios {
+  site = """
+    occupation 1 to 51 8 small Roman pots
+    occupation 51 to 101 20 small Roman\u{a0}pots
+    interval 0 to 10 cm A
+    """
+  expected = """
+    Roman pots, small
+    28 dropped. On average 0.0 buried, 28.0 on the surface, 0.0 eroded away. The dig misses 0.0.
+    interval    cm  catalog   mean  95% range  as many
+    A         0-10       28  28.00         28     100%
+
+    No find lies outside its own layer, and no entry is flagged.
+    """
+  expect_report(site, "A,Roman pots,small,28", expected)
+}
+
 test "a seed repeats its report" with scenarios {
   with_tool(() => {
     write_file("site", plowed_site)

@@ -45,6 +45,11 @@ test "a file from Windows is read the same way" {
   expect parse("\u{feff}" + sample.replace("\n", "\r\n")) == parse(sample)
 }
 
+test "every kind of space is read the same way" {
+  space = each("\t", "\u{a0}", "\u{2009}", "\u{202f}", "\u{3000}")
+  expect parse(sample.replace(" ", space)) == parse(sample)
+}
+
 // Returns what's said of a line that's added to the sample.
 fn complaint(line: Str) -> Text {
   _ = parse("{sample}\n{line}") catch problem {
