@@ -43,6 +43,7 @@ None.
 - A catalog row with an unknown interval, kind or size is refused, and so is a burrowing or erosion
   line with a size that no occupation has.
 - A # starts a comment only at the start of a line or as a word by itself, so `Spit #3` is a name.
+- A no-break space, or any other of Unicode's spaces, is read as an ordinary one in both files.
 - Percentages are rounded down to four decimals.
 - To keep sums from overflowing, years go up to ten million either way, lengths to a kilometer,
   rates to a million, and counts to a billion.

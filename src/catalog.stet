@@ -1,5 +1,6 @@
 // Reads the catalog, a CSV file that says how many finds of each kind and size an interval held.
 import csv
+import unicode
 import ./site { Count, Site }
 import ./site_file { Problem }
 
@@ -21,7 +22,7 @@ pub fn parse(text: Str, site: Site) -> Catalog {
 
 fn read_rows(text: Str, site: Site) -> Catalog {
   var reader = csv.named_reader(text, csv.guess_separator(text))
-  reader.rename_columns(name => name.trim().lower_ascii())
+  reader.rename_columns(name => unicode.trim(name).lower_ascii())
   for column in csv.column_names<Row>() {
     if not reader.names.has(column) {
       fail Problem { line: none, message: "there's no column called \"{column}\"" }
@@ -30,7 +31,7 @@ fn read_rows(text: Str, site: Site) -> Catalog {
 
   var counts = List.filled(site.groups.size, List.filled(site.intervals.size, 0))
   while reader.next() {
-    if reader.row.all(cell => cell.is_blank()) { continue }
+    if reader.row.all(cell => unicode.trim(cell).is_empty()) { continue }
     row = reader.decode<Row>(csv.RecordOptions { trim_cells: true })
 
     // A name that the site lacks is refused. No trial could produce it, so a slip of the pen would
@@ -51,4 +52,4 @@ fn read_rows(text: Str, site: Site) -> Catalog {
   Catalog { counts }
 }
 
-fn parse_count(text: Str) -> Count? { Count.of(try text.to_int()) }
+fn parse_count(text: Str) -> Count? { Count.of(try unicode.trim(text).to_int()) }

@@ -1,4 +1,5 @@
 // Reads the words of one line of a site file, from left to right.
+import unicode
 import ./site { Band, Count, Rate, Span, Year }
 import ./soil { Length }
 
@@ -11,7 +12,7 @@ type Centimeters = Decimal(1)
 // A comment starts at a # that begins the line or stands alone, so "Spit #3" can be a name.
 pub fn Phrase.new(line: Str) -> Phrase {
   var words = List<Text>()
-  for word in line.words() {
+  for word in unicode.words(line) {
     if word == "#" or (words.is_empty() and word.starts_with("#")) { break }
     words.push(word)
   }

@@ -72,7 +72,7 @@ pub spec fn Site.is_steady(self, years: Span) -> Bool {
 
 // Names match whatever their case and spacing, since they're typed once for each bag.
 fn is_same_name(a: Str, b: Str) -> Bool {
-  unicode.name_key(a).words().list() == unicode.name_key(b).words().list()
+  unicode.words(unicode.name_key(a)) == unicode.words(unicode.name_key(b))
 }
 
 pub fn Site.find_group(self, kind: Str, size: Str) -> Int? {
