@@ -362,6 +362,29 @@ test "the interval under a layer isn't its own, though worms fill it" with scena
   expect_report(site, "B,pottery,small,10", expected)
 }
 
+test "an occupation that drops nothing doesn't hide an oddity" with scenarios {
+  site = """
+    occupation 900 to 1000 0 small pottery
+    occupation 1000 to 1100 10 small pottery
+    deposit 900 to 1100 20 cm
+    burrowing 1100 to 1600 small 0 to 10 cm 50 per century up 0 cm down 5 cm
+    interval 0 to 10 cm A
+    interval 10 to 20 cm B
+    """
+  expected = """
+    pottery, small
+    10 dropped. On average 10.0 buried, 0.0 on the surface, 0.0 eroded away. The dig misses 0.0.
+    interval     cm  catalog   mean  95% range  as many
+    A          0-10        0   0.00          0
+    B         10-20       10  10.00         10     100%
+
+    1 oddity, 0 flagged
+    ordinary  pottery, small: 10 in B, below its own layer
+              Mixing alone put at least that many there in 2,000 of 2,000 trials (100%).
+    """
+  expect_report(site, "B,pottery,small,10", expected)
+}
+
 test "a layer of one millimeter holds its own finds, and covers earlier ones" with scenarios {
   site = """
     occupation 900 to 1000 5 small flint
