@@ -1,7 +1,7 @@
 import random
 import ./drift
 import ./model { modeled_odds }
-import ./samples { Event, FineEvent, Tempo, fine_site, generated_site, site_of }
+import ./samples { Event, Few, FineEvent, Tempo, fine_site, generated_site, site_of }
 import ./site { Occupation, Site }
 import ./site_file
 import ./timeline
@@ -75,6 +75,55 @@ test "a layer spans just the depths of the model's unmixed finds" (
   odds = modeled_odds(site)
   expect layer?.shallowest == odds.find_where(each => each > 0.0)
   expect layer?.deepest == odds.find_last_where(each => each > 0.0)
+}
+
+type Handful = Int where 0 <= it <= 2
+data Drop { start: Few, length: Few, objects: Handful }
+
+fn Drop.occupation(self, tempo: Tempo) -> Occupation {
+  start = 1 + @start * tempo.years
+  Occupation { years: Span { start, end: start + (1 + @length) * tempo.years }, objects: @objects }
+}
+
+// Returns each depth at which the model expects any of the group's objects.
+fn modeled_depths(group: Group, site: Site) -> List<Int> {
+  var depths = List<Int>()
+  for occupation in group.occupations {
+    alone = Site { ..site, groups: [Group { ..group, occupations: [occupation] }] }
+    for depth, odds in modeled_odds(alone) {
+      if odds * F64(occupation.objects) > 0.0 { depths.push(depth) }
+    }
+  }
+
+  depths
+}
+
+test "for any occupations, an interval's position goes by where their unmixed finds lie" (
+  events: List<FineEvent>,
+  drops: List<Drop>,
+  tempo: Tempo,
+) {
+  history = fine_site(events.filter(event => event.process is not :plowing | :burrowing), tempo)
+  group = Group { ..history.groups[0], occupations: drops.map(each => each.occupation(tempo)) }
+  site = Site { ..history, groups: [group] }
+  steps = timeline.steps(site, "small")
+  depths = modeled_depths(group, site)
+  is_dropped = drops.any(each => each.objects > 0)
+
+  for top in 0..(depths.max() else 0) + 2 {
+    bottom = top + 1 + top % 3
+    has_own = depths.any(depth => top <= depth < bottom)
+    has_higher = depths.any(depth => depth < top)
+    has_deeper = depths.any(depth => depth >= bottom)
+
+    found = position(Band { top, bottom }, group, steps)
+    expect (found == :inside) == has_own
+    expect (found == :layers_eroded) == (is_dropped and depths.is_empty())
+    if has_own { continue }
+    expect (found == :below) == (has_higher and not has_deeper)
+    expect (found == :above) == (has_deeper and not has_higher)
+    expect (found == :between) == (has_higher and has_deeper)
+  }
 }
 
 // Returns the whole millimeters of depth that hold any of the soil laid down in these years. It
