@@ -39,7 +39,9 @@ None.
 - Deposit and erosion in the same years offset each other. Of several plows, the deepest counts. A
   size is left behind only while every erosion in those years, other than one of 0 cm, leaves it.
 - Burrowing can move an object out of its band, but not above the surface. There's no bedrock.
-- An interval that overlaps any part of a kind's unmixed layer counts as its own layer.
+- An interval that overlaps any part of a kind's unmixed layer counts as its own layer. An
+  occupation of 0 objects has no layer, and if a kind has no others, the report says that none was
+  dropped.
 - A catalog row with an unknown interval, kind or size is refused, and so is a burrowing or erosion
   line with a size that no occupation has.
 - A # starts a comment only at the start of a line or as a word by itself, so `Spit #3` is a name.

@@ -2,14 +2,17 @@
 import ./site { Band, Group, Span }
 import ./timeline { Step }
 
-// How an interval lies to a group's own layers. A group has one for each of its occupations.
-pub type Position = inside | below | above | between | layers_eroded
+// How an interval lies to a group's own layers. Each occupation that drops anything has one.
+pub type Position = inside | below | above | between | layers_eroded | none_dropped
 
 // Includes both ends.
 data Layer { shallowest: Int, deepest: Int }
 
 pub fn position(band: Band, group: Group, steps: [Step]) -> Position {
-  layers = group.occupations.filter_map(occupation => own_layer(occupation.years, steps))
+  occupations = group.occupations.filter(occupation => occupation.objects > 0)
+  if occupations.is_empty() { return :none_dropped }
+
+  layers = occupations.filter_map(occupation => own_layer(occupation.years, steps))
   over = layers.count(layer => layer.deepest < band.top)
   under = layers.count(layer => layer.shallowest >= band.bottom)
   if layers.is_empty() { return :layers_eroded }

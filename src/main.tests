@@ -385,6 +385,14 @@ test "an occupation that drops nothing doesn't hide an oddity" with scenarios {
   expect_report(site, "B,pottery,small,10", expected)
 }
 
+test "a kind that's never dropped has no layer of its own" with scenarios {
+  with_tool(() => {
+    write_file("site", still_site.replace("3 small Glazed", "0 small Glazed"))
+    expect run_command("site finds").stdout
+      .contains("FLAGGED   Glazed pots, small: 2 in Top, though none was dropped\n")
+  })
+}
+
 test "a layer of one millimeter holds its own finds, and covers earlier ones" with scenarios {
   site = """
     occupation 900 to 1000 5 small flint

@@ -190,6 +190,7 @@ table describe(position: Position) -> Str {
   :above         => "above its own layer"
   :between       => "between its own layers"
   :layers_eroded => "though its own layer was eroded away"
+  :none_dropped  => "though none was dropped"
 }
 
 fn summary(oddities: [Oddity]) -> Text {
