@@ -25,6 +25,19 @@ test "a spreadsheet's export may have other columns, semicolons and empty rows" 
   expect counts(text)[0] == [2, 0, 0, 0]
 }
 
+test "other columns may share a name" {
+  expect counts("notes,interval,kind,size,count,Notes\nwet,A,Roman pots,small,2,rim")[0]
+    == [2, 0, 0, 0]
+}
+
+test "the commas in another column aren't taken for the separator" {
+  text = """
+    interval;kind;size;count;parts (rim, base, body, handle, spout, lid)
+    A;Roman pots;small;2;rim, base
+    """
+  expect counts(text)[0] == [2, 0, 0, 0]
+}
+
 expect counts("") fails Problem { line: none, message: `there's no column called "interval"` }
 
 expect counts("interval,kind,size,qty\n") fails Problem {
