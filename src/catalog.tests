@@ -38,6 +38,37 @@ test "the commas in another column aren't taken for the separator" {
   expect counts(text)[0] == [2, 0, 0, 0]
 }
 
+table Remark | words: Str {
+  blank      | ""
+  plain      | "notes"
+  capital    | "Notes"
+  near_miss  | "count (est.)"
+  commas     | "rim, base, body, handle, spout, lid"
+  semicolons | "rim; base; body; handle; spout; lid"
+  tabs       | "rim\tbase\tbody\thandle\tspout\tlid"
+  bars       | "rim|base|body|handle|spout|lid"
+  quoted     | "a 6\" rim,\nin two bags"
+}
+
+data OtherColumn { at: u8, heading: Remark, first: Remark, second: Remark }
+
+test "no other column changes what's read, whatever it holds" (others: List<OtherColumn>) {
+  var columns: List<List<Text>> = [
+    ["interval", "B", "D"],
+    ["kind", "Roman pots", "Roman pots"],
+    ["size", "small", "large"],
+    ["count", "3", "1"],
+  ]
+  for other in others {
+    cells: List<Text> = [other.heading.words, other.first.words, other.second.words]
+    columns.insert(Int(other.at) % (columns.size + 1), cells)
+  }
+
+  var file = csv.Writer.for_programs(each(',', ';', '\t', '|'))
+  for row in 0..3 { file.write_row(columns.map(column => column[row])) }
+  expect counts(file.take_text()) == [[0, 3, 0, 0], [0, 0, 0, 1]]
+}
+
 expect counts("") fails Problem { line: none, message: `there's no column called "interval"` }
 
 expect counts("interval,kind,size,qty\n") fails Problem {
