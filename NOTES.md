@@ -44,6 +44,8 @@ None.
   dropped.
 - A catalog row with an unknown interval, kind or size is refused, and so is a burrowing or erosion
   line with a size that no occupation has.
+- A catalog's cells may be parted by commas, semicolons, tabs or bars. Other columns may share a
+  name, but a catalog that repeats one of the four that it needs is refused.
 - A # starts a comment only at the start of a line or as a word by itself, so `Spit #3` is a name.
 - A no-break space, or any other of Unicode's spaces, is read as an ordinary one in both files.
 - Percentages are rounded down to four decimals.

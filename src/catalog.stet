@@ -7,49 +7,66 @@ import ./site_file { Problem }
 // A count for each of the site's groups, and within that for each interval.
 pub data Catalog { counts: List<List<Int>> }
 
-data Row { interval: Text, kind: Text, size: Text, count: Text }
-Row is csv.Csv
+type Column = interval | kind | size | count
+
+const separators: List<csv.Separator> = [',', ';', '\t', '|']
 
 pub fn parse(text: Str, site: Site) -> Catalog {
-  read_rows(text, site) catch e {
-    fail match e {
-      Problem(problem) => problem
-      csv.ParseError(error) => Problem { line: error.line, message: "{error.kind.message()}" }
-      csv.RecordError(error) => Problem { line: error.line, message: "{error.message}" }
-    }
+  read_rows(text, site) catch csv.ParseError(error) {
+    fail Problem { line: error.line, message: "{error.kind.message()}" }
   }
 }
 
 fn read_rows(text: Str, site: Site) -> Catalog {
-  var reader = csv.named_reader(text, csv.guess_separator(text))
-  reader.rename_columns(name => unicode.trim(name).lower_ascii())
-  for column in csv.column_names<Row>() {
-    if not reader.names.has(column) {
-      fail Problem { line: none, message: "there's no column called \"{column}\"" }
-    }
-  }
+  var reader = csv.reader(text, find_separator(text))
+  headings = read_headings(edit reader)
+  places = Column.all.map(column => find_column(column, headings))
 
   var counts = List.filled(site.groups.size, List.filled(site.intervals.size, 0))
   while reader.next() {
+    line = reader.line
+    if reader.row.size != headings.size { fail csv.ParseError { line, kind: :wrong_cell_count } }
     if reader.row.all(cell => unicode.trim(cell).is_empty()) { continue }
-    row = reader.decode<Row>(csv.RecordOptions { trim_cells: true })
+    [name, kind, size, digits] =
+      places.map(at => unicode.trim(reader.row[at])) else panic("there are four columns")
 
     // A name that the site lacks is refused. No trial could produce it, so a slip of the pen would
     // otherwise be flagged as a discovery.
-    line = reader.line
-    interval = site.find_interval(row.interval)
-      else fail Problem { line, message: "the site has no interval called \"{row.interval}\"" }
-    group = site.find_group(row.kind, row.size) else fail Problem {
-      line,
-      message: "no occupation drops \"{row.kind}\" of size \"{row.size}\"",
-    }
-
-    count = parse_count(row.count)
-      else fail Problem { line, message: "the count \"{row.count}\" isn't from 0 to a billion" }
+    interval = site.find_interval(name)
+      else fail Problem { line, message: "the site has no interval called \"{name}\"" }
+    group = site.find_group(kind, size)
+      else fail Problem { line, message: "no occupation drops \"{kind}\" of size \"{size}\"" }
+    count = parse_count(digits)
+      else fail Problem { line, message: "the count \"{digits}\" isn't from 0 to a billion" }
     counts[group][interval] += count
   }
 
   Catalog { counts }
 }
 
-fn parse_count(text: Str) -> Count? { Count.of(try unicode.trim(text).to_int()) }
+// Goes by the columns that a catalog needs, since the others may hold anything.
+fn find_separator(text: Str) -> csv.Separator {
+  separators.max_by(separator => {
+    var reader = csv.reader(text, separator)
+
+    // The wrong separator can make good quotes look misplaced.
+    headings = read_headings(edit reader) catch _ { return -1 }
+    Column.all.count(column => headings.has(column.name))
+  }) else panic("there are four separators")
+}
+
+fn read_headings(edit reader: csv.Reader) -> List<Text> {
+  if not reader.next() { return [] }
+  reader.row.map(heading => unicode.trim(heading).lower_ascii())
+}
+
+fn find_column(column: Column, headings: [Text]) -> Int {
+  if headings.count(heading => heading == column.name) > 1 {
+    fail Problem { line: none, message: "there's more than one column called \"{column.name}\"" }
+  }
+
+  headings.find(column.name)
+    else fail Problem { line: none, message: "there's no column called \"{column.name}\"" }
+}
+
+fn parse_count(text: Str) -> Count? { Count.of(try text.to_int()) }

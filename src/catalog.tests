@@ -76,6 +76,15 @@ expect counts("interval,kind,size,qty\n") fails Problem {
   ..,
 }
 
+expect counts(`"bag";"notes"`) fails Problem { message: `there's no column called "interval"`, .. }
+
+expect counts("interval,kind,size,count,Count\n") fails Problem {
+  message: `there's more than one column called "count"`,
+  ..,
+}
+
+expect counts(`"interval";"kind";"size";"count"`) == counts(header)
+
 // Returns what's said of a catalog's third line.
 fn complaint(row: Str) -> Text {
   _ = counts("{header}A,Roman pots,small,1\n{row}\nA,Roman pots,small,1\n") catch problem {
@@ -91,6 +100,9 @@ expect complaint("A,Roman pots,tiny,1") == `no occupation drops "Roman pots" of 
 expect complaint("A,Roman pots,small,-1") == `the count "-1" isn't from 0 to a billion`
 expect complaint("A,Roman pots,small,") == `the count "" isn't from 0 to a billion`
 expect complaint("A,Roman pots,small") == "a row has a different number of cells than the header"
+
+expect complaint("A,Roman pots,small,1,200")
+  == "a row has a different number of cells than the header"
 
 test "a damaged catalog is read or refused, without a panic" (position: u16, new_byte: u8?) {
   var damaged = copy "{header}A,\"Roman pots\",small,12\n".bytes
