@@ -22,6 +22,8 @@ fn read_rows(text: Str, site: Site) -> Catalog {
   headings = read_headings(edit reader)
   places = Column.all.map(column => find_column(column, headings))
 
+  // Finding a name is slow, and a long catalog repeats each one many times.
+  var intervals = Map<Text, Int?>(), groups = Map<(Text, Text), Int?>()
   var counts = List.filled(site.groups.size, List.filled(site.intervals.size, 0))
   while reader.next() {
     line = reader.line
@@ -32,9 +34,9 @@ fn read_rows(text: Str, site: Site) -> Catalog {
 
     // A name that the site lacks is refused. No trial could produce it, so a slip of the pen would
     // otherwise be flagged as a discovery.
-    interval = site.find_interval(name)
+    interval = intervals.get_or_insert_by(name, () => site.find_interval(name))
       else fail Problem { line, message: "the site has no interval called \"{name}\"" }
-    group = site.find_group(kind, size)
+    group = groups.get_or_insert_by((kind, size), () => site.find_group(kind, size))
       else fail Problem { line, message: "no occupation drops \"{kind}\" of size \"{size}\"" }
     count = parse_count(digits)
       else fail Problem { line, message: "the count \"{digits}\" isn't from 0 to a billion" }
