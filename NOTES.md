@@ -2,7 +2,22 @@
 
 ## Open questions about the spec
 
-None.
+- Should `#guess` start a comment? Today it's part of a name, so that `Spit #3` can be one. An
+  occupation of `Roman pots #guess` is thus another kind than `Roman pots`, whose finds may then be
+  flagged as too many. The alternative is that a # before a letter always starts a comment.
+- Should an erosion take a size that an overlapping one leaves? Today it takes all that lies on the
+  surface, however slight it is: 0.1 cm over two millennia, beside 5 cm `leaving large`, takes every
+  large find there. The alternative is to take them in proportion to each erosion's rate.
+- Should a site be able to have bedrock? Today burrowers carry finds out under their band. Where
+  they really couldn't, the trials lose finds from the lowest interval, and ordinary ones there are
+  flagged. The alternative is a line that gives a floor.
+- Should too few finds be flagged? Today 1 find where every trial has 100 isn't, and gets only a
+  caution if the kind's total is off too. The alternative is to judge shortfalls by the threshold.
+- Should case tell kinds apart? Today `Fabric a` and `Fabric A` are one kind, so one's finds in the
+  other's layer aren't oddities. The alternative is to refuse a site that spells a kind both ways.
+- Should a catalog's cell be able to span lines? Today it can, as CSV allows. So two ditto marks
+  (`"`) in a hand-typed column of notes make one cell of all that's between them, and those rows
+  aren't counted. The alternative is to refuse such cells, and with them notes of several lines.
 
 ## Rules that must always hold
 

@@ -13,7 +13,8 @@ result in the excavators' own intervals, and shows how often mixing alone matche
 | `--trials 10000` | 2000 | How many times to run the history. |
 | `--seed 7` | 1 | The same seed gives the same report. |
 
-It exits with 0 after a report, flags or not, and with 2 for a mistake in an option or a file.
+It exits with 0 after a report, flags or not, with 2 for a mistake in an option or a file, and with
+3 if the report couldn't be written.
 
 ## Reading the report
 
@@ -35,7 +36,8 @@ for the threshold, or if the catalog's totals don't fit the numbers dropped.
 
 ## The site file
 
-Write one event or interval on each line, in any order. Events may overlap. `#` starts a comment.
+Write one event or interval on each line, in any order. Events may overlap. `#` starts a comment at
+the start of a line, or with a space on each side. So `Spit #3` is a name, and so is `pots #guess`.
 
     occupation  800 BC to 50 BC  300 small Iron Age pottery
     occupation  1200 to 1400     30 large Medieval pottery
@@ -49,6 +51,7 @@ Write one event or interval on each line, in any order. Events may overlap. `#` 
   one word of your choice, and the rest of the line is the kind.
 - **deposit** and **erosion** add or remove that much soil, evenly over their years. Erosion carries
   off the objects in it, except that sizes listed after `leaving` settle on the new surface.
+  Where erosions overlap, a size stays only if all of them leave it.
 - **plowing** spreads the objects within its depth evenly through that depth, each year.
 - **burrowing** moves each object of that size, or of `all` sizes, while it lies at those depths
   below the ground of the day. The rate is its average number of moves, and each move is to anywhere
@@ -76,15 +79,17 @@ be in the site file, though their case and spacing can differ.
 
 ## What's proved, and what's only tested
 
-These are proved, for every call that returns. Under each is where its proof stops.
+These are proved, for every run that finishes. They're about the site and catalog as they were read,
+since reading them is only tested. Under each is where its proof stops.
 
 - **No object is lost.** Every trial counts each dropped object once, as buried, on the surface or
   eroded away. An object is bagged at most once, only with an interval that holds its depth, and
   always if there is one. A site file that's accepted has no overlapping intervals.
   - That the depth that's bagged is the one that the object reached is only tested.
-- **The steps are the site's history.** They run without a gap through every event, and no event
-  starts or ends inside one. Each has the deepest plow of its years, the burrowers for a size, and
-  whether erosion leaves that size. Each kind is run through the steps for its own size.
+- **No event is left out.** The history is cut into steps of at most a century, which run without a
+  gap through every event, and no event starts or ends inside one. Each has the deepest plow of its
+  years, the burrowers for a size, and whether erosion leaves that size. Each kind is run through
+  the steps for its own size.
   - That an object meets each step after its drop, once and in order, is only tested.
 - **The ground follows its rule.** Over each step, and each plowed year, it moves by just the change
   in all deposit less all erosion, rounded up.
@@ -98,21 +103,21 @@ These are proved, for every call that returns. Under each is where its proof sto
   `down`. Where nothing burrows, an object that stays below the plow keeps its place in the soil.
   - That the plow spreads objects evenly, and that burrowers keep to their depths and rates, are
     only tested.
-- **Nothing is eroded away in a step when deposit keeps up with erosion,** or when the erosion
-  leaves its size. If that holds from a kind's first occupation on, no trial loses any of it.
+- **Nothing is eroded away in a step when deposit keeps up with erosion,** or when every erosion
+  in it leaves that size. If that holds from a kind's first occupation on, no trial loses any of it.
   - How many are eroded away in other years is only tested.
 - **An entry is flagged exactly when** the share of trials with at least its count is below the
   threshold. One with no finds, or that every trial matches, is never flagged. Just the flagged
   entries have a table row that ends in FLAGGED, and an oddity that starts with it. A run that
-  succeeds prints every table and oddity, for the threshold, trials and seed of its options.
-  - The names and numbers beside a flag, the order of the oddities, the cautions and reading the
-    threshold's digits are only tested. A library lines the rows up.
+  succeeds prints them all, for the threshold, trials and seed of its options.
+  - The rest of the report is only tested: the names and numbers beside a flag, which ordinary
+    oddities are listed, their order, the line that counts them, and the cautions. So is reading
+    the threshold's digits.
 - **Only the seed is left to chance.** The program uses no clock, and no other random numbers.
   - That a seed repeats on any number of cores is tested too, since the proof takes that as given.
 
 Only tested:
 
-- Reading the two files.
 - The odds of where an object ends up. They're within 1% of answers worked by hand. On small
   generated histories, the share in every range of depths is within 0.5% of a year-by-year model's,
   with and without lines that do nothing.
@@ -124,4 +129,5 @@ object has been dropped by the time of the dig. If one of those failed, the prog
 no report.
 
 Time grows with objects, trials and the length of the history, above all its plowed years. On four
-cores the example takes under a second, and with 150,000 trials about 50 seconds and 60 MB.
+cores the example takes under a second, and with 150,000 trials about 50 seconds and 60 MB. Memory
+grows with trials, kinds and intervals: 20,000 trials of 50 kinds in 100 intervals take about 1 GB.
