@@ -499,6 +499,58 @@ test "a mistake in a file is reported with its place" with scenarios {
   })
 }
 
+const shallow_site = """
+  occupation 100 to 200 10 small pots
+  deposit 200 to 300 5 cm
+  interval 0 to 10 cm A
+  interval 10 to 20 cm B
+  """
+
+// The last of these rows is a stray.
+fn noted_finds(first: Str, second: Str, third: Str) -> Text {
+  """
+    interval,kind,size,count,notes
+    A,pots,small,5,{first}
+    A,pots,small,4,{second}
+    B,pots,small,1,{third}
+
+    """
+}
+
+test "ditto marks that would swallow a row are refused" with scenarios {
+  with_tool(() => {
+    write_file("site", shallow_site)
+    write_file("finds", noted_finds("rim", `"`, `"`))
+    expect run_command("site finds")
+      == refusal("finds:3: a quote isn't closed on its line, and it looks like a ditto mark")
+  })
+}
+
+test "a note may span lines, be a quote or begin with a comma" with scenarios {
+  expected = """
+    2,000 trials with seed 1. An entry is flagged if under 5% of them put as many finds there.
+
+    pots, small
+    10 dropped. On average 10.0 buried, 0.0 on the surface, 0.0 eroded away. The dig misses 0.0.
+    interval     cm  catalog   mean  95% range  as many
+    A          0-10        9  10.00         10     100%
+    B         10-20        1   0.00          0       0%  FLAGGED
+
+    1 oddity, 1 flagged
+    FLAGGED   pots, small: 1 in B, below its own layer
+              Mixing alone put at least that many there in 0 of 2,000 trials (0%).
+
+    Cautions
+    - Flags can come by chance: judged like the catalog, 0 of 2,000 trials (0%) get one.
+
+    """
+  with_tool(() => {
+    write_file("site", shallow_site)
+    write_file("finds", noted_finds("\"rim,\nworn\"", `""""`, `", burnt"`))
+    expect run_command("site finds") == CommandResult { stdout: expected }
+  })
+}
+
 test "a wrong option is refused" with scenarios {
   options = each(
     "--trials 0",
