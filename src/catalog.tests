@@ -69,6 +69,50 @@ test "no other column changes what's read, whatever it holds" (others: List<Othe
   expect counts(file.take_text()) == [[0, 3, 0, 0], [0, 0, 0, 1]]
 }
 
+// A note as it's typed by hand, quotes and all.
+table Note        | typed: Str       | is_ditto: Bool {
+  blank           | ""               | false
+  plain           | "rim"            | false
+  empty_quotes    | `""`             | false
+  quoted_quote    | `""""`           | false
+  comma_first     | `", burnt"`      | false
+  two_lines       | "\"rim,\nworn\"" | false
+  quote_ends_line | "\"\"\"\nworn\"" | false
+  ditto           | `"`              | true
+  spaced_ditto    | "\" \u{a0}"      | true
+}
+
+data NotedRow { note: Note, is_note_first: Bool }
+
+test "whatever notes are typed, each row is counted or the first ditto mark is refused" (
+  rows: List<NotedRow>,
+) {
+  var text = "bag,interval,kind,size,count,notes\n", ditto_lines = List<Int>()
+  for row in rows {
+    if row.note.is_ditto { ditto_lines.push(1 + text.count("\n")) }
+    (first, last) = if row.is_note_first { (row.note.typed, "") } else { ("", row.note.typed) }
+    text += "{first},A,Roman pots,small,1,{last}\n"
+  }
+
+  file = text.replace(",", each(",", ";", "\t", "|")).replace("\n", each("\n", "\r\n"))
+  found = counts(file) catch problem {
+    expect problem.line == ditto_lines.first() and problem.message.contains("ditto mark")
+    return
+  }
+
+  expect found[0] == [rows.size, 0, 0, 0] and ditto_lines.is_empty()
+}
+
+test "no two ditto marks lose a row, whichever cells they're in" {
+  var cells = "bag,interval,kind,size,count,notes".split(',').list()
+  for _ in 0..3 { cells.extend(["7", "A", "Roman pots", "small", "1", "rim"]) }
+  cells[each(0..24)] = `"`
+  cells[each(0..24)] = `"`
+  [headings, a, b, c] = cells.chunks(6).map(row => row.join(",")) else panic("there are four rows")
+  found = counts("{headings}\n{a}{each("\n", "\r")}{b}\n{c}") catch _ { return }
+  expect found[0] == [3, 0, 0, 0]
+}
+
 expect counts("") fails Problem { line: none, message: `there's no column called "interval"` }
 
 expect counts("interval,kind,size,qty\n") fails Problem {
