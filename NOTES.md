@@ -15,9 +15,6 @@
   caution if the kind's total is off too. The alternative is to judge shortfalls by the threshold.
 - Should case tell kinds apart? Today `Fabric a` and `Fabric A` are one kind, so one's finds in the
   other's layer aren't oddities. The alternative is to refuse a site that spells a kind both ways.
-- Should a catalog's cell be able to span lines? Today it can, as CSV allows. So two ditto marks
-  (`"`) in a hand-typed column of notes make one cell of all that's between them, and those rows
-  aren't counted. The alternative is to refuse such cells, and with them notes of several lines.
 
 ## Rules that must always hold
 
@@ -36,6 +33,7 @@
     deposit, never under it.
 11. An interval that only touches a layer's top or bottom isn't the own layer of finds dropped as it
     built up.
+12. Ditto marks alone never make a row go uncounted in a report.
 
 ## Other rules
 

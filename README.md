@@ -77,6 +77,10 @@ be in the site file, though their case and spacing can differ.
     interval,kind,size,count
     Plowsoil,Medieval pottery,large,28
 
+A cell in quotes may span lines. But if its opening quote is followed, spaces aside, by the
+separator or the line's end, it looks like a ditto mark (`"`), and the catalog is refused. A stray
+quote before text, as in `"rim`, can still join rows: all up to the next quote is read as one cell.
+
 ## What's proved, and what's only tested
 
 These are proved, for every run that finishes. They're about the site and catalog as they were read,

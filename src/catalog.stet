@@ -10,6 +10,7 @@ pub data Catalog { counts: List<List<Int>> }
 type Column = interval | kind | size | count
 
 const separators: List<csv.Separator> = [',', ';', '\t', '|']
+const line_endings = ascii_set("\r\n")
 
 pub fn parse(text: Str, site: Site) -> Catalog {
   read_rows(text, site) catch csv.ParseError(error) {
@@ -18,7 +19,15 @@ pub fn parse(text: Str, site: Site) -> Catalog {
 }
 
 fn read_rows(text: Str, site: Site) -> Catalog {
-  var reader = csv.reader(text, find_separator(text))
+  separator = find_separator(text)
+  if find_ditto_mark(text, separator) is some(line) {
+    fail Problem {
+      line,
+      message: "a quote isn't closed on its line, and it looks like a ditto mark",
+    }
+  }
+
+  var reader = csv.reader(text, separator)
   headings = read_headings(edit reader)
   places = Column.all.map(column => find_column(column, headings))
 
@@ -55,6 +64,38 @@ fn find_separator(text: Str) -> csv.Separator {
     headings = read_headings(edit reader) catch _ { return -1 }
     Column.all.count(column => headings.has(column.name))
   }) else panic("there are four separators")
+}
+
+// Returns the line of the first row in which a ditto mark opens a cell, which would swallow the
+// rows up to the next quote. It can't go by the reader's cells, since that quote may not close one.
+fn find_ditto_mark(text: Str, separator: csv.Separator) -> Int? {
+  var rest = text.trim_prefix("\u{feff}"), line = 1, row_line = 1
+  while rest.cut('"') is (unquoted, some(quoted)) {
+    // A quote in the middle of a cell opens nothing, and the reader will refuse it.
+    if unquoted.bytes.last() is some(last) and last != separator and last != '\n' { return none }
+    line += unquoted.count("\n")
+    if unquoted.has('\n') { row_line = line }
+
+    (cell, after) = cut_at_closing_quote(quoted)
+    if is_opened_by_ditto_mark(cell, separator) { return row_line }
+    line += cell.count("\n")
+    rest = after
+  }
+
+  none
+}
+
+fn cut_at_closing_quote(text: Str) -> (Str, Str) {
+  var end = text.find_or_end('"')
+  while text[end..].starts_with(`""`) { end += 2 + text[end + 2..].find_or_end('"') }
+  (text[..end], text[end..].trim_prefix(`"`))
+}
+
+// Whether a quoted cell spans lines, with only spaces before its first separator or line's end.
+fn is_opened_by_ditto_mark(cell: Str, separator: csv.Separator) -> Bool {
+  line_end = cell.find_in(line_endings) else return false
+  (start, _) = cell[..line_end].cut(separator)
+  unicode.trim(start).is_empty()
 }
 
 fn read_headings(edit reader: csv.Reader) -> List<Text> {

@@ -103,11 +103,10 @@ test "whatever notes are typed, each row is counted or the first ditto mark is r
   expect found[0] == [rows.size, 0, 0, 0] and ditto_lines.is_empty()
 }
 
-test "no two ditto marks lose a row, whichever cells they're in" {
+test "up to two ditto marks lose no row, whichever cells they're in" {
   var cells = "bag,interval,kind,size,count,notes".split(',').list()
   for _ in 0..3 { cells.extend(["7", "A", "Roman pots", "small", "1", "rim"]) }
-  cells[each(0..24)] = `"`
-  cells[each(0..24)] = `"`
+  for _ in 0..each(0, 1, 2) { cells[each(0..24)] = `"` }
   [headings, a, b, c] = cells.chunks(6).map(row => row.join(",")) else panic("there are four rows")
   found = counts("{headings}\n{a}{each("\n", "\r")}{b}\n{c}") catch _ { return }
   expect found[0] == [3, 0, 0, 0]
@@ -147,6 +146,16 @@ expect complaint("A,Roman pots,small") == "a row has a different number of cells
 
 expect complaint("A,Roman pots,small,1,200")
   == "a row has a different number of cells than the header"
+
+test "a stray quote that's no ditto mark isn't called one" {
+  expect complaint(`"A,Roman pots,small,1`) == "a quote isn't closed"
+  expect not complaint(`A,Roman pots 6",small,1`).contains("ditto")
+}
+
+test "a ditto mark after a cell of two lines is reported where its row starts" {
+  text = "interval,kind,size,count,notes,bag\n\nA,Roman pots,small,1,\"rim,\nworn\",\"\n"
+  expect counts(text) fails Problem { line: 3, .. }
+}
 
 test "a damaged catalog is read or refused, without a panic" (position: u16, new_byte: u8?) {
   var damaged = copy "{header}A,\"Roman pots\",small,12\n".bytes
