@@ -465,6 +465,25 @@ test "a no-break space in a kind's name doesn't make it another kind" with scena
   expect_report(site, "A,Roman pots,small,28", expected)
 }
 
+test "a comment with no space after its # doesn't make another kind" with scenarios {
+  site = """
+    #1 trench
+    occupation 100 to 150 4 small pots
+    occupation 150 to 200 6 small pots #guess
+    deposit 200 to 300 5 cm
+    interval 0 to 10 cm Spit #3 #?check
+    """
+  expected = """
+    pots, small
+    10 dropped. On average 10.0 buried, 0.0 on the surface, 0.0 eroded away. The dig misses 0.0.
+    interval    cm  catalog   mean  95% range  as many
+    Spit #3   0-10       10  10.00         10     100%
+
+    No find lies outside its own layer, and no entry is flagged.
+    """
+  expect_report(site, "Spit #3,pots,small,10", expected)
+}
+
 test "a seed repeats its report" with scenarios {
   with_tool(() => {
     write_file("site", plowed_site)
