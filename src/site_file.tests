@@ -50,6 +50,19 @@ test "every kind of space is read the same way" {
   expect parse(sample.replace(" ", space)) == parse(sample)
 }
 
+test "no comment changes the site, whatever it says and wherever it is" (at: u8, remark: Text) {
+  words = unicode.words(remark).join(" ")
+  var lines = sample.lines().map(line => "{line}")
+  edit line = lines[Int(at) % lines.size]
+  line = "#{words}\n{line} #{each(" ", "g", "?", "#", "/", ":", "-1", "é", "²", "٣")}{words}"
+  expect parse(lines.join("\n")) == parse(sample)
+}
+
+test "a # is part of a name before a digit, or inside a word" {
+  name = each("Spit #{each(0..10)}", "#3b", "Spit#a")
+  expect parse("{sample}\ninterval 20 to 30 cm {name} #").intervals[2].name == name
+}
+
 // Returns what's said of a line that's added to the sample.
 fn complaint(line: Str) -> Text {
   _ = parse("{sample}\n{line}") catch problem {
