@@ -2,9 +2,6 @@
 
 ## Open questions about the spec
 
-- Should `#guess` start a comment? Today it's part of a name, so that `Spit #3` can be one. An
-  occupation of `Roman pots #guess` is thus another kind than `Roman pots`, whose finds may then be
-  flagged as too many. The alternative is that a # before a letter always starts a comment.
 - Should an erosion take a size that an overlapping one leaves? Today it takes all that lies on the
   surface, however slight it is: 0.1 cm over two millennia, beside 5 cm `leaving large`, takes every
   large find there. The alternative is to take them in proportion to each erosion's rate.
@@ -59,7 +56,6 @@
   line with a size that no occupation has.
 - A catalog's cells may be parted by commas, semicolons, tabs or bars. Other columns may share a
   name, but a catalog that repeats one of the four that it needs is refused.
-- A # starts a comment only at the start of a line or as a word by itself, so `Spit #3` is a name.
 - A no-break space, or any other of Unicode's spaces, is read as an ordinary one in both files.
 - Percentages are rounded down to four decimals.
 - To keep sums from overflowing, years go up to ten million either way, lengths to a kilometer,

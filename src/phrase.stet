@@ -9,15 +9,19 @@ pub type Phrase { words: List<Text>, at: Size }
 
 type Centimeters = Decimal(1)
 
-// A comment starts at a # that begins the line or stands alone, so "Spit #3" can be a name.
 pub fn Phrase.new(line: Str) -> Phrase {
   var words = List<Text>()
   for word in unicode.words(line) {
-    if word == "#" or (words.is_empty() and word.starts_with("#")) { break }
+    if starts_comment(word, is_first: words.is_empty()) { break }
     words.push(word)
   }
 
   Phrase { words, at: 0 }
+}
+
+// A # before a digit is left alone, so that "Spit #3" can be a name, unless it begins the line.
+fn starts_comment(word: Str, is_first: Bool) -> Bool {
+  word.starts_with("#") and (is_first or word.get(1) is not some('0'..='9'))
 }
 
 pub fn Phrase.is_done(self) -> Bool { @at >= @words.size }
