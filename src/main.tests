@@ -484,6 +484,22 @@ test "a comment with no space after its # doesn't make another kind" with scenar
   expect_report(site, "Spit #3,pots,small,10", expected)
 }
 
+test "a comment that ends in a lone CR doesn't hide the next line's event" with scenarios {
+  site = "occupation 100 to 200 10 small pots\ndeposit 200 to 300 5 cm\r\n"
+    + "# Hillwash\rdeposit 300 to 900 10 cm\n"
+    + "interval 0 to 10 cm A\rinterval 10 to 20 cm B\n"
+  expected = """
+    pots, small
+    10 dropped. On average 10.0 buried, 0.0 on the surface, 0.0 eroded away. The dig misses 0.0.
+    interval     cm  catalog   mean  95% range  as many
+    A          0-10        0   0.00          0
+    B         10-20       10  10.00         10     100%
+
+    No find lies outside its own layer, and no entry is flagged.
+    """
+  expect_report(site, "B,pots,small,10", expected)
+}
+
 test "a seed repeats its report" with scenarios {
   with_tool(() => {
     write_file("site", plowed_site)
