@@ -45,6 +45,31 @@ test "a file from Windows is read the same way" {
   expect parse("\u{feff}" + sample.replace("\n", "\r\n")) == parse(sample)
 }
 
+table Ending | characters: Str {
+  lf         | "\n"
+  cr_lf      | "\r\n"
+  cr         | "\r"
+}
+
+// Gives the first lines of a text these endings.
+fn with_endings(text: Str, endings: [Ending]) -> Text {
+  var file = ""
+  for at, line in text.lines() {
+    file += line
+    ending = endings.get(at) else Ending.lf
+
+    // An LF straight after a lone CR would be one ending with it, and not a second.
+    file += if ending == :lf and file.ends_with("\r") { "\r\n" } else { ending.characters }
+  }
+
+  file
+}
+
+test "any mix of line endings gives the same site and line numbers" (endings: [Ending; 13]) {
+  expect parse(with_endings(sample, endings)) == parse(sample)
+  expect parse(with_endings("{sample}\nflood", endings)) fails Problem { line: 13, .. }
+}
+
 test "every kind of space is read the same way" {
   space = each("\t", "\u{a0}", "\u{2009}", "\u{202f}", "\u{3000}")
   expect parse(sample.replace(" ", space)) == parse(sample)
