@@ -31,6 +31,7 @@
 11. An interval that only touches a layer's top or bottom isn't the own layer of finds dropped as it
     built up.
 12. Ditto marks alone never make a row go uncounted in a report.
+13. A site file means the same whichever of the three line endings it uses.
 
 ## Other rules
 

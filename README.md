@@ -36,9 +36,9 @@ for the threshold, or if the catalog's totals don't fit the numbers dropped.
 
 ## The site file
 
-Write one event or interval on each line, in any order. Events may overlap. A word that begins with
-`#` starts a comment, as in `pots #guess`, unless a digit from 0 to 9 comes next. So `Spit #3` is a
-name. A line that begins with `#` is always a comment.
+Write one event or interval on each line, in any order. Events may overlap. A line ends at LF, CR LF
+or a lone CR. A word that begins with `#` starts a comment, as in `pots #guess`, unless a digit from
+0 to 9 comes next. So `Spit #3` is a name. A line that begins with `#` is always a comment.
 
     occupation  800 BC to 50 BC  300 small Iron Age pottery
     occupation  1200 to 1400     30 large Medieval pottery

@@ -15,7 +15,7 @@ pub fn parse(text: Str) -> Site {
   claim if succeeds { are_apart(result.intervals) }
 
   var site = Site {}, sizes_named = List<(Int, Text)>()
-  for index, line in text.trim_prefix("\u{feff}").lines() {
+  for index, line in lines(text.trim_prefix("\u{feff}")) {
     var phrase = Phrase(line)
     if phrase.is_done() { continue }
     sizes = read_line(edit site, edit phrase) catch mistake {
@@ -41,6 +41,9 @@ pub fn parse(text: Str) -> Site {
   site.intervals.sort_by(interval => interval.band.top)
   site
 }
+
+// LF, CR LF and a lone CR each end one line.
+fn lines(text: Str) -> List<Str> { text.lines().flat_map(line => line.split('\r').list()) }
 
 spec fn are_apart(intervals: [Interval]) -> Bool {
   every a, first in intervals {
