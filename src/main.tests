@@ -234,6 +234,56 @@ test "slow erosion takes what lies on the surface, except the sizes that it leav
   expect_report(site, "A,quern,large,3", expected)
 }
 
+test "a slight erosion doesn't take what a strong one leaves" with scenarios {
+  site = """
+    occupation 1200 to 1400 30 large pots
+    occupation 1200 to 1400 20 small pots
+    deposit 1200 to 1400 4 cm
+    erosion 1850 to 1974 5 cm leaving large
+    erosion 1 to 1974 0.1 cm
+    interval 0 to 10 cm A
+    """
+  expected = """
+    pots, large
+    30 dropped. On average 0.0 buried, 30.0 on the surface, 0.0 eroded away. The dig misses 0.0.
+    interval    cm  catalog   mean  95% range  as many
+    A         0-10       30  30.00         30     100%
+
+    pots, small
+    20 dropped. On average 0.0 buried, 0.0 on the surface, 20.0 eroded away. The dig misses 0.0.
+    interval    cm  catalog  mean  95% range  as many
+    A         0-10        0  0.00          0
+
+    No find lies outside its own layer, and no entry is flagged.
+    """
+  expect_report(site, "A,pots,large,30", expected)
+}
+
+test "the erosions that leave a size add up, and on a tie it's taken" with scenarios {
+  site = """
+    occupation 900 to 1000 4 large pots
+    occupation 900 to 1000 6 medium pots
+    erosion 1000 to 1100 3 cm leaving large medium
+    erosion 1000 to 1100 1 cm leaving large
+    erosion 1000 to 1100 2 cm
+    interval 0 to 10 cm A
+    """
+  expected = """
+    pots, large
+    4 dropped. On average 0.0 buried, 4.0 on the surface, 0.0 eroded away. The dig misses 0.0.
+    interval    cm  catalog  mean  95% range  as many
+    A         0-10        4  4.00          4     100%
+
+    pots, medium
+    6 dropped. On average 0.0 buried, 0.0 on the surface, 6.0 eroded away. The dig misses 0.0.
+    interval    cm  catalog  mean  95% range  as many
+    A         0-10        0  0.00          0
+
+    No find lies outside its own layer, and no entry is flagged.
+    """
+  expect_report(site, "A,pots,large,4", expected)
+}
+
 test "unmixed finds don't spill into the older layer, so sherds there are flagged" with scenarios {
   site = """
     occupation 100 to 400 300 small Roman pottery
