@@ -27,9 +27,11 @@ pub fn modeled_odds(site: Site) -> List<F64> {
       if is_during(years, year) { thickness * millimeter / length(years) } else { 0 }
     })
 
-    is_taken = site.erosions.any(each => {
-      is_during(each.years, year) and each.thickness > 0 and not each.sizes_left.has(size)
-    })
+    var leaving = 0, taking = 0
+    for erosion in site.erosions.filter(each => is_during(each.years, year)) {
+      removed = erosion.thickness * millimeter / length(erosion.years)
+      if erosion.sizes_left.has(size) { leaving += removed } else { taking += removed }
+    }
 
     reaches = site.plowings.filter(each => is_during(each.years, year)).map(each => each.reach)
     work = Work {
@@ -49,7 +51,7 @@ pub fn modeled_odds(site: Site) -> List<F64> {
       column.wait(moment - now, work)
       now = moment
       height += gain.sign()
-      if gain > 0 { column.odds.insert(0, 0.0) } else { column.fall(is_taken) }
+      if gain > 0 { column.odds.insert(0, 0.0) } else { column.fall(is_taken: taking >= leaving) }
     }
 
     soil += gain

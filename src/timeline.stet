@@ -1,6 +1,7 @@
 // Cuts a site's history into the steps that a trial takes. Nothing here is left to chance.
 import ./ground { Ground, Shift }
 import ./height { changes, is_even }
+import ./lag
 import ./site { Burrower, Site, Span, Year }
 import ./soil { Length }
 
@@ -47,9 +48,7 @@ pub spec fn Step.has_burrowers_of(self, site: Site, size: Str, year: Int) -> Boo
 }
 
 pub spec fn Step.has_lag_of(self, site: Site, size: Str, year: Int) -> Bool {
-  @is_too_heavy != site.erosions.any(each => {
-    each.years.has(year) and each.thickness > 0 and not each.sizes_left.has(size)
-  })
+  @is_too_heavy == lag.is_left(site, size, year)
 }
 
 // Whether the ground moves as its height says, over the step and between any two passes of the
