@@ -2,9 +2,6 @@
 
 ## Open questions about the spec
 
-- Should an erosion take a size that an overlapping one leaves? Today it takes all that lies on the
-  surface, however slight it is: 0.1 cm over two millennia, beside 5 cm `leaving large`, takes every
-  large find there. The alternative is to take them in proportion to each erosion's rate.
 - Should a site be able to have bedrock? Today burrowers carry finds out under their band. Where
   they really couldn't, the trials lose finds from the lowest interval, and ordinary ones there are
   flagged. The alternative is a line that gives a floor.
@@ -47,8 +44,7 @@
   interval that starts at 0. One that lies exactly on a boundary goes with the deeper interval.
 - The dig recovers everything in its intervals, so an occupation's count should leave out what the
   excavators would have overlooked.
-- Deposit and erosion in the same years offset each other. Of several plows, the deepest counts. A
-  size is left behind only while every erosion in those years, other than one of 0 cm, leaves it.
+- Deposit and erosion in the same years offset each other. Of several plows, the deepest counts.
 - Burrowing can move an object out of its band, but not above the surface. There's no bedrock.
 - An interval that overlaps any part of a kind's unmixed layer counts as its own layer. An
   occupation of 0 objects has no layer, and if a kind has no others, the report says that none was

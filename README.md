@@ -52,7 +52,9 @@ or a lone CR. A word that begins with `#` starts a comment, as in `pots #guess`,
   one word of your choice, and the rest of the line is the kind.
 - **deposit** and **erosion** add or remove that much soil, evenly over their years. Erosion carries
   off the objects in it, except that sizes listed after `leaving` settle on the new surface.
-  Where erosions overlap, a size stays only if all of them leave it.
+  In each year, a size is left if the erosions that leave it together remove more soil per year than
+  those that don't. On a tie it's taken. That's all or nothing, so a slight erosion that acts alone
+  still takes all that's on the surface when the ground falls.
 - **plowing** spreads the objects within its depth evenly through that depth, each year.
 - **burrowing** moves each object of that size, or of `all` sizes, while it lies at those depths
   below the ground of the day. The rate is its average number of moves, and each move is to anywhere
@@ -108,8 +110,9 @@ since reading them is only tested. Under each is where its proof stops.
   `down`. Where nothing burrows, an object that stays below the plow keeps its place in the soil.
   - That the plow spreads objects evenly, and that burrowers keep to their depths and rates, are
     only tested.
-- **Nothing is eroded away in a step when deposit keeps up with erosion,** or when every erosion
-  in it leaves that size. If that holds from a kind's first occupation on, no trial loses any of it.
+- **Nothing is eroded away in a step when deposit keeps up with erosion,** or when the erosions
+  that leave its size remove more soil than the others. If that holds from a kind's first occupation
+  on, no trial loses any of it.
   - How many are eroded away in other years is only tested.
 - **An entry is flagged exactly when** the share of trials with at least its count is below the
   threshold. One with no finds, or that every trial matches, is never flagged. Just the flagged

@@ -74,7 +74,7 @@ spec fn listed(gain_changes: Map<Int, Integer>, year: Year) -> Int {
   if gain_changes.get(year) is some(change) { change.value() } else { 0 }
 }
 
-spec fn lists_changes(gain_changes: Map<Int, Integer>, all: [Change], unit: Int) -> Bool {
+pub spec fn lists_changes(gain_changes: Map<Int, Integer>, all: [Change], unit: Int) -> Bool {
   every year: Year {
     listed(gain_changes, year) == gain(all, unit, year) - gain(all, unit, year - 1)
   }
@@ -110,7 +110,7 @@ pub fn Ground.new(site: Site) -> Ground {
 }
 
 // Returns the least number that the length of every event divides.
-fn common_multiple(events: [Change]) -> Integer {
+pub fn common_multiple(events: [Change]) -> Integer {
   claim is_exact(events, result.value())
 
   var multiple = Integer.from_int(1)
@@ -126,7 +126,8 @@ fn common_multiple(events: [Change]) -> Integer {
   multiple
 }
 
-fn gain_changes(events: [Change], millimeter: Integer) -> Map<Int, Integer> {
+// Returns how much the yearly gain changes, in each year that an event starts or ends.
+pub fn gain_changes(events: [Change], millimeter: Integer) -> Map<Int, Integer> {
   proved require is_exact(events, millimeter.value())
   claim lists_changes(result, events, millimeter.value())
 

@@ -62,7 +62,7 @@ pub spec fn is_even(all: [Change], years: Span) -> Bool {
   }
 }
 
-proof fn product_is_exact(all: [Change]) {
+pub proof fn product_is_exact(all: [Change]) {
   claim is_exact(all, product_of_lengths(all))
 
   if all.size > 0 { product_is_exact(all[..all.size - 1]) }
@@ -82,6 +82,25 @@ proof fn soil_in_any_unit(all: [Change], a: Int, b: Int, year: Int) {
     pace_in_any_unit(last, a, b)
     prove last.before(a, year) * b == last.before(b, year) * a
   }
+}
+
+proof fn gain_in_any_unit(all: [Change], a: Int, b: Int, year: Int) {
+  require is_exact(all, a), is_exact(all, b)
+  claim gain(all, a, year) * b == gain(all, b, year) * a
+
+  if all.last() is some(last) {
+    gain_in_any_unit(all[..all.size - 1], a, b, year)
+    pace_in_any_unit(last, a, b)
+    prove last.during(a, year) * b == last.during(b, year) * a
+  }
+}
+
+pub proof fn sign_in_any_unit(all: [Change], unit: Int, year: Int) {
+  require is_exact(all, unit)
+  claim (gain(all, unit, year) > 0) == (gain(all, product_of_lengths(all), year) > 0)
+
+  product_is_exact(all)
+  gain_in_any_unit(all, unit, product_of_lengths(all), year)
 }
 
 // The height doesn't depend on the unit, so the code is free to use a smaller number.

@@ -86,7 +86,9 @@ fn IdleLine.line(self, tempo: Tempo) -> Text {
     :empty_deposit => "deposit {years} 0 cm"
     :empty_erosion => "erosion {years} 0 cm"
     :empty_plowing => "plowing {years} 0 cm"
-    :erosion_that_is_made_good => "erosion {years} 1 cm leaving small\ndeposit {years} 1 cm"
+    :erosion_that_is_made_good => {
+      "erosion {years} 1 cm leaving small\nerosion {years} 1 cm\ndeposit {years} 2 cm"
+    }
     :burrowing_at_no_rate => "burrowing {years} all {band} 0 per century up 1 cm down 1 cm"
     :burrowing_in_place => "burrowing {years} small {band} {rate} up 0 cm down 0 cm"
     :burrowing_of_another_size => {

@@ -1,7 +1,7 @@
 // Cuts a site's history into the steps that a trial takes. Nothing here is left to chance.
 import ./ground { Ground, Shift }
 import ./height { changes, is_even }
-import ./lag
+import ./lag { Lag, is_left }
 import ./site { Burrower, Site, Span, Year }
 import ./soil { Length }
 
@@ -48,7 +48,7 @@ pub spec fn Step.has_burrowers_of(self, site: Site, size: Str, year: Int) -> Boo
 }
 
 pub spec fn Step.has_lag_of(self, site: Site, size: Str, year: Int) -> Bool {
-  @is_too_heavy == lag.is_left(site, size, year)
+  @is_too_heavy == is_left(site, size, year)
 }
 
 // Whether the ground moves as its height says, over the step and between any two passes of the
@@ -91,15 +91,17 @@ pub fn steps(site: Site, size: Str) -> List<Step> {
   claim every step in result { step.years.length() <= 100 }
 
   turns = turning_years(site)
-  var ground = Ground(site), all = List<Step>()
+  var ground = Ground(site), lag = Lag(site, size), all = List<Step>()
   prove every change in changes(site) { site.turns_in(change.years.start) }
   prove every year in turns { turns[0] <= year }
   for at in 1..turns.size {
     invariant if turns.size > 0 { ground.is_at(site, turns[at - 1]) }
+    invariant if turns.size > 0 { lag.is_at(site, size, turns[at - 1]) }
     invariant if turns.size > 0 { covers(all, turns[0], turns[at - 1]) }
 
     stretch = Span { start: turns[at - 1], end: turns[at] }
-    next = steps_between(site, size, stretch, edit ground)
+    is_too_heavy = lag.advance(stretch)
+    next = steps_between(site, size, stretch, is_too_heavy, edit ground)
     prove every step in next { step.has_events_of(site, size, step.years.start) } by {
       events_last(step, site, size, stretch, step.years.start)
     }
@@ -119,10 +121,7 @@ proof fn events_last(step: Step, site: Site, size: Str, stretch: Span, year: Int
     prove site.turns_in(each.years.start) and site.turns_in(each.years.end)
   }
 
-  prove every each in site.erosions { each.years.has(year) == each.years.has(stretch.start) } by {
-    prove site.turns_in(each.years.start) and site.turns_in(each.years.end)
-  }
-
+  lag.lasts(site, size, stretch, year)
   prove every each in site.burrowings { each.years.has(year) == each.years.has(stretch.start) } by {
     prove site.turns_in(each.years.start) and site.turns_in(each.years.end)
   }
@@ -165,8 +164,15 @@ fn event_spans(site: Site) -> List<Span> {
 }
 
 // Divides a stretch in which nothing starts or ends into steps of nearly equal length.
-fn steps_between(site: Site, size: Str, stretch: Span, edit ground: Ground) -> List<Step> {
+fn steps_between(
+  site: Site,
+  size: Str,
+  stretch: Span,
+  is_too_heavy: Bool,
+  edit ground: Ground,
+) -> List<Step> {
   proved require site.is_steady(stretch), ground.is_at(site, stretch.start)
+  proved require is_too_heavy == is_left(site, size, stretch.start)
   claim ground.is_at(site, stretch.end)
   claim every step in result { step.has_ground_of(site) }
   claim covers(result, stretch.start, stretch.end)
@@ -178,10 +184,6 @@ fn steps_between(site: Site, size: Str, stretch: Span, edit ground: Ground) -> L
   }
 
   plow_reach = deepest_plow(site, stretch.start)
-  is_too_heavy = site.erosions.all(erosion => {
-    not erosion.years.has(stretch.start) or erosion.thickness == 0 or erosion.sizes_left.has(size)
-  })
-
   burrowers = site.burrowings.filter_map(burrowing => {
     moves_this_size = burrowing.size is none or burrowing.size == size
     if moves_this_size and burrowing.years.has(stretch.start) { burrowing.burrower } else { none }

@@ -34,7 +34,7 @@ test "a size meets its own burrowers and those for all sizes, in their years" {
   expect steps(site, "large").map(step => step.burrowers.size) == [0, 1]
 }
 
-test "a size is left behind only while every erosion leaves it" {
+test "a size is left behind only while the erosions that leave it are the faster" {
   site = site_of("""
     occupation 1 to 3 5 small pots
     occupation 1 to 3 5 large pots
@@ -43,6 +43,26 @@ test "a size is left behind only while every erosion leaves it" {
     """)
   expect steps(site, "large").map(step => step.is_too_heavy) == [true, false]
   expect steps(site, "small").map(step => step.is_too_heavy) == [false, false]
+}
+
+fn is_left_in_year_1(erosions: Str) -> Bool {
+  steps(site_of("occupation 1 to 2 5 large pots\n{erosions}"), "large")[0].is_too_heavy
+}
+
+test "erosions are compared by their exact rates, and not their thicknesses" {
+  expect is_left_in_year_1("erosion 1 to 11 1 cm leaving large\nerosion 1 to 102 10 cm")
+
+  // In floats, 0.1 + 0.2 is more than 0.3.
+  tie = """
+    erosion 1 to 11 0.1 cm leaving large
+    erosion 1 to 6 0.1 cm leaving large
+    erosion 1 to 11 0.3 cm
+    """
+  expect not is_left_in_year_1(tie)
+
+  floods = "erosion 1 to 2 100000 cm leaving large\nerosion 1 to 2 100000 cm"
+  trickles = "erosion 1 to 500000 0.1 cm leaving large\nerosion 1 to 500001 0.1 cm"
+  expect is_left_in_year_1("{floods}\n{trickles}")
 }
 
 test "the steps cover every year once, and add up to the whole history" (events: List<Event>) {

@@ -3,6 +3,7 @@ import parallel
 import random { Rng }
 import ./drift
 import ./height
+import ./lag
 import ./site { Group, Site, Year }
 import ./tally { Tally }
 import ./timeline { Step }
@@ -53,9 +54,11 @@ spec fn dropped(group: Group) -> Int { group.occupations.sum(occupation => occup
 
 // Whether erosion can take an object of this size from the surface in this year.
 spec fn is_risky(year: Int, site: Site, size: Str) -> Bool {
-  not height.deposit_keeps_up(site, year) and site.erosions.any(erosion => {
-    erosion.years.has(year) and not erosion.sizes_left.has(size)
-  })
+  not height.deposit_keeps_up(site, year)
+    and not lag.is_left(site, size, year)
+    and site.erosions.any(erosion => {
+      erosion.years.has(year) and not erosion.sizes_left.has(size)
+    })
 }
 
 spec fn is_safe(group: Group, site: Site) -> Bool {
@@ -79,6 +82,10 @@ pub proof fn safe_years_spare(step: Step, site: Site, size: Str) {
       height.deposit_keeps_up(site, year)
     } by {
       prove every each in site.erosions { site.turns_in(each.years.end) }
+      lag.lasts(site, size, step.years, year)
+      if site.erosions.all(each => not each.years.has(year) or each.sizes_left.has(size)) {
+        lag.is_left_if_unopposed(site, size, year)
+      }
     }
 
     height.never_falls_between(site, step.years.start, step.years.end)
