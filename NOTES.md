@@ -2,13 +2,7 @@
 
 ## Open questions about the spec
 
-- Should a site be able to have bedrock? Today burrowers carry finds out under their band. Where
-  they really couldn't, the trials lose finds from the lowest interval, and ordinary ones there are
-  flagged. The alternative is a line that gives a floor.
-- Should too few finds be flagged? Today 1 find where every trial has 100 isn't, and gets only a
-  caution if the kind's total is off too. The alternative is to judge shortfalls by the threshold.
-- Should case tell kinds apart? Today `Fabric a` and `Fabric A` are one kind, so one's finds in the
-  other's layer aren't oddities. The alternative is to refuse a site that spells a kind both ways.
+None.
 
 ## Rules that must always hold
 
@@ -29,10 +23,12 @@
     built up.
 12. Ditto marks alone never make a row go uncounted in a report.
 13. A site file means the same whichever of the three line endings it uses.
+14. No object is ever below the bedrock.
 
 ## Other rules
 
 - Too few finds are never flagged. A shortfall only shows in the table.
+- Case doesn't tell kinds apart, so `Fabric a` and `Fabric A` are one.
 - Catalog rows with the same interval, kind and size are added up and judged together.
 - A step is at most a century, and may be as short as it needs to be.
 - The plow passes as each plowed year begins and ends, and turns in a new object at once.
@@ -45,7 +41,13 @@
 - The dig recovers everything in its intervals, so an occupation's count should leave out what the
   excavators would have overlooked.
 - Deposit and erosion in the same years offset each other. Of several plows, the deepest counts.
-- Burrowing can move an object out of its band, but not above the surface. There's no bedrock.
+- Burrowing can move an object out of its band, but not above the surface.
+- `bedrock` gives the rock's depth below the final ground. A burrower's move that would end below the
+  rock ends on it, and an interval whose bottom is the rock holds that depth too.
+- A site is refused for a second bedrock, an interval that goes below the rock, a ground that's ever
+  below it, or a plow that's ever deeper than the soil.
+- The ground that's compared with the bedrock is the rounded one, from before the first event on. A
+  plow has to fit at each of its passes, so also as its last year ends.
 - An interval that overlaps any part of a kind's unmixed layer counts as its own layer. An
   occupation of 0 objects has no layer, and if a kind has no others, the report says that none was
   dropped.
