@@ -12,6 +12,7 @@ pub data Shift {
   pace: F64,       // Millimeters a year, whichever way.
   left_over: F64,  // How much of a millimeter builds up or erodes after the last move.
   starts_with_rise: Bool,
+  rock: Int?,  // The depth of any bedrock, after the last move.
 } where duration > 0.0 and -(1 << 56) <= rise <= 1 << 56 and (rise > 0 or not starts_with_rise)
 
 // Returns how many of the moves are still to come, this long before the end.
@@ -57,6 +58,7 @@ pub type Ground {
   gain_changes: Map<Int, Integer>,  // By the year in which they take effect.
   yearly_gain: Integer,
   unfilled: Integer,  // What the soil lacks of the ground's height, which is under a millimeter.
+  rock: Int?,         // The depth of any bedrock.
 }
 
 // Whether this is the site's ground as the year begins.
@@ -106,6 +108,7 @@ pub fn Ground.new(site: Site) -> Ground {
     gain_changes: gain_changes(events, millimeter),
     yearly_gain: zero,
     unfilled: zero,
+    rock: site.bedrock.map(depth => depth - events.sum(event => event.thickness)),
   }
 }
 
@@ -159,8 +162,9 @@ pub fn Ground.advance(edit self, years: Span) -> Shift {
   is_building = @yearly_gain.sign() > 0
   starts_with_rise = is_building and @unfilled.is_zero()
   lost = divide(@unfilled.sub(@yearly_gain.mul_int(years.length())), @millimeter)
-  spec rise = -lost.quotient.value()
+  rise = lost.quotient.neg().to_int() else panic("the events' thicknesses add up to an Int")
   @unfilled = lost.remainder
+  @rock = @rock.map(depth => depth + rise)
   prove every site: Site {
     if (old self).is_at(site, years.start) and is_even(changes(site), years) {
       @is_at(site, years.end) and rise == height.at(site, years.end) - height.at(site, years.start)
@@ -173,10 +177,11 @@ pub fn Ground.advance(edit self, years: Span) -> Shift {
 
   Shift {
     duration: F64(years.length()),
-    rise: lost.quotient.neg().to_int() else panic("the events' thicknesses add up to an Int"),
+    rise,
     pace: @in_millimeters(@yearly_gain).abs(),
     left_over: @in_millimeters(if is_building { @millimeter.sub(@unfilled) } else { @unfilled }),
     starts_with_rise,
+    rock: @rock,
   }
 }
 

@@ -584,6 +584,23 @@ test "a mistake in a file is reported with its place" with scenarios {
   })
 }
 
+test "a plow that's deeper than the soil of its day is refused" with scenarios {
+  site = """
+    occupation 100 to 200 10 small pots
+    deposit 100 to 200 10 cm
+    plowing 300 to 400 20 cm
+    deposit 500 to 900 20 cm
+    interval 0 to 30 cm A
+    bedrock 30 cm
+    """
+  with_tool(() => {
+    write_file("site", site)
+    write_file("finds", "interval,kind,size,count\nA,pots,small,10")
+    expect run_command("site finds")
+      == refusal("site: the plow is deeper than the soil over the bedrock in AD 300")
+  })
+}
+
 const shallow_site = """
   occupation 100 to 200 10 small pots
   deposit 200 to 300 5 cm

@@ -62,6 +62,23 @@ pub fn modeled_odds(site: Site) -> List<F64> {
   column.odds
 }
 
+// Returns all deposit less all erosion as this year begins, rounded up to a millimeter.
+pub fn height_in(year: Int, site: Site) -> Int {
+  changes = site.deposits.map(each => (each.years, Int(each.thickness)))
+    + site.erosions.map(each => (each.years, -each.thickness))
+
+  var millimeter = 1
+  for (years, _) in changes {
+    millimeter *= years.length() / millimeter.gcd(years.length())
+  }
+
+  soil = changes.sum(((years, thickness)) => {
+    thickness * (millimeter / years.length()) * (year - years.start).clamp(0, years.length())
+  })
+
+  soil.ceil_div(millimeter)
+}
+
 fn is_during(years: Span, year: Int) -> Bool { years.start <= year and year < years.end }
 
 fn length(years: Span) -> Int { years.end - years.start }

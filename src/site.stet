@@ -54,6 +54,7 @@ pub data Site {
   burrowings: List<Burrowing> = [],
   groups: List<Group> = [],
   intervals: List<Interval> = [],  // From the top down.
+  bedrock: Length? = none,         // Its depth below the final ground.
 }
 
 // Whether any event starts or ends as this year begins.

@@ -1,12 +1,13 @@
-// Reads a site file, which has one event or dug interval on each line, in any order.
+// Reads a site file, which has one event, dug interval or bedrock on each line, in any order.
 import unicode
+import ./bedrock
 import ./phrase { Mistake, Phrase }
 import ./site { Burrower, Burrowing, Deposit, Erosion, Group, Interval, Occupation, Plowing, Site }
 
 // What's wrong with an input file. A problem with the whole file has no line.
 pub data Problem { line: Int?, message: Text }
 
-type Keyword = deposit | erosion | plowing | burrowing | occupation | interval
+type Keyword = deposit | erosion | plowing | burrowing | occupation | interval | bedrock
 
 const every_size = "all"
 
@@ -39,7 +40,27 @@ pub fn parse(text: Str) -> Site {
   }
 
   site.intervals.sort_by(interval => interval.band.top)
+  check_bedrock(site)
   site
+}
+
+fn check_bedrock(site: Site) {
+  rock = site.bedrock else return
+  if site.intervals.first_where(interval => interval.band.bottom > rock) is some(interval) {
+    fail Problem { line: none, message: "the interval \"{interval.name}\" goes below the bedrock" }
+  }
+
+  clash = bedrock.find_clash(site) else return
+  message = match clash {
+    :ground(year) => "the ground is below the bedrock in {date(year)}"
+    :plow(year) => "the plow is deeper than the soil over the bedrock in {date(year)}"
+  }
+
+  fail Problem { line: none, message }
+}
+
+fn date(year: Int) -> Text {
+  if year >= 1 { "AD {year}" } else { "{1 - year} BC" }
 }
 
 // LF, CR LF and a lone CR each end one line.
@@ -73,6 +94,10 @@ fn read_line(edit site: Site, edit phrase: Phrase) -> List<Text> {
     }
     :occupation => read_occupation(edit site, edit phrase)
     :interval => read_interval(edit site, edit phrase)
+    :bedrock => {
+      if site.bedrock is not none { fail Mistake { message: "there's already a bedrock line" } }
+      site.bedrock = phrase.length()
+    }
   }
 
   phrase.finish()
@@ -84,7 +109,7 @@ fn read_keyword(edit phrase: Phrase) -> Keyword {
     if phrase.accept(keyword.name) { return keyword }
   }
 
-  fail phrase.expected("deposit, erosion, plowing, burrowing, occupation or interval")
+  fail phrase.expected("deposit, erosion, plowing, burrowing, occupation, interval or bedrock")
 }
 
 fn read_size(edit phrase: Phrase) -> Text { unicode.name_key(phrase.word("a size, such as small")) }

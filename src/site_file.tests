@@ -116,6 +116,53 @@ expect complaint("burrowing 1 to 2 smal 0 to 9 cm 1 per century up 1 cm down 1 c
 expect parse("") fails Problem { line: none, message: "there's no occupation" }
 expect parse("occupation 1 to 2 3 small coins") fails Problem { message: "there's no interval", .. }
 
+expect parse(sample).bedrock is none
+expect parse("Bedrock 27.5 cm\n{sample}").bedrock == 275
+expect complaint("bedrock 30") == `expected "cm", but the line ends`
+
+expect parse("bedrock 30 cm\n{sample}\nbedrock 30 cm") fails Problem {
+  line: 14,
+  message: "there's already a bedrock line",
+}
+
+// Returns what's said of lines that are added to 30 cm of soil on rock.
+fn complaint_on_rock(added: Str) -> Text {
+  _ = parse(
+    "bedrock 30 cm\noccupation 1 to 2 1 small pots\ninterval 0 to 9 cm A\n{added}"
+  ) catch problem {
+    return problem.message
+  }
+
+  "accepted"
+}
+
+test "an interval may reach the rock, but not go below it" {
+  expect complaint_on_rock("interval 9 to 30 cm B") == "accepted"
+  expect complaint_on_rock("interval {each(9, 30)} to 30.1 cm B")
+    == `the interval "B" goes below the bedrock`
+}
+
+test "the ground may reach the rock, but never be below it" {
+  expect complaint_on_rock("deposit 100 BC to 9 30 cm") == "accepted"
+  expect complaint_on_rock("deposit 100 BC to 9 30.1 cm")
+    == "the ground is below the bedrock in 100 BC"
+  expect complaint_on_rock("erosion 2 to 5 50 cm\ndeposit 5 to 9 30 cm") == "accepted"
+  expect complaint_on_rock("erosion 2 to 5 50 cm\ndeposit 5 to 9 30.1 cm")
+    == "the ground is below the bedrock in AD 5"
+}
+
+test "the plow may reach the rock, but not cut it on its first pass or its last" {
+  rising = "deposit 2 to 9 10 cm\nplowing 2 to 5"
+  expect complaint_on_rock("{rising} 20 cm") == "accepted"
+  expect complaint_on_rock("{rising} 20.1 cm")
+    == "the plow is deeper than the soil over the bedrock in AD 2"
+
+  falling = "erosion 2 to 8 10 cm\nplowing 2 to 5"
+  expect complaint_on_rock("{falling} 35 cm") == "accepted"
+  expect complaint_on_rock("{falling} 35.1 cm")
+    == "the plow is deeper than the soil over the bedrock in AD 5"
+}
+
 test "a damaged file is read or refused, without a panic" (position: u16, new_byte: u8?) {
   var damaged = copy sample.bytes
   at = Int(position) % damaged.size

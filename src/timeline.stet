@@ -128,7 +128,7 @@ proof fn events_last(step: Step, site: Site, size: Str, stretch: Span, year: Int
 }
 
 // Returns the years in which anything starts or ends, in order.
-fn turning_years(site: Site) -> List<Year> {
+pub fn turning_years(site: Site) -> List<Year> {
   claim every year: Int {
     if site.turns_in(year) { result.has(year) }
   }
@@ -252,7 +252,7 @@ fn shifts(years: Span, is_yearly: Bool, edit ground: Ground, site: ProofOnly<Sit
 }
 
 // Returns 0 if nobody plows that year.
-fn deepest_plow(site: Site, year: Int) -> Length {
+pub fn deepest_plow(site: Site, year: Int) -> Length {
   claim every plowing in site.plowings {
     if plowing.years.has(year) { plowing.reach <= result }
   }

@@ -1,3 +1,4 @@
+import ./model { height_in }
 import ./samples { Event, FineEvent, Tempo, fine_site, generated_site, site_of }
 import ./site { Deposit }
 
@@ -106,23 +107,6 @@ test "the ground never falls while deposit keeps up with erosion" (events: List<
     expect step.shift.rise >= 0
     expect step.between_passes.all(shift => shift.rise >= 0)
   }
-}
-
-// Returns all deposit less all erosion as this year begins, rounded up to a millimeter.
-fn height_in(year: Int, site: Site) -> Int {
-  changes = site.deposits.map(each => (each.years, Int(each.thickness)))
-    + site.erosions.map(each => (each.years, -each.thickness))
-
-  var millimeter = 1
-  for (years, _) in changes {
-    millimeter *= years.length() / millimeter.gcd(years.length())
-  }
-
-  soil = changes.sum(((years, thickness)) => {
-    thickness * (millimeter / years.length()) * (year - years.start).clamp(0, years.length())
-  })
-
-  soil.ceil_div(millimeter)
 }
 
 test "between any two passes of the plow, the ground moves as its height says" (
