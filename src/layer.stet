@@ -1,5 +1,6 @@
 // Works out where finds would lie if nothing mixed them, which is what makes a find look odd.
 import ./site { Band, Group, Span }
+import ./soil { Length }
 import ./timeline { Step }
 
 // How an interval lies to a group's own layers. Each occupation that drops anything has one.
@@ -8,13 +9,13 @@ pub type Position = inside | below | above | between | layers_eroded | none_drop
 // Includes both ends.
 data Layer { shallowest: Int, deepest: Int }
 
-pub fn position(band: Band, group: Group, steps: [Step]) -> Position {
+pub fn position(band: Band, bedrock: Length?, group: Group, steps: [Step]) -> Position {
   occupations = group.occupations.filter(occupation => occupation.objects > 0)
   if occupations.is_empty() { return :none_dropped }
 
   layers = occupations.filter_map(occupation => own_layer(occupation.years, steps))
   over = layers.count(layer => layer.deepest < band.top)
-  under = layers.count(layer => layer.shallowest >= band.bottom)
+  under = layers.count(layer => layer.shallowest > band.deepest_dug(bedrock))
   if layers.is_empty() { return :layers_eroded }
   if over + under < layers.size { return :inside }
   if under == 0 { :below } else if over == 0 { :above } else { :between }

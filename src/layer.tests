@@ -12,7 +12,7 @@ const example_site: Str = embed "../examples/mill-field.site"
 fn positions(events: Str) -> List<Position> {
   site = site_of(events)
   steps = timeline.steps(site, "small")
-  site.intervals.map(interval => position(interval.band, site.groups[0], steps))
+  site.intervals.map(interval => position(interval.band, site.bedrock, site.groups[0], steps))
 }
 
 test "a layer that exactly fills an interval isn't in its neighbors, whatever mixes it" {
@@ -45,11 +45,18 @@ test "erosion can take a whole layer, or leave its finds on the surface" {
   expect positions("{history} leaving small") == [:inside, :below, :below, :below]
 }
 
+test "finds that were dropped on bare rock belong to the interval that ends on it" {
+  history = "occupation 1 to 2 9 small pots\ndeposit 2 to 202 40 cm"
+  expect positions("{history}\nbedrock 40 cm") == [:above, :above, :above, :inside]
+  expect positions("{history}\n{each("", "bedrock 40.1 cm")}").all(each => each == :above)
+}
+
 test "the example's Iron Age layer ends where Spit 5 begins" {
   site = site_file.parse(example_site)
   steps = timeline.steps(site, "small")
-  expect site.intervals.map(interval => position(interval.band, site.groups[0], steps))
-    == [:above, :above, :above, :inside, :inside, :below]
+  expect site.intervals.map(
+    interval => position(interval.band, site.bedrock, site.groups[0], steps)
+  ) == [:above, :above, :above, :inside, :inside, :below]
 }
 
 test "without mixing, every object stays in its own layer" (events: List<Event>, seed: u8) {
@@ -116,7 +123,7 @@ test "for any occupations, an interval's position goes by where their unmixed fi
     has_higher = depths.any(depth => depth < top)
     has_deeper = depths.any(depth => depth >= bottom)
 
-    found = position(Band { top, bottom }, group, steps)
+    found = position(Band { top, bottom }, site.bedrock, group, steps)
     expect (found == :inside) == has_own
     expect (found == :layers_eroded) == (is_dropped and depths.is_empty())
     if has_own { continue }
@@ -183,7 +190,8 @@ test "the own layer of a deposit's finds is all of that deposit, and nothing tha
         :below
       }
 
-      expect position(Band { top: depth, bottom: depth + 1 }, group, steps) == expected
+      expect position(Band { top: depth, bottom: depth + 1 }, site.bedrock, group, steps)
+        == expected
     }
   }
 }

@@ -176,7 +176,7 @@ fn find_oddities(site: Site, group: Int, entries: [Entry]) -> List<Oddity> {
     }
 
     if entry.cataloged == 0 { continue }
-    position = layer.position(site.intervals[at].band, site.groups[group], steps)
+    position = layer.position(site.intervals[at].band, site.bedrock, site.groups[group], steps)
     if position == :inside and not entry.is_flagged { continue }
     oddities.push(Oddity { group, interval: at, position, entry })
   }

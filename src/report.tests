@@ -3,7 +3,7 @@ import ./samples { site_of }
 // Returns this many trials in which a site's one group ends up at these depths.
 fn trials_with(count: Size, depths: [Int], site: Site) -> List<Trial> {
   var tally = Tally(site.intervals.size)
-  for depth in depths { tally.add(:buried(depth), site.intervals) }
+  for depth in depths { tally.add(:buried(depth), site.intervals, site.bedrock) }
   List.filled(count, Trial { tallies: [tally] })
 }
 

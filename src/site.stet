@@ -30,6 +30,12 @@ pub data Band { top: Length, bottom: Length } where top < bottom
 
 pub fn Band.has(self, depth: Int) -> Bool { @top <= depth < @bottom }
 
+// The deepest that a find can lie in an interval. One whose bottom is the rock holds that depth
+// too.
+pub fn Band.deepest_dug(self, bedrock: Length?) -> Int {
+  if bedrock == @bottom { @bottom } else { @bottom - 1 }
+}
+
 pub fn Band.overlaps(self, other: Band) -> Bool { @top < other.bottom and other.top < @bottom }
 
 pub data Deposit { years: Span, thickness: Length }

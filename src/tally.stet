@@ -1,6 +1,6 @@
 // Counts where one group's objects ended up in one trial.
 import ./site { Interval }
-import ./soil { Place }
+import ./soil { Length, Place }
 
 pub type Tally {
   pub readonly objects: Size,
@@ -30,7 +30,7 @@ pub fn Tally.new(intervals: Size) -> Tally {
 }
 
 // An object on the surface is bagged with the interval that starts there.
-pub fn Tally.add(edit self, place: Place, intervals: [Interval]) {
+pub fn Tally.add(edit self, place: Place, intervals: [Interval], bedrock: Length?) {
   require intervals.size == @dug.size
   claim @objects == old @objects + 1 and @dug.size == old @dug.size
   claim @eroded == old @eroded + if place == :eroded { 1 } else { 0 }
@@ -38,10 +38,11 @@ pub fn Tally.add(edit self, place: Place, intervals: [Interval]) {
 
   // Only an interval that holds the object gains it, and it's missed only if there's none.
   claim every at in 0..intervals.size {
-    @dug[at] == (old @dug)[at] or (@dug[at] == (old @dug)[at] + 1 and lies_in(place, intervals[at]))
+    @dug[at] == (old @dug)[at]
+      or (@dug[at] == (old @dug)[at] + 1 and lies_in(place, intervals[at], bedrock))
   }
 
-  claim if intervals.any(interval => lies_in(place, interval)) { @missed == old @missed }
+  claim if intervals.any(interval => lies_in(place, interval, bedrock)) { @missed == old @missed }
 
   @objects += 1
   match place {
@@ -51,17 +52,20 @@ pub fn Tally.add(edit self, place: Place, intervals: [Interval]) {
   }
 
   depth = place.depth() else return
-  if intervals.find_where(interval => interval.band.has(depth)) is some(at) {
+  if intervals.find_where(
+    interval => interval.band.top <= depth <= interval.band.deepest_dug(bedrock)
+  ) is some(at) {
     @dug[at] += 1
   } else {
     @missed += 1
   }
 }
 
-spec fn lies_in(place: Place, interval: Interval) -> Bool {
+spec fn lies_in(place: Place, interval: Interval, bedrock: Length?) -> Bool {
   match place {
     :surface => interval.band.top == 0
     :buried(depth) => interval.band.top <= depth < interval.band.bottom
+      or (depth == interval.band.bottom and bedrock == depth)
     :eroded => false
   }
 }

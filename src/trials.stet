@@ -117,7 +117,7 @@ fn dig(site: Site, group: Group, steps: [Step], edit rng: Rng) -> Tally {
 
       place = drift.follow(occupation.years, steps, edit rng)
         else panic("the steps run to the end of every occupation")
-      tally.add(place, site.intervals)
+      tally.add(place, site.intervals, site.bedrock)
     }
   }
 

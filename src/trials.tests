@@ -24,6 +24,13 @@ test "eroded objects are counted, but not dug" {
   expect tally.eroded == 9 and tally.dug == [0, 0, 0, 0] and tally.missed == 0
 }
 
+test "an interval holds its bottom only if that's the rock" {
+  (floor, bagged) = each(("bedrock 40 cm", 9), ("bedrock 40.1 cm", 0), ("", 0))
+  site = site_of("occupation 1 to 2 9 small pots\ndeposit 2 to 3 40 cm\n{floor}")
+  tally = run(site, 1, 1)[0].tallies[0]
+  expect tally.dug == [0, 0, 0, bagged] and tally.missed == 9 - bagged
+}
+
 test "a seed repeats its trials, and they differ from each other and from another seed's" {
   site = site_of("occupation 1 to 2 900 small pots\nplowing 1 to 9 40 cm")
   trials = run(site, 4, 1)
