@@ -1,4 +1,4 @@
-import ./model { height_in }
+import ./model { shallowest_bedrock }
 import ./samples { FineEvent, Tempo, fine_site }
 
 test "the rock may be just as shallow as the ground and the plow allow in every year" (
@@ -6,15 +6,7 @@ test "the rock may be just as shallow as the ground and the plow allow in every 
   tempo: Tempo,
 ) {
   site = fine_site(events, tempo)
-  last_year = 25 * tempo.years
-  var lowest = 0
-  for year in 0..last_year {
-    reaches = site.plowings.filter(each => each.years.has(year)).map(each => each.reach)
-    lower = min(height_in(year, site), height_in(year + 1, site))
-    lowest = min(lowest, lower - (reaches.max() else 0))
-  }
-
-  needed = height_in(last_year, site) - lowest
+  needed = shallowest_bedrock(site)
   expect find_clash(Site { ..site, bedrock: needed }) is none
   if needed > 0 {
     expect find_clash(Site { ..site, bedrock: needed - 1 }) is not none

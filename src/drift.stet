@@ -190,8 +190,9 @@ inline fn Object.wander(edit self, step: Step, shift: Shift, years: F64, edit rn
       @exposure_left = draw_exposure(edit rng)
       at = rng.weighted(step.burrowers.map(burrower => rate_at(burrower, depth)))
         else panic("some burrower's rate is above 0")
+      rock = shift.rock_before(moves_left)
       spec from = @place
-      @place = soil.burrow(@place, step.burrowers[at].up, step.burrowers[at].down, edit rng)
+      @place = soil.burrow(@place, step.burrowers[at].up, step.burrowers[at].down, rock, edit rng)
       @trail = proof_only(@trail.then(:burrower, from, @place))
     }
   }

@@ -1,8 +1,8 @@
 // Most of these compare 50,000 objects with an answer that's worked out by hand. A share's standard
 // error is then at most 0.0023.
 import random
-import ./model { modeled_odds }
-import ./samples { Event, FineEvent, IdleLine, Tempo, fine_site, generated_site, site_of }
+import ./model { modeled_odds, shallowest_bedrock }
+import ./samples { Event, Few, FineEvent, IdleLine, Tempo, fine_site, generated_site, site_of }
 import ./site { Site }
 import ./timeline
 
@@ -167,6 +167,33 @@ test "an erosion of 0 cm doesn't take what another leaves" {
   expect share(all, 0, 1) == 1.0
 }
 
+const sunk_to_the_rock = """
+  occupation 1 to 2 1 small pots
+  burrowing 2 to 102 all 0 to 90 cm 30 per century up 0 cm down 90 cm
+  bedrock 40 cm
+  """
+
+test "the rock stays put while the ground rises and falls" {
+  ground = each("", "deposit 2 to 202 25 cm", "erosion 90 to 202 25 cm")
+  expect share(places("{sunk_to_the_rock}\n{ground}"), 400, 401) == 1.0
+}
+
+test "an object on the rock is moved again by a burrower whose depths include it" {
+  all = places("""
+    {sunk_to_the_rock}
+    burrowing 102 to 202 all 40 to 40.1 cm 1 per century up 900 cm down 0 cm
+    """)
+  expect is_near(share(all, 400, 401), (-1.0).exp())
+}
+
+test "a plow or a burrower whose depths end at the rock leaves what lies on it" {
+  later = each(
+    "plowing 102 to 112 40 cm",
+    "burrowing 102 to 202 all 0 to 40 cm 9 per century up 9 cm down 0 cm",
+  )
+  expect share(places("{sunk_to_the_rock}\n{later}"), 400, 401) == 1.0
+}
+
 test "in any history, an object appears during its period" (events: List<Event>, seed: u8) {
   site = generated_site(events)
   steps = timeline.steps(site, "small")
@@ -223,4 +250,18 @@ test "in any history, lines that do nothing leave the odds as they were" (
 ) {
   set_time_limit(120s)
   expect_odds(fine_site(events, tempo, idle_lines), modeled_odds(fine_site(events, tempo)))
+}
+
+test "in any history on shallow bedrock, objects end up as the model says" (
+  events: [FineEvent; 4],
+  tempo: Tempo,
+  down: Few,
+) {
+  set_time_limit(120s)
+  worms = FineEvent { process: :burrowing, start: 0, length: 11, amount: down, depth: 9 }
+  history = fine_site(events + [worms], tempo)
+  rock = shallowest_bedrock(history)
+  site = Site { ..history, bedrock: rock }
+  expect_odds(site, modeled_odds(site))
+  expect not places_in(site, seed: 0).any(place => place.depth() is some(depth) and depth > rock)
 }

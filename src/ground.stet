@@ -37,6 +37,11 @@ pub spec fn Shift.rise_in(self, moves: Int) -> Int {
   if @rise >= 0 { moves } else { -moves }
 }
 
+// Returns the depth of any bedrock, when this many moves are still to come.
+pub fn Shift.rock_before(self, moves_left: Size) -> Int? {
+  @rock.map(depth => depth - @rise.sign() * moves_left)
+}
+
 pub fn Shift.ends_with_fall(self) -> Bool { @rise < 0 and @left_over == 0.0 }
 
 // Joins shifts that follow one another at the same pace.

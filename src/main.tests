@@ -412,6 +412,35 @@ test "the interval under a layer isn't its own, though worms fill it" with scena
   expect_report(site, "B,pottery,small,10", expected)
 }
 
+test "worms sink finds to the bedrock, and the lowest interval holds them" with scenarios {
+  site = """
+    occupation 900 to 1000 3 large flint
+    occupation 1000 to 1100 10 small pots
+    deposit 1000 to 1100 10 cm
+    deposit 1600 to 1700 5 cm
+    burrowing 1100 to 1600 small 0 to 50 cm 50 per century up 0 cm down 5 cm
+    interval 0 to 10 cm A
+    interval 10 to 15 cm B
+    bedrock 15 cm
+    """
+  expected = """
+    flint, large
+    3 dropped. On average 3.0 buried, 0.0 on the surface, 0.0 eroded away. The dig misses 0.0.
+    interval     cm  catalog  mean  95% range  as many
+    A          0-10        0  0.00          0
+    B         10-15        3  3.00          3     100%
+
+    pots, small
+    10 dropped. On average 10.0 buried, 0.0 on the surface, 0.0 eroded away. The dig misses 0.0.
+    interval     cm  catalog   mean  95% range  as many
+    A          0-10        0   0.00          0
+    B         10-15       10  10.00         10     100%
+
+    No find lies outside its own layer, and no entry is flagged.
+    """
+  expect_report(site, "B,flint,large,3\nB,pots,small,10", expected)
+}
+
 test "an occupation that drops nothing doesn't hide an oddity" with scenarios {
   site = """
     occupation 900 to 1000 0 small pottery

@@ -9,20 +9,17 @@ pub fn modeled_odds(site: Site) -> List<F64> {
   period = site.groups[0].occupations[0].years
   changes = site.deposits.map(each => (each.years, Int(each.thickness)))
     + site.erosions.map(each => (each.years, -each.thickness))
-  spans = changes.map(each => each.0)
-    + site.plowings.map(each => each.years)
-    + site.burrowings.map(each => each.years)
-    + [period]
-  first_year = spans.map(span => span.start).min() else panic("there's a period")
-  last_year = spans.map(span => span.end).max() else panic("there's a period")
+  history = all_years(site)
 
   // Soil is counted in units so small that each event moves a whole number of them in a year.
   var millimeter = 1
   for (years, _) in changes { millimeter *= length(years) / millimeter.gcd(length(years)) }
 
+  rock = site.bedrock.map(depth => depth - height_in(history.end, site))
+
   // `soil` is all deposit so far less all erosion, and the ground's `height` is that rounded up.
-  var column = Column { odds: [0.0] }, soil = 0, height = 0
-  for year in first_year..last_year {
+  var column = Column { odds: [0.0], rock }, soil = 0, height = 0
+  for year in history.start..history.end {
     gain = changes.sum(((years, thickness)) => {
       if is_during(years, year) { thickness * millimeter / length(years) } else { 0 }
     })
@@ -51,6 +48,7 @@ pub fn modeled_odds(site: Site) -> List<F64> {
       column.wait(moment - now, work)
       now = moment
       height += gain.sign()
+      column.rock = rock.map(depth => depth + height)
       if gain > 0 { column.odds.insert(0, 0.0) } else { column.fall(is_taken: taking >= leaving) }
     }
 
@@ -79,11 +77,37 @@ pub fn height_in(year: Int, site: Site) -> Int {
   soil.ceil_div(millimeter)
 }
 
+// Returns the least depth of bedrock that the ground and the plows keep above in every year.
+pub fn shallowest_bedrock(site: Site) -> Int {
+  history = all_years(site)
+  var lowest = 0
+  for year in history.start..history.end {
+    reaches = site.plowings.filter(each => is_during(each.years, year)).map(each => each.reach)
+    lower = min(height_in(year, site), height_in(year + 1, site))
+    lowest = min(lowest, lower - (reaches.max() else 0))
+  }
+
+  height_in(history.end, site) - lowest
+}
+
+// Returns the years of the first occupation and of all that could move its objects.
+fn all_years(site: Site) -> Span {
+  spans = site.deposits.map(each => each.years)
+    + site.erosions.map(each => each.years)
+    + site.plowings.map(each => each.years)
+    + site.burrowings.map(each => each.years)
+    + [site.groups[0].occupations[0].years]
+  Span {
+    start: spans.map(span => span.start).min() else panic("there's a period"),
+    end: spans.map(span => span.end).max() else panic("there's a period"),
+  }
+}
+
 fn is_during(years: Span, year: Int) -> Bool { years.start <= year and year < years.end }
 
 fn length(years: Span) -> Int { years.end - years.start }
 
-data Column { odds: List<F64> }
+data Column { odds: List<F64>, rock: Int? }
 
 // What goes on all through one year.
 data Work { drop_rate: F64, reach: Int, burrowers: List<Burrower> }
@@ -128,6 +152,7 @@ fn Column.burrow(edit self, burrower: Burrower, chance: F64) {
   var landing = 0.0
   for depth, odds in leaving {
     landing += odds - if depth >= width { leaving[depth - width] } else { 0.0 }
-    @add(depth - burrower.up, landing / F64(width))
+    end = depth - burrower.up
+    @add(if @rock is some(rock) and end > rock { rock } else { end }, landing / F64(width))
   }
 }

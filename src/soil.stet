@@ -60,8 +60,9 @@ pub fn plow(place: Place, reach: Length, edit rng: Rng) -> Place {
   if depth < reach { at_depth(rng.below(reach)) } else { place }
 }
 
-// Moves an object once, to anywhere from `up` above where it was to `down` below.
-pub fn burrow(place: Place, up: Length, down: Length, edit rng: Rng) -> Place {
+// Moves an object once, to anywhere from `up` above where it was to `down` below. A move that would
+// end below the rock ends on it.
+pub fn burrow(place: Place, up: Length, down: Length, rock: Int?, edit rng: Rng) -> Place {
   claim if place.depth() is some(before) {
     result.depth() is some(after) and before - up <= after <= before + down
   } else {
@@ -69,5 +70,6 @@ pub fn burrow(place: Place, up: Length, down: Length, edit rng: Rng) -> Place {
   }
 
   depth = place.depth() else return :eroded
-  at_depth(depth + rng.between(-up, down))
+  end = depth + rng.between(-up, down)
+  at_depth(if rock is some(floor) { min(end, floor) } else { end })
 }

@@ -30,11 +30,17 @@ test "the plow misses an object at exactly its depth" {
 }
 
 test "burrowing reaches both of its limits" {
-  counts = landings((edit rng) => burrow(:buried(10), 1, 2, edit rng))
+  counts = landings((edit rng) => burrow(:buried(10), 1, 2, none, edit rng))
   expect counts.keys().sorted() == [9, 10, 11, 12]
   expect counts.all((_, count) => 900 < count < 1100)
 }
 
 test "burrowing stops at the surface" {
-  expect landings((edit rng) => burrow(:buried(1), 50, 0, edit rng)).keys().sorted() == [0, 1]
+  expect landings((edit rng) => burrow(:buried(1), 50, 0, none, edit rng)).keys().sorted() == [0, 1]
+}
+
+test "every move that would end below the rock ends on it" {
+  counts = landings((edit rng) => burrow(:buried(10), 1, 2, 10, edit rng))
+  expect counts.keys().sorted() == [9, 10]
+  expect counts.get(10) is some(count) and 2900 < count < 3100
 }
