@@ -1,9 +1,9 @@
 // Follows one object through a site's history. Objects don't affect one another.
 import random { Rng }
-import ./ground { Shift }
+import ./ground { Shift, before_rise }
 import ./site { Burrower, Span }
 import ./soil { Place }
-import ./timeline { Step }
+import ./timeline { Step, rest_on_rock }
 import ./trail { Trail }
 
 type Object {
@@ -27,7 +27,7 @@ pub spec fn can_drop_in(period: Span, steps: [Step]) -> Bool {
 // Drops an object at a random moment of its period, and returns where it is after these steps. That
 // is none if they end before it's dropped.
 pub fn follow(period: Span, steps: [Step], edit rng: Rng) -> Place? {
-  proved require can_drop_in(period, steps)
+  proved require can_drop_in(period, steps), rest_on_rock(steps)
 
   // No object exists before its period begins, and each one does by the time that it ends.
   claim if steps.all(step => step.years.end <= period.start) { result is none }
@@ -39,6 +39,8 @@ pub fn follow(period: Span, steps: [Step], edit rng: Rng) -> Place? {
     result != some(Place.eroded)
   }
 
+  claim if result is some(place) { not place.is_below(steps[steps.size - 1].shift.rock) }
+
   year = rng.between(period.start, period.end - 1)
   first = try steps.find_where(step => year < step.years.end)
   prove every at in first..steps.size { steps[at].years.start >= period.start }
@@ -48,6 +50,8 @@ pub fn follow(period: Span, steps: [Step], edit rng: Rng) -> Place? {
 // Drops an object during the first of these steps, and returns where it is after the last.
 fn follow_from_drop(steps: [Step], edit rng: Rng) -> Place {
   require steps.size > 0
+  proved require rest_on_rock(steps)
+  claim not result.is_below(steps[steps.size - 1].shift.rock)
   claim if steps.all(step => spares(step)) { result != :eroded }
 
   var object = Object {
@@ -61,7 +65,9 @@ fn follow_from_drop(steps: [Step], edit rng: Rng) -> Place {
   years = (steps[0].shift.duration * (1.0 - rng.float())).nextafter(0.0)
   object.undergo(steps[0], years, edit rng)
 
-  for step in steps[1..] {
+  for at, step in steps[1..] {
+    invariant not object.place.is_below(steps[at].shift.rock)
+
     if object.place == :eroded { break }
     object.undergo(step, step.shift.duration, edit rng)
   }
@@ -72,14 +78,14 @@ fn follow_from_drop(steps: [Step], edit rng: Rng) -> Place {
 // Nothing that happened before an object's period can move it. With the same luck, it ends up in
 // the same place whether or not the steps that began earlier are there at all.
 pub proof fn earlier_steps_are_ignored(period: Span, steps: [Step], earlier: Size, luck: Rng) {
-  require can_drop_in(period, steps)
+  require can_drop_in(period, steps), rest_on_rock(steps)
   require earlier <= steps.size, steps[..earlier].all(step => step.years.start < period.start)
   claim fate(period, steps, luck) == fate(period, steps[earlier..], luck)
 }
 
 // For claims, which can't make a call that edits its argument.
 fn fate(period: Span, steps: [Step], luck: Rng) -> Place? {
-  proved require can_drop_in(period, steps)
+  proved require can_drop_in(period, steps), rest_on_rock(steps)
 
   var rng = copy luck
   follow(period, steps, edit rng)
@@ -89,8 +95,20 @@ pub spec fn spares(step: Step) -> Bool {
   step.is_too_heavy or (step.shift.rise >= 0 and step.between_passes.all(shift => shift.rise >= 0))
 }
 
+// Whether it's been below the rock at no time in the latest step, where the rock is now at this
+// depth.
+spec fn Object.clears(self, rock: Int?) -> Bool {
+  not @place.is_below(rock) and @trail.clears(rock)
+}
+
 // Takes an object through the last `years` of a step.
 fn Object.undergo(edit self, step: Step, years: F64, edit rng: Rng) {
+  proved require step.rests_on_rock(), not @place.is_below(step.shift.first_rock())
+  proved require years >= step.shift.duration or @place == :surface
+
+  // No object is ever below the bedrock.
+  claim @clears(step.shift.rock)
+
   claim if old @place == :eroded { @place == :eroded }
   claim if old @place != :eroded and spares(step) { @place != :eroded }
 
@@ -114,12 +132,17 @@ fn Object.undergo(edit self, step: Step, years: F64, edit rng: Rng) {
   // The plow passes at both ends of each year. It turns in a new object before the rain can take
   // it, and it cuts as deep as it ever does, whether the ground is rising or falling.
   @plow(step, edit rng)
+  spec turned_in = self
   if @can_skip_passes(step, years) { return @wander(step, step.shift, years, edit rng) }
 
-  is_whole = years >= step.shift.duration
-  var years_after = step.shift.duration
+  // Only the year in which it's dropped can be met in part.
+  var is_whole = years >= step.shift.duration, years_after = step.shift.duration
   for at, shift in step.between_passes {
-    invariant if is_whole and @place != :eroded {
+    invariant @clears(
+      if at == 0 { step.shift.first_rock() } else { step.between_passes[at - 1].rock }
+    )
+    invariant is_whole or (identical(self, turned_in) and not (years >= step.shift.duration))
+    invariant if years >= step.shift.duration and @place != :eroded {
       @trail.rise() == step.between_passes[..at].sum(each => each.rise)
     }
 
@@ -128,6 +151,7 @@ fn Object.undergo(edit self, step: Step, years: F64, edit rng: Rng) {
     if part <= 0.0 { continue }
     @wander(step, shift, part, edit rng)
     @plow(step, edit rng)
+    is_whole = true
   }
 }
 
@@ -152,6 +176,10 @@ fn Object.can_skip_passes(self, step: Step, years: F64) -> Bool {
 // they happen. It goes straight to the next moment when a burrower strikes or the object changes
 // bands. It's inline because a call for each plowed year would take a third of the time.
 inline fn Object.wander(edit self, step: Step, shift: Shift, years: F64, edit rng: Rng) {
+  proved require shift.has_soil(0),
+    @clears(before_rise(shift.rock, shift.rise_in(shift.moves_left(years))))
+  claim @clears(shift.rock)
+
   claim if old @place == :eroded { @place == :eroded }
   claim if old @place != :eroded and (shift.rise >= 0 or step.is_too_heavy) { @place != :eroded }
 
@@ -165,6 +193,8 @@ inline fn Object.wander(edit self, step: Step, shift: Shift, years: F64, edit rn
   if step.burrowers.is_empty() { return @move_ground(shift, moves_left, step.is_too_heavy) }
 
   while @place.depth() is some(depth) {
+    invariant moves_left <= shift.rise.abs()
+    invariant @clears(before_rise(shift.rock, shift.rise_in(moves_left)))
     invariant @trail.start == old @trail.start
     invariant if (old @trail).leads_to(old @place, step) { @trail.leads_to(@place, step) }
     invariant @trail.rise()
@@ -196,6 +226,9 @@ inline fn Object.wander(edit self, step: Step, shift: Shift, years: F64, edit rn
       @trail = proof_only(@trail.then(:burrower, from, @place))
     }
   }
+
+  // The ground makes the rest of its moves without an object that's been eroded away.
+  @trail = proof_only(@trail.then(:ground(shift.rise_in(moves_left)), :eroded, :eroded))
 }
 
 fn Object.move_ground(edit self, shift: Shift, moves: Size, is_too_heavy: Bool) {

@@ -39,8 +39,23 @@ pub spec fn Shift.rise_in(self, moves: Int) -> Int {
 
 // Returns the depth of any bedrock, when this many moves are still to come.
 pub fn Shift.rock_before(self, moves_left: Size) -> Int? {
+  proved require moves_left <= @rise.abs()
+  claim result == before_rise(@rock, @rise_in(moves_left))
+
   @rock.map(depth => depth - @rise.sign() * moves_left)
 }
+
+// The depth of any bedrock before the first move.
+pub spec fn Shift.first_rock(self) -> Int? { before_rise(@rock, @rise) }
+
+// Whether the soil is always at least this deep.
+pub spec fn Shift.has_soil(self, depth: Int) -> Bool {
+  rock = @rock else return true
+  depth <= min(rock, rock - @rise)
+}
+
+// The depth that a rock had before the ground rose by this much.
+pub spec fn before_rise(rock: Int?, rise: Int) -> Int? { (try rock) - rise }
 
 pub fn Shift.ends_with_fall(self) -> Bool { @rise < 0 and @left_over == 0.0 }
 
@@ -75,6 +90,7 @@ pub spec fn Ground.is_at(self, site: Site, year: Int) -> Bool {
     and @yearly_gain.value() == gain(all, unit, year - 1)
     and 0 <= @unfilled.value() < unit
     and soil(all, unit, year) + @unfilled.value() == height.at(site, year) * unit
+    and @rock == height.rock(site, year)
 }
 
 spec fn listed(gain_changes: Map<Int, Integer>, year: Year) -> Int {
@@ -160,6 +176,7 @@ pub fn Ground.advance(edit self, years: Span) -> Shift {
     if (old self).is_at(site, years.start) and is_even(changes(site), years) {
       @is_at(site, years.end)
         and result.rise == height.at(site, years.end) - height.at(site, years.start)
+        and result.rock == height.rock(site, years.end)
     }
   }
 

@@ -8,6 +8,14 @@ pub spec fn at(site: Site, year: Int) -> Int {
   soil(changes(site), unit, year).ceil_div(unit)
 }
 
+// The depth of any bedrock as a year begins. It stays put while the ground moves.
+pub spec fn rock(site: Site, year: Int) -> Int? {
+  depth = try site.bedrock
+  depth + at(site, year) - at_dig(site)
+}
+
+pub spec fn at_dig(site: Site) -> Int { changes(site).sum(change => change.thickness) }
+
 // Whether at least as much is deposited in this year as is eroded.
 pub spec fn deposit_keeps_up(site: Site, year: Int) -> Bool {
   gain(changes(site), product_of_lengths(changes(site)), year) >= 0
@@ -161,6 +169,39 @@ pub proof fn nothing_before(site: Site, unit: Int, year: Int) {
   claim at(site, year) == 0
 
   prove soil(changes(site), product_of_lengths(changes(site)), year) == 0
+}
+
+pub proof fn nothing_after(site: Site, year: Int) {
+  require every change in changes(site) { year >= change.years.end }
+  claim at(site, year) == at_dig(site)
+
+  product_is_exact(changes(site))
+  all_soil(changes(site), product_of_lengths(changes(site)), year)
+}
+
+proof fn all_soil(all: [Change], unit: Int, year: Int) {
+  require is_exact(all, unit), every change in all { year >= change.years.end }
+  claim soil(all, unit, year) == all.sum(change => change.thickness) * unit
+
+  if all.last() is some(last) {
+    all_soil(all[..all.size - 1], unit, year)
+    prove last.before(unit, year) == last.thickness * unit
+  }
+}
+
+// The ground moves only one way while no deposit or erosion starts or ends.
+pub proof fn lowest_at_an_end(site: Site, years: Span, year: Int) {
+  require is_even(changes(site), years), years.start <= year <= years.end
+  claim at(site, year) >= min(at(site, years.start), at(site, years.end))
+
+  all = changes(site)
+  unit = product_of_lengths(all)
+  soil_builds_evenly(all, unit, years)
+  if year > years.start {
+    soil_builds_evenly(all, unit, Span { start: years.start, end: year })
+  }
+
+  prove soil(all, unit, year) >= min(soil(all, unit, years.start), soil(all, unit, years.end))
 }
 
 pub proof fn never_falls_between(site: Site, start: Int, end: Int) {

@@ -14,6 +14,7 @@ const every_size = "all"
 pub fn parse(text: Str) -> Site {
   // No depth is in two intervals, so there's never a choice of where to bag a find.
   claim if succeeds { are_apart(result.intervals) }
+  claim if succeeds { is_above_bedrock(result) }
 
   var site = Site {}, sizes_named = List<(Int, Text)>()
   for index, line in lines(text.trim_prefix("\u{feff}")) {
@@ -44,7 +45,16 @@ pub fn parse(text: Str) -> Site {
   site
 }
 
+spec fn is_above_bedrock(site: Site) -> Bool {
+  bedrock.fits(site)
+    and if site.bedrock is some(rock) {
+      site.intervals.all(interval => interval.band.bottom <= rock)
+    }
+}
+
 fn check_bedrock(site: Site) {
+  claim succeeds == is_above_bedrock(site)
+
   rock = site.bedrock else return
   if site.intervals.first_where(interval => interval.band.bottom > rock) is some(interval) {
     fail Problem { line: none, message: "the interval \"{interval.name}\" goes below the bedrock" }

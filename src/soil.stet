@@ -19,6 +19,10 @@ pub fn Place.depth(self) -> Int? {
   }
 }
 
+pub spec fn Place.is_below(self, rock: Int?) -> Bool {
+  @depth() is some(depth) and rock is some(floor) and depth > floor
+}
+
 // Nothing rises above the ground, so a negative depth is the surface too.
 fn at_depth(depth: Int) -> Place {
   if depth <= 0 { :surface } else { :buried(depth) }
@@ -63,6 +67,8 @@ pub fn plow(place: Place, reach: Length, edit rng: Rng) -> Place {
 // Moves an object once, to anywhere from `up` above where it was to `down` below. A move that would
 // end below the rock ends on it.
 pub fn burrow(place: Place, up: Length, down: Length, rock: Int?, edit rng: Rng) -> Place {
+  proved require not place.is_below(rock)
+  claim not result.is_below(rock)
   claim if place.depth() is some(before) {
     result.depth() is some(after) and before - up <= after <= before + down
   } else {

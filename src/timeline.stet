@@ -56,6 +56,7 @@ pub spec fn Step.has_lag_of(self, site: Site, size: Str, year: Int) -> Bool {
 pub spec fn Step.has_ground_of(self, site: Site) -> Bool {
   @shift.rise == height.at(site, @years.end) - height.at(site, @years.start)
     and @shift.rise == @between_passes.sum(shift => shift.rise)
+    and @shift.rock == height.rock(site, @years.end)
     and follow_ground(@between_passes, site, @years, @plow_reach > 0)
 }
 
@@ -63,11 +64,30 @@ spec fn follow_ground(shifts: [Shift], site: Site, years: Span, is_yearly: Bool)
   if not is_yearly {
     return shifts.size == 1
       and shifts[0].rise == height.at(site, years.end) - height.at(site, years.start)
+      and shifts[0].rock == height.rock(site, years.end)
   }
 
   shifts.size == years.end - years.start and every at in 0..shifts.size {
     shifts[at].rise == height.at(site, years.start + at + 1) - height.at(site, years.start + at)
+      and shifts[at].rock == height.rock(site, years.start + at + 1)
   }
+}
+
+// Whether any bedrock stays put between the passes, and neither the ground nor the plow goes below
+// it.
+pub spec fn Step.rests_on_rock(self) -> Bool {
+  passes = @between_passes
+  passes.size > 0
+    and passes[0].first_rock() == @shift.first_rock()
+    and passes[passes.size - 1].rock == @shift.rock
+    and @shift.has_soil(@plow_reach)
+    and passes.all(shift => shift.has_soil(@plow_reach))
+    and every at in 1..passes.size { passes[at].first_rock() == passes[at - 1].rock }
+}
+
+pub spec fn rest_on_rock(steps: [Step]) -> Bool {
+  steps.all(step => step.rests_on_rock())
+    and every at in 1..steps.size { steps[at].shift.first_rock() == steps[at - 1].shift.rock }
 }
 
 // Whether these steps are the site's whole history, as objects of this size meet it.
@@ -241,6 +261,7 @@ fn shifts(years: Span, is_yearly: Bool, edit ground: Ground, site: ProofOnly<Sit
     invariant ground.is_at(site, year) and all.size == year - years.start
     invariant every at in 0..all.size {
       all[at].rise == height.at(site, years.start + at + 1) - height.at(site, years.start + at)
+        and all[at].rock == height.rock(site, years.start + at + 1)
     }
 
     invariant all.sum(shift => shift.rise) == height.at(site, year) - height.at(site, years.start)

@@ -1,5 +1,6 @@
 // The moves that take an object through one step. Only proofs keep them, to show that nothing else
 // moves it, and that each process stays within its limits while others are at work.
+import ./ground { before_rise }
 import ./soil { Place }
 import ./timeline { Step }
 
@@ -36,6 +37,16 @@ spec fn Move.is_allowed(self, step: Step) -> Bool {
 }
 
 // How far the ground rose in all.
-pub spec fn Trail.rise(self) -> Int {
-  @moves.sum(move => if move.cause is :ground(rise) { rise } else { 0 })
+pub spec fn Trail.rise(self) -> Int { @moves.sum(move => move.rise()) }
+
+spec fn Move.rise(self) -> Int {
+  if @cause is :ground(rise) { rise } else { 0 }
+}
+
+// Whether no move ended below a rock that's now at this depth.
+pub spec fn Trail.clears(self, rock: Int?) -> Bool { clear(@moves, rock) }
+
+spec fn clear(moves: [Move], rock: Int?) -> Bool {
+  last = moves.last() else return true
+  not last.to.is_below(rock) and clear(moves[..moves.size - 1], before_rise(rock, last.rise()))
 }

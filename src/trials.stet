@@ -1,6 +1,7 @@
 // Runs a site's history many times, and digs the column after each.
 import parallel
 import random { Rng }
+import ./bedrock
 import ./drift
 import ./height
 import ./lag
@@ -14,6 +15,7 @@ pub data Trial { tallies: List<Tally> }
 // Each trial has its own stream of random numbers, so the results don't depend on how many cores
 // share the work, and asking for more trials leaves the earlier ones as they were.
 pub fn run(site: Site, count: Size, seed: Int) -> List<Trial> uses nothing {
+  proved require bedrock.fits(site)
   claim result.size == count
 
   // Every trial counts each object of each group, once.
@@ -97,15 +99,19 @@ pub proof fn safe_years_spare(step: Step, site: Site, size: Str) {
 
 fn dig(site: Site, group: Group, steps: [Step], edit rng: Rng) -> Tally {
   proved require any each in site.groups { identical(each, group) }
-  proved require timeline.is_history(steps, site, group.size)
+  proved require timeline.is_history(steps, site, group.size), bedrock.fits(site)
   claim result.objects == dropped(group) and result.dug.size == site.intervals.size
   claim if is_safe(group, site) { result.eroded == 0 }
+
+  // Nothing is dug from below the bedrock.
+  claim before Tally.add(_, place, _, rock) { rock == site.bedrock and not place.is_below(rock) }
 
   var tally = Tally(site.intervals.size)
   for at, occupation in group.occupations {
     invariant if is_safe(group, site) { tally.eroded == 0 }
 
     prove site.turns_in(occupation.years.start) and site.turns_in(occupation.years.end)
+    proof bedrock.history_rests(steps, site, group.size)
     prove every step in steps {
       if is_safe(group, site) and step.years.start >= occupation.years.start { drift.spares(step) }
     } by {
