@@ -93,13 +93,8 @@ proof fn ends_decide(site: Site, years: Span, thinnest: Int, reach: Int) {
     site.turns_in(each.years.start) and site.turns_in(each.years.end)
   }
 
-  prove every year in years.start..years.end {
-    every each in site.plowings { each.years.has(year) == each.years.has(years.start) }
-  }
-
   prove every year in years.start..years.end { thinnest < reach or fits_in(site, year) } by {
     height.lowest_at_an_end(site, years, year)
-    height.lowest_at_an_end(site, years, year + 1)
   }
 }
 
@@ -131,7 +126,6 @@ proof fn fits_after(site: Site, year: Int) {
   prove every each in site.plowings { site.turns_in(each.years.end) }
 
   height.nothing_after(site, year)
-  height.nothing_after(site, year + 1)
 }
 
 // The steps of a site that fits leave its rock at the depth that the site gives.
@@ -154,7 +148,6 @@ proof fn step_rests(step: Step, site: Site) {
 
   prove every each in site.plowings { site.turns_in(each.years.end) }
   prove fits_in(site, step.years.start) and fits_in(site, step.years.end - 1)
-  prove step.shift.has_soil(step.plow_reach)
   prove every at, shift in step.between_passes { shift.has_soil(step.plow_reach) } by {
     prove fits_in(site, step.years.start + at)
   }

@@ -99,7 +99,6 @@ proof fn gain_in_any_unit(all: [Change], a: Int, b: Int, year: Int) {
   if all.last() is some(last) {
     gain_in_any_unit(all[..all.size - 1], a, b, year)
     pace_in_any_unit(last, a, b)
-    prove last.during(a, year) * b == last.during(b, year) * a
   }
 }
 
@@ -200,8 +199,6 @@ pub proof fn lowest_at_an_end(site: Site, years: Span, year: Int) {
   if year > years.start {
     soil_builds_evenly(all, unit, Span { start: years.start, end: year })
   }
-
-  prove soil(all, unit, year) >= min(soil(all, unit, years.start), soil(all, unit, years.end))
 }
 
 pub proof fn never_falls_between(site: Site, start: Int, end: Int) {

@@ -43,6 +43,7 @@ pub proof fn is_left_if_unopposed(site: Site, size: Str, year: Int) {
   prove every change in all { unit / change.length() >= 1 }
   prove every change in all { change.during(unit, year) >= 0 }
   if site.erosions.find_where(each => each.years.has(year) and each.thickness > 0) is some(at) {
+    // Nothing counts against the size, so one erosion that removes any soil is enough.
     prove all[at].during(unit, year) > 0
   } else {
     prove every change in height.changes(site) {
@@ -104,8 +105,6 @@ pub fn Lag.advance(edit self, years: Span) -> Bool {
       site.turns_in(change.years.start) and site.turns_in(change.years.end)
     }
 
-    prove is_even(all, years)
-    prove @lead.value() == gain(all, @millimeter.value(), years.start)
     height.soil_builds_evenly(all, @millimeter.value(), years)
     height.sign_in_any_unit(all, @millimeter.value(), years.start)
   }

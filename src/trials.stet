@@ -83,7 +83,6 @@ pub proof fn safe_years_spare(step: Step, site: Site, size: Str) {
     prove every year in step.years.start..step.years.end {
       height.deposit_keeps_up(site, year)
     } by {
-      prove every each in site.erosions { site.turns_in(each.years.end) }
       lag.lasts(site, size, step.years, year)
       if site.erosions.all(each => not each.years.has(year) or each.sizes_left.has(size)) {
         lag.is_left_if_unopposed(site, size, year)
