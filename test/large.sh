@@ -19,6 +19,13 @@ awk 'BEGIN {
 "$PROGRAM" mound finds --trials 4 > report
 test "$(grep -c '^Spit [0-9]* *[0-9-]* *40 ' report)" = 5000
 
+# A ditto mark is found after any number of quoted notes.
+awk '{ print $0 ",\"rim,\nworn\"" } END { print "Spit 1,Ware 1,small,1,\"" }' finds > noted
+code=0
+"$PROGRAM" mound noted 2> error || code=$?
+test "$code" = 2
+grep 'noted:400003: .*ditto mark' error > /dev/null
+
 cat > extremes <<'END'
 occupation 10000000 BC to 10000000 20 small Flint
 deposit 10000000 BC to 10000000 100000 cm
@@ -30,3 +37,14 @@ END
 printf 'interval,kind,size,count\nEverything,Flint,small,1000000000\n' > finds
 "$PROGRAM" extremes finds --trials 4 --threshold 0.0001% --seed -9223372036854775808 > report
 grep '^FLAGGED *Flint, small: 1000000000 in Everything' report > /dev/null
+
+# The deepest rock that there can be is dug too.
+cat > extremes <<'END'
+occupation 10000000 BC to 1 20 small Flint
+erosion 10000000 BC to 10000000 100000 cm leaving small
+burrowing 9999999 to 10000000 all 0 to 100000 cm 1000000 per century up 0 cm down 100000 cm
+interval 0 to 100000 cm Everything
+bedrock 100000 cm
+END
+"$PROGRAM" extremes finds --trials 4 > report
+grep '20.0 buried, .* The dig misses 0.0' report > /dev/null
