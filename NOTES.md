@@ -37,15 +37,11 @@ None.
 - A span stops as its second year begins, so a single year is `1348 to 1349`. There's no year 0.
   `AD`, `CE` and `BCE` are understood too.
 - Depths are whole millimeters. An object at depth 0 is on the surface, and is bagged with an
-  interval that starts at 0. One that lies exactly on a boundary goes with the deeper interval.
+  interval that starts at 0. One that lies exactly where two intervals meet goes with the deeper.
 - The dig recovers everything in its intervals, so an occupation's count should leave out what the
   excavators would have overlooked.
 - Deposit and erosion in the same years offset each other. Of several plows, the deepest counts.
 - Burrowing can move an object out of its band, but not above the surface.
-- `bedrock` gives the rock's depth below the final ground. A burrower's move that would end below the
-  rock ends on it, and an interval whose bottom is the rock holds that depth too.
-- A site is refused for a second bedrock, an interval that goes below the rock, a ground that's ever
-  below it, or a plow that's ever deeper than the soil.
 - The ground that's compared with the bedrock is the rounded one, from before the first event on. A
   plow has to fit at each of its passes, so also as its last year ends.
 - An interval that overlaps any part of a kind's unmixed layer counts as its own layer. An
@@ -55,6 +51,7 @@ None.
   line with a size that no occupation has.
 - A catalog's cells may be parted by commas, semicolons, tabs or bars. Other columns may share a
   name, but a catalog that repeats one of the four that it needs is refused.
+- A ditto mark is called one even if no later quote closes its cell, or a lone CR ends its line.
 - A no-break space, or any other of Unicode's spaces, is read as an ordinary one in both files.
 - Percentages are rounded down to four decimals.
 - To keep sums from overflowing, years go up to ten million either way, lengths to a kilometer,

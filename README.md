@@ -47,6 +47,7 @@ or a lone CR. A word that begins with `#` starts a comment, as in `pots #guess`,
     erosion     1850 to 1974     5 cm  leaving large
     burrowing   800 BC to 1974   small  0 to 25 cm  1.5 per century  up 3 cm  down 4 cm
     interval    0 to 20 cm       Plowsoil
+    bedrock     90 cm
 
 - **occupation** drops that many objects on the ground, at random times in its years. The size is
   one word of your choice, and the rest of the line is the kind.
@@ -61,6 +62,14 @@ or a lone CR. A word that begins with `#` starts a comment, as in `pots #guess`,
   from `up` above to `down` below. Use a line for each depth, size or animal. They add up.
 - **interval** names a dug range of depths below the final ground. It includes its top but not its
   bottom. Intervals may leave gaps, but can't overlap.
+- **bedrock** is the rock's depth below the final ground. A site may have one such line, and without
+  it has no floor. The rock stays put while the ground rises and falls. A burrower's move that would
+  end below it ends on it, and an interval whose bottom is the rock holds that depth too. A site is
+  refused if an interval, the ground or a plow ever goes below the rock, though each may reach it.
+
+An object on the rock can be moved again by a burrower whose depths include the rock's. Those depths
+leave out their bottom, so for worms that work all of 30 cm of soil, write more, such as
+`0 to 50 cm`. A plow that just reaches the rock also leaves what lies on it.
 
 The ground's height is all deposit so far less all erosion so far, rounded up to a whole millimeter.
 So it rises as a millimeter begins to build up, and falls once that millimeter is all gone. A fall
@@ -95,8 +104,8 @@ since reading them is only tested. Under each is where its proof stops.
   - That the depth that's bagged is the one that the object reached is only tested.
 - **No event is left out.** The history is cut into steps of at most a century, which run without a
   gap through every event, and no event starts or ends inside one. Each has the deepest plow of its
-  years, the burrowers for a size, and whether erosion leaves that size. Each kind is run through
-  the steps for its own size.
+  years, the burrowers for a size, and whether erosion leaves that size, by the exact rates. Each
+  kind is run through the steps for its own size.
   - That an object meets each step after its drop, once and in order, is only tested.
 - **The ground follows its rule.** Over each step, and each plowed year, it moves by just the change
   in all deposit less all erosion, rounded up.
@@ -110,6 +119,10 @@ since reading them is only tested. Under each is where its proof stops.
   `down`. Where nothing burrows, an object that stays below the plow keeps its place in the soil.
   - That the plow spreads objects evenly, and that burrowers keep to their depths and rates, are
     only tested.
+- **No object is ever below the bedrock,** after any move or when it's dug. A site's bedrock is
+  refused as too shallow exactly when an interval, the ground or a plow would go below it.
+  - That a move that's cut short ends on the rock itself, and that the object can be moved again,
+    are only tested. So is what a refusal says.
 - **Nothing is eroded away in a step when deposit keeps up with erosion,** or when the erosions
   that leave its size remove more soil than the others. If that holds from a kind's first occupation
   on, no trial loses any of it.
@@ -131,6 +144,8 @@ Only tested:
   with and without lines that do nothing.
 - That an unmixed find lies within the deposit that it was dropped in.
 - Finding a find's own layer, and so that an interval that only touches it doesn't count.
+- That ditto marks alone never make a row go uncounted.
+- That a site file means the same with any comments, and any mix of line endings.
 
 Checked as it runs: indexes, sums and ranges that the compiler couldn't prove safe, and that every
 object has been dropped by the time of the dig. If one of those failed, the program would stop with
