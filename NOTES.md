@@ -6,7 +6,7 @@ None.
 
 ## Rules that must always hold
 
-1. Every object is buried, on the surface or eroded away. None is lost or counted twice.
+1. Every object that a trial drops is counted once, as buried, on the surface or eroded away.
 2. No object exists before its period begins.
 3. Plowing moves only objects within its depth, and never takes one below that depth.
 4. A catalog entry is flagged only when it's rarer in the trials than my threshold.
@@ -24,6 +24,9 @@ None.
 12. Ditto marks alone never make a row go uncounted in a report.
 13. A site file means the same whichever of the three line endings it uses.
 14. No object is ever below the bedrock.
+15. No trial bags more of a matched kind than the catalog has, and it bags fewer only after dropping
+    100 for each find.
+16. Only the catalog's totals affect the trials, never which intervals its finds are in.
 
 ## Other rules
 
@@ -47,6 +50,9 @@ None.
 - An interval that overlaps any part of a kind's unmixed layer counts as its own layer. An
   occupation of 0 objects has no layer, and if a kind has no others, the report says that none was
   dropped.
+- A trial that bags a matched kind's last find with its last allowed drop hasn't given up.
+- A matched kind with several own layers is cautioned only if none of them was dug.
+- A share is one word, as in `75%`. In `75 %`, 75 is a count and `%` is a size.
 - A catalog row with an unknown interval, kind or size is refused, and so is a burrowing or erosion
   line with a size that no occupation has.
 - A catalog's cells may be parted by commas, semicolons, tabs or bars. Other columns may share a
