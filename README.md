@@ -67,9 +67,9 @@ or a lone CR. A word that begins with `#` starts a comment, as in `pots #guess`,
   end below it ends on it, and an interval whose bottom is the rock holds that depth too. A site is
   refused if an interval, the ground or a plow ever goes below the rock, though each may reach it.
 
-An object on the rock can be moved again by a burrower whose depths include the rock's. Those depths
-leave out their bottom, so for worms that work all of 30 cm of soil, write more, such as
-`0 to 50 cm`. A plow that just reaches the rock also leaves what lies on it.
+An object on the rock can be moved again by a burrower whose depths include the rock's, or end just
+at it, at that moment. So worms at `0 to 30 cm` work all of 30 cm of soil. A plow that just reaches
+the rock leaves what lies on it.
 
 The ground's height is all deposit so far less all erosion so far, rounded up to a whole millimeter.
 So it rises as a millimeter begins to build up, and falls once that millimeter is all gone. A fall

@@ -168,8 +168,9 @@ fn Object.can_skip_passes(self, step: Step, years: F64) -> Bool {
   moves = step.shift.moves_left(years)
   if min(depth, depth + step.shift.rise.sign() * moves) < step.plow_reach { return false }
   if step.burrowers.is_empty() { return true }
-  steady_moves(step.burrowers, step.shift, depth, moves) == moves
-    and total_rate(step.burrowers, depth) * years <= @exposure_left
+  is_on_rock = step.shift.rock_before(moves) == depth
+  steady_moves(step.burrowers, step.shift, depth, is_on_rock, moves) == moves
+    and total_rate(step.burrowers, depth, is_on_rock) * years <= @exposure_left
 }
 
 // Makes the burrowers' moves and the ground's in the last `years` of a shift, in the order that
@@ -200,8 +201,10 @@ inline fn Object.wander(edit self, step: Step, shift: Shift, years: F64, edit rn
     invariant @trail.rise()
       == (old @trail).rise() + shift.rise_in(shift.moves_left(years) - moves_left)
 
-    rate = total_rate(step.burrowers, depth)
-    steady = steady_moves(step.burrowers, shift, depth, moves_left)
+    // What lies on the rock stays on it while the ground moves, so this holds until a strike.
+    is_on_rock = shift.rock_before(moves_left) == depth
+    rate = total_rate(step.burrowers, depth, is_on_rock)
+    steady = steady_moves(step.burrowers, shift, depth, is_on_rock, moves_left)
     until = if steady < moves_left { shift.next_move(moves_left - steady) } else { 0.0 }
     exposure = rate * (years_left - until)
     if exposure <= @exposure_left {
@@ -218,7 +221,7 @@ inline fn Object.wander(edit self, step: Step, shift: Shift, years: F64, edit rn
       moves_left -= moves
 
       @exposure_left = draw_exposure(edit rng)
-      at = rng.weighted(step.burrowers.map(burrower => rate_at(burrower, depth)))
+      at = rng.weighted(step.burrowers.map(burrower => rate_at(burrower, depth, is_on_rock)))
         else panic("some burrower's rate is above 0")
       rock = shift.rock_before(moves_left)
       spec from = @place
@@ -232,6 +235,7 @@ inline fn Object.wander(edit self, step: Step, shift: Shift, years: F64, edit rn
 }
 
 fn Object.move_ground(edit self, shift: Shift, moves: Size, is_too_heavy: Bool) {
+  if moves == 0 { return }  // Only for speed, since the ground is still in most plowed years.
   spec from = @place
   @place = if shift.rise >= 0 {
     soil.bury(@place, moves)
@@ -244,13 +248,20 @@ fn Object.move_ground(edit self, shift: Shift, moves: Size, is_too_heavy: Bool) 
 
 // Returns how many of the ground's remaining moves it can make before one carries an object into or
 // out of a burrower's band.
-fn steady_moves(burrowers: [Burrower], shift: Shift, depth: Int, moves_left: Size) -> Size {
+fn steady_moves(
+  burrowers: [Burrower],
+  shift: Shift,
+  depth: Int,
+  is_on_rock: Bool,
+  moves_left: Size,
+) -> Size {
   claim result <= moves_left
 
   if moves_left == 0 { return 0 }
   var steady = moves_left
   for burrower in burrowers {
-    for edge in [burrower.band.top, burrower.band.bottom] {
+    out_of_reach = if is_on_rock { burrower.band.bottom + 1 } else { burrower.band.bottom }
+    for edge in [burrower.band.top, out_of_reach] {
       room = if shift.rise >= 0 { edge - 1 - depth } else { depth - edge }
 
       // Nothing crosses the surface: an object there is either eroded away or stays.
@@ -262,11 +273,13 @@ fn steady_moves(burrowers: [Burrower], shift: Shift, depth: Int, moves_left: Siz
 }
 
 // In moves a year, where a burrower's own rate is for a century.
-fn total_rate(burrowers: [Burrower], depth: Int) -> F64 {
-  burrowers.sum(burrower => rate_at(burrower, depth)) * 0.01
+fn total_rate(burrowers: [Burrower], depth: Int, is_on_rock: Bool) -> F64 {
+  burrowers.sum(burrower => rate_at(burrower, depth, is_on_rock)) * 0.01
 }
 
-fn rate_at(burrower: Burrower, depth: Int) -> F64 {
+// A burrower whose depths end just at the rock moves what lies on it too.
+fn rate_at(burrower: Burrower, depth: Int, is_on_rock: Bool) -> F64 {
+  if is_on_rock and depth == burrower.band.bottom { return burrower.rate }
   if burrower.band.has(depth) { burrower.rate } else { 0.0 }
 }
 

@@ -186,10 +186,31 @@ test "an object on the rock is moved again by a burrower whose depths include it
   expect is_near(share(all, 400, 401), (-1.0).exp())
 }
 
-test "a plow or a burrower whose depths end at the rock leaves what lies on it" {
+test "a burrower whose depths end just at the rock moves what lies on it, under a plow too" {
+  all = places("""
+    {sunk_to_the_rock}
+    burrowing 102 to 202 all 39.9 to 40 cm 1 per century up 900 cm down 0 cm
+    {each("", "plowing 102 to 202 10 cm", "plowing 102 to 202 40 cm")}
+    """)
+  expect is_near(share(all, 400, 401), (-1.0).exp())
+}
+
+test "a burrower reaches the rock for just the years when the soil is no deeper than it goes" {
+  // In each history, that's 50 of the 100 years.
+  (ground, bottom) = each(("deposit", "39.8"), ("erosion", "40.2"))
+  all = places("""
+    {sunk_to_the_rock}
+    {ground} 102 to 202 0.4 cm
+    burrowing 102 to 202 all 0 to {bottom} cm 2 per century up 900 cm down 0 cm
+    {each("", "plowing 102 to 202 10 cm")}
+    """)
+  expect is_near(share(all, 400, 401), (-1.0).exp())
+}
+
+test "a plow that ends at the rock, or a burrower that ends above it, leaves what lies on it" {
   later = each(
     "plowing 102 to 112 40 cm",
-    "burrowing 102 to 202 all 0 to 40 cm 9 per century up 9 cm down 0 cm",
+    "burrowing 102 to 202 all 0 to 39.9 cm 9 per century up 9 cm down 0 cm",
   )
   expect share(places("{sunk_to_the_rock}\n{later}"), 400, 401) == 1.0
 }

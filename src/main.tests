@@ -441,6 +441,56 @@ test "worms sink finds to the bedrock, and the lowest interval holds them" with 
   expect_report(site, "B,flint,large,3\nB,pots,small,10", expected)
 }
 
+test "worms that end just at the rock lift its finds, and those that end above it don't"
+    with scenarios {
+  site = """
+    occupation 50 to 100 6 small pots
+    occupation 50 to 100 3 large flint
+    deposit 100 to 200 20 cm
+    burrowing 200 to 700 small 0 to 20 cm 50 per century up 5 cm down 0 cm
+    burrowing 200 to 700 large 0 to 19.9 cm 50 per century up 5 cm down 0 cm
+    interval 0 to 10 cm A
+    interval 10 to 20 cm B
+    bedrock 20 cm
+    """
+  expected = """
+    pots, small
+    6 dropped. On average 0.0 buried, 6.0 on the surface, 0.0 eroded away. The dig misses 0.0.
+    interval     cm  catalog  mean  95% range  as many
+    A          0-10        6  6.00          6     100%
+    B         10-20        0  0.00          0
+
+    flint, large
+    3 dropped. On average 3.0 buried, 0.0 on the surface, 0.0 eroded away. The dig misses 0.0.
+    interval     cm  catalog  mean  95% range  as many
+    A          0-10        0  0.00          0
+    B         10-20        3  3.00          3     100%
+
+    1 oddity, 0 flagged
+    ordinary  pots, small: 6 in A, above its own layer
+              Mixing alone put at least that many there in 2,000 of 2,000 trials (100%).
+    """
+  expect_report(site, "A,pots,small,6\nB,flint,large,3", expected)
+}
+
+test "worms that end at the rock give the same report as worms that could go deeper"
+    with scenarios {
+  site = """
+    occupation 1 to 101 20 small pots
+    deposit 1 to 301 30 cm
+    burrowing 1 to 1001 small 0 to 30 cm 5 per century up 8 cm down 9 cm
+    interval 0 to 20 cm A
+    bedrock 30 cm
+    """
+  with_tool(() => {
+    write_file("finds", "interval,kind,size,count\nA,pots,small,7")
+    write_file("site", site)
+    to_the_rock = run_command("site finds --trials 200").stdout
+    write_file("site", site.replace("0 to 30 cm", "0 to 50 cm"))
+    expect run_command("site finds --trials 200") == CommandResult { stdout: to_the_rock }
+  })
+}
+
 test "an occupation that drops nothing doesn't hide an oddity" with scenarios {
   site = """
     occupation 900 to 1000 0 small pottery

@@ -144,7 +144,8 @@ fn Column.burrow(edit self, burrower: Burrower, chance: F64) {
   // The odds that leave each depth are spread over `width` depths, so a running sum lands them.
   width = burrower.up + burrower.down + 1
   var leaving = List.filled(burrower.band.bottom + width, 0.0)
-  for depth in burrower.band.top..min(burrower.band.bottom, @odds.size) {
+  for depth in burrower.band.top..min(burrower.band.bottom + 1, @odds.size) {
+    if depth == burrower.band.bottom and @rock != depth { continue }
     leaving[depth] = @odds[depth] * chance
     @odds[depth] -= leaving[depth]
   }
