@@ -7,6 +7,9 @@ import ./site_file { Problem }
 // A count for each of the site's groups, and within that for each interval.
 pub data Catalog { counts: List<List<Int>> }
 
+// Returns each group's finds, over all the intervals.
+pub fn Catalog.totals(self) -> List<Size> { @counts.map(counts => Size(counts.sum())) }
+
 type Column = interval | kind | size | count
 
 const separators: List<csv.Separator> = [',', ';', '\t', '|']

@@ -4,7 +4,7 @@ const five_percent = Threshold { millionths: 50_000 }
 
 // Each of five pots has one chance in four of landing in each interval.
 fn plowed_trials(count: Size) -> List<Trial> {
-  trials.run(site_of("occupation 1 to 2 5 small pots\nplowing 2 to 3 40 cm"), count, 1)
+  trials.run(site_of("occupation 1 to 2 5 small pots\nplowing 2 to 3 40 cm"), [0], count, 1)
 }
 
 test "frequencies follow the binomial distribution" {

@@ -3,14 +3,14 @@ import ./site { Band, Group, Span }
 import ./soil { Length }
 import ./timeline { Step }
 
-// How an interval lies to a group's own layers. Each occupation that drops anything has one.
+// How an interval lies to a group's own layers. Each occupation has one, unless its count is 0.
 pub type Position = inside | below | above | between | layers_eroded | none_dropped
 
 // Includes both ends.
 data Layer { shallowest: Int, deepest: Int }
 
 pub fn position(band: Band, bedrock: Length?, group: Group, steps: [Step]) -> Position {
-  occupations = group.occupations.filter(occupation => occupation.objects > 0)
+  occupations = group.occupations.filter(occupation => occupation.amount != :count(0))
   if occupations.is_empty() { return :none_dropped }
 
   layers = occupations.filter_map(occupation => own_layer(occupation.years, steps))

@@ -39,6 +39,15 @@ test "an interval can lie between two occupations" {
   expect positions(history) == [:inside, :between, :inside, :below]
 }
 
+test "every matched occupation has its own layer" {
+  history = """
+    occupation 1 to 2 some small pots
+    deposit 2 to 201 20 cm
+    occupation 201 to 9999 some small pots
+    """
+  expect positions(history) == [:inside, :between, :inside, :below]
+}
+
 test "erosion can take a whole layer, or leave its finds on the surface" {
   history = "occupation 1 to 101 9 small pots\ndeposit 1 to 101 5 cm\nerosion 101 to 201 5 cm"
   expect positions(history).all(each => each == :layers_eroded)
@@ -89,7 +98,10 @@ data Drop { start: Few, length: Few, objects: Handful }
 
 fn Drop.occupation(self, tempo: Tempo) -> Occupation {
   start = 1 + @start * tempo.years
-  Occupation { years: Span { start, end: start + (1 + @length) * tempo.years }, objects: @objects }
+  Occupation {
+    years: Span { start, end: start + (1 + @length) * tempo.years },
+    amount: :count(@objects),
+  }
 }
 
 // Returns each depth at which the model expects any of the group's objects.
@@ -98,7 +110,7 @@ fn modeled_depths(group: Group, site: Site) -> List<Int> {
   for occupation in group.occupations {
     alone = Site { ..site, groups: [Group { ..group, occupations: [occupation] }] }
     for depth, odds in modeled_odds(alone) {
-      if odds * F64(occupation.objects) > 0.0 { depths.push(depth) }
+      if occupation.amount is :count(objects) and odds * F64(objects) > 0.0 { depths.push(depth) }
     }
   }
 
@@ -178,7 +190,7 @@ test "the own layer of a deposit's finds is all of that deposit, and nothing tha
     soil = soil_of(deposit.years, site)
     group = Group {
       ..site.groups[0],
-      occupations: [Occupation { years: deposit.years, objects: 1 }],
+      occupations: [Occupation { years: deposit.years, amount: :count(1) }],
     }
 
     for depth in 0..=soil.bottom {

@@ -39,7 +39,7 @@ fn run(options: Options) -> Text {
   claim before report.draft(site, _, all_trials, seed, threshold) {
     threshold == options.threshold
       and seed == options.seed
-      and any trials.run(tried, count, tried_seed) returned made {
+      and any trials.run(tried, _, count, tried_seed) returned made {
         identical(tried, site)
           and count == options.trials
           and tried_seed == seed
@@ -54,7 +54,7 @@ fn run(options: Options) -> Text {
 
   site = read_input(options.site, text => site_file.parse(text))
   found = read_input(options.catalog, text => catalog.parse(text, site))
-  all_trials = trials.run(site, options.trials, options.seed)
+  all_trials = trials.run(site, found.totals(), options.trials, options.seed)
   report.draft(site, found, all_trials, options.seed, options.threshold).text(site)
 }
 

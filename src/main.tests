@@ -81,7 +81,7 @@ test "for any catalog, FLAGGED is printed for just the entries below the thresho
   seed: u8,
 ) with scenarios {
   rows = bags.map(bag => "{bag.interval.name},{bag.kind.name} pots,small,{bag.count}")
-  all_trials = trials.run(site_file.parse(plowed_site), 20, seed)
+  all_trials = trials.run(site_file.parse(plowed_site), [0, 0], 20, seed)
   with_tool(() => {
     write_file("site", plowed_site)
     write_file("finds", "interval,kind,size,count\n{rows.join("\n")}")
@@ -627,6 +627,65 @@ test "a comment that ends in a lone CR doesn't hide the next line's event" with 
     No find lies outside its own layer, and no entry is flagged.
     """
   expect_report(site, "B,pots,small,10", expected)
+}
+
+test "one size of a kind is matched while another keeps its count" with scenarios {
+  site = """
+    occupation 100 to 200 8 large pots
+    occupation 200 to 290 some small pots
+    deposit 100 to 300 20 cm
+    interval 0 to 10 cm A
+    interval 10 to 20 cm B
+    """
+  expected = """
+    pots, large
+    8 dropped. On average 8.0 buried, 0.0 on the surface, 0.0 eroded away. The dig misses 0.0.
+    interval     cm  catalog  mean  95% range  as many
+    A          0-10        0  0.00          0
+    B         10-20        7  8.00          8     100%
+
+    pots, small
+    Dropped to match the catalog's 6: mean 6.0, 95% range 6.
+    On average 6.0 buried, 0.0 on the surface, 0.0 eroded away. The dig misses 0.0.
+    interval     cm  catalog  mean  95% range  as many
+    A          0-10        5  6.00          6     100%
+    B         10-20        1  0.00          0       0%  FLAGGED
+
+    1 oddity, 1 flagged
+    FLAGGED   pots, small: 1 in B, below its own layer
+              Mixing alone put at least that many there in 0 of 2,000 trials (0%).
+
+    Cautions
+    - pots, large: the catalog has 7 in all, but trials dig 8. Check the number dropped.
+    - Flags can come by chance: judged like the catalog, 0 of 2,000 trials (0%) get one.
+    """
+  expect_report(site, "B,pots,large,7\nA,pots,small,5\nB,pots,small,1", expected)
+}
+
+test "the trials are the same whichever intervals the catalog's finds are in" (
+  bags: [Bag; 4],
+  seed: u8,
+) with scenarios {
+  site = plowed_site.replace("8 small", "some small").replace("3 small", "some small")
+  rows = bags.map(bag => "{bag.interval.name},{bag.kind.name} pots,small,{bag.count}").join("\n")
+  with_tool(() => {
+    write_file("site", "{site}\nerosion 1400 to 1500 9 cm")
+    expect simulated_figures(rows, seed) == simulated_figures(rows.replace("top,", "base,"), seed)
+  })
+}
+
+// Returns what the two tables say of the trials: the captions, and each row's mean and range.
+fn simulated_figures(rows: Str, seed: Int) -> List<Text> {
+  write_file("finds", "interval,kind,size,count\n{rows}")
+  report = run_command("site finds --trials 20 --seed {seed}").stdout
+  var figures = List<Text>()
+  for table in report.split_text("\n\n").list()[1..3] {
+    for at, line in table.lines() {
+      figures.push(if at < 4 { line } else { line.words().list()[3..5].join(" ") })
+    }
+  }
+
+  figures
 }
 
 test "a seed repeats its report" with scenarios {

@@ -1,6 +1,6 @@
 // Reads the words of one line of a site file, from left to right.
 import unicode
-import ./site { Band, Count, Rate, Span, Year }
+import ./site { Amount, Band, Count, Rate, Span, Year }
 import ./soil { Length }
 
 pub data Mistake { message: Text }
@@ -63,8 +63,10 @@ pub fn Phrase.name(edit self, what: Str) -> Text {
   name
 }
 
-pub fn Phrase.count(edit self) -> Count {
-  @value("a count from 0 to a billion", word => Count.of(try word.to_int()))
+// Reads "300" or "some".
+pub fn Phrase.amount(edit self) -> Amount {
+  if @accept("some") { return :unknown }
+  :count(@value(`a count from 0 to a billion or "some"`, word => Count.of(try word.to_int())))
 }
 
 // Reads "0.5 per century".

@@ -66,11 +66,11 @@ pub fn draft(
       comparison.entry(catalog, all_trials, at, interval, threshold)
     })
 
-    caption = "{title(group)}\n{fates(all_trials, at)}"
+    finds = catalog.counts[at].sum()
+    caption = "{title(group)}\n{number_dropped(site, all_trials, at, finds)}{fates(all_trials, at)}"
     tables.push(Table { caption, rows: count_rows(site, entries) })
     oddities.append(find_oddities(site, at, entries))
-    if total_caution(group, catalog.counts[at].sum(), comparison.total_dug(all_trials, at))
-        is some(caution) {
+    if total_caution(group, finds, comparison.total_dug(all_trials, at)) is some(caution) {
       cautions.push(caution)
     }
   }
@@ -213,13 +213,23 @@ fn counted(count: Int, one: Str, many: Str) -> Text {
 
 fn title(group: Group) -> Text { printf.replace_control_chars("{group.kind}, {group.size}") }
 
+// It ends with the space or the line break that comes before the fates.
+fn number_dropped(site: Site, all_trials: [Trial], group: Int, finds: Int) -> Text {
+  if not site.groups[group].is_matched() {
+    return "{all_trials[0].tallies[group].objects} dropped. "
+  }
+
+  dropped = rarity.spread(all_trials.map(trial => Int(trial.tallies[group].objects)))
+  "Dropped to match the catalog's {finds}: "
+    + "mean {dropped.mean.to_fixed(1)}, 95% range {range(dropped)}.\n"
+}
+
 fn fates(all_trials: [Trial], group: Int) -> Text {
-  dropped = all_trials[0].tallies[group].objects
   buried = mean(all_trials, group, tally => tally.buried).to_fixed(1)
   on_surface = mean(all_trials, group, tally => tally.on_surface).to_fixed(1)
   eroded = mean(all_trials, group, tally => tally.eroded).to_fixed(1)
   missed = mean(all_trials, group, tally => tally.missed).to_fixed(1)
-  "{dropped} dropped. On average {buried} buried, {on_surface} on the surface, "
+  "On average {buried} buried, {on_surface} on the surface, "
     + "{eroded} eroded away. The dig misses {missed}."
 }
 

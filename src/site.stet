@@ -38,10 +38,13 @@ pub fn Band.deepest_dug(self, bedrock: Length?) -> Int {
 
 pub fn Band.overlaps(self, other: Band) -> Bool { @top < other.bottom and other.top < @bottom }
 
+// How much an occupation drops. `unknown` is the site file's "some".
+pub type Amount = count(Count) | unknown
+
 pub data Deposit { years: Span, thickness: Length }
 pub data Erosion { years: Span, thickness: Length, sizes_left: List<Text> }
 pub data Plowing { years: Span, reach: Length }
-pub data Occupation { years: Span, objects: Count }
+pub data Occupation { years: Span, amount: Amount }
 pub data Interval { name: Text, band: Band }
 
 // How one kind of animal moves the objects that lie in `band`.
@@ -52,6 +55,11 @@ pub data Burrowing { years: Span, size: Text?, burrower: Burrower }
 
 // The objects that a catalog can't tell apart. Sizes are kept as their `unicode.name_key`.
 pub data Group { kind: Text, size: Text, occupations: List<Occupation> }
+
+// Whether the catalog settles how many are dropped.
+pub fn Group.is_matched(self) -> Bool {
+  @occupations.any(occupation => occupation.amount is not :count(_))
+}
 
 pub data Site {
   deposits: List<Deposit> = [],

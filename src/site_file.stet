@@ -40,9 +40,19 @@ pub fn parse(text: Str) -> Site {
     }
   }
 
+  for group in site.groups { check_amounts(group) }
   site.intervals.sort_by(interval => interval.band.top)
   check_bedrock(site)
   site
+}
+
+fn check_amounts(group: Group) {
+  if not group.is_matched() { return }
+
+  name = "\"{group.kind}, {group.size}\""
+  if group.occupations.any(occupation => occupation.amount is :count(_)) {
+    fail Problem { line: none, message: "{name} can't have a count as well as \"some\"" }
+  }
 }
 
 spec fn is_above_bedrock(site: Site) -> Bool {
@@ -150,7 +160,7 @@ fn read_burrowing(edit phrase: Phrase) -> Burrowing {
 
 // 800 BC to 50 BC  400 small Iron Age pottery
 fn read_occupation(edit site: Site, edit phrase: Phrase) {
-  occupation = Occupation { years: phrase.span(), objects: phrase.count() }
+  occupation = Occupation { years: phrase.span(), amount: phrase.amount() }
   size = read_size(edit phrase)
   if size == every_size {
     fail Mistake { message: "a size can't be called \"{every_size}\"" }

@@ -34,7 +34,7 @@ test "occupations with the same kind and size make one group" {
   groups = parse(sample).groups
   expect groups.map(group => "{group.kind}, {group.size}")
     == ["Roman pottery, small", "Roman pottery, large"]
-  expect groups[0].occupations.map(occupation => occupation.objects) == [40, 5]
+  expect groups[0].occupations.map(occupation => occupation.amount) == [:count(40), :count(5)]
 }
 
 test "intervals are put in order of depth" {
@@ -115,6 +115,23 @@ expect complaint("burrowing 1 to 2 smal 0 to 9 cm 1 per century up 1 cm down 1 c
 
 expect parse("") fails Problem { line: none, message: "there's no occupation" }
 expect parse("occupation 1 to 2 3 small coins") fails Problem { message: "there's no interval", .. }
+
+// Returns what's said of a site whose small pots have an occupation for each of these amounts.
+fn complaint_of_amounts(amounts: Str) -> Text {
+  occupations = amounts.words().map(amount => "occupation 1 to 2 {amount} small pots").join("\n")
+  _ = parse("{sample}\noccupation 1 to 2 5 large pots\n{occupations}") catch problem {
+    return problem.message
+  }
+
+  "accepted"
+}
+
+expect complaint_of_amounts("some Some") == "accepted"
+
+test "a matched kind and size can't have a count, even 0" {
+  expect complaint_of_amounts(each("some 0", "7 some"))
+    == `"pots, small" can't have a count as well as "some"`
+}
 
 expect parse(sample).bedrock is none
 expect parse("Bedrock 27.5 cm\n{sample}").bedrock == 275

@@ -29,6 +29,13 @@ pub fn Tally.new(intervals: Size) -> Tally {
   }
 }
 
+// How many were dug from all the intervals together.
+pub fn Tally.bagged(self) -> Int {
+  claim result == @dug.sum()
+
+  @buried + @on_surface - @missed
+}
+
 // An object on the surface is bagged with the interval that starts there.
 pub fn Tally.add(edit self, place: Place, intervals: [Interval], bedrock: Length?) {
   require intervals.size == @dug.size

@@ -5,23 +5,27 @@ import ./bedrock
 import ./drift
 import ./height
 import ./lag
-import ./site { Group, Site, Year }
+import ./matching
+import ./site { Group, Occupation, Site, Year }
 import ./tally { Tally }
 import ./timeline { Step }
 
 // One tally for each of the site's groups.
 pub data Trial { tallies: List<Tally> }
 
+// `totals` has the catalog's finds for each group, and is all that the trials know of it.
+//
 // Each trial has its own stream of random numbers, so the results don't depend on how many cores
 // share the work, and asking for more trials leaves the earlier ones as they were.
-pub fn run(site: Site, count: Size, seed: Int) -> List<Trial> uses nothing {
+pub fn run(site: Site, totals: [Size], count: Size, seed: Int) -> List<Trial> uses nothing {
+  require totals.size == site.groups.size
   proved require bedrock.fits(site)
   claim result.size == count
 
   // Every trial counts each object of each group, once.
   claim every trial in result {
     trial.tallies.size == site.groups.size and every at, group in site.groups {
-      trial.tallies[at].objects == dropped(group)
+      is_complete(trial.tallies[at], group, totals[at])
         and trial.tallies[at].dug.size == site.intervals.size
     }
   }
@@ -38,21 +42,46 @@ pub fn run(site: Site, count: Size, seed: Int) -> List<Trial> uses nothing {
     var rng = random.stream(seed, number), tallies = List<Tally>()
     for at, group in site.groups {
       invariant tallies.size == at and every done, tally in tallies {
-        tally.objects == dropped(site.groups[done]) and tally.dug.size == site.intervals.size
+        is_complete(tally, site.groups[done], totals[done])
+          and tally.dug.size == site.intervals.size
       }
 
       invariant every done, tally in tallies {
         if is_safe(site.groups[done], site) { tally.eroded == 0 }
       }
 
-      tallies.push(dig(site, group, timelines[at], edit rng))
+      tallies.push(
+        if group.is_matched() {
+          dig_to_match(site, group, totals[at], timelines[at], edit rng)
+        } else {
+          dig(site, group, timelines[at], edit rng)
+        }
+      )
     }
 
     Trial { tallies }
   })
 }
 
-spec fn dropped(group: Group) -> Int { group.occupations.sum(occupation => occupation.objects) }
+// Whether a trial dropped as many objects as it should.
+spec fn is_complete(tally: Tally, group: Group, finds: Int) -> Bool {
+  if group.is_matched() {
+    meets_total(tally, finds)
+  } else {
+    tally.objects == dropped(group.occupations)
+  }
+}
+
+// No trial bags more than the catalog has, and it bags fewer only after dropping 100 for each find.
+spec fn meets_total(tally: Tally, finds: Int) -> Bool {
+  tally.dug.sum() <= finds
+    and tally.objects <= 100 * finds
+    and (tally.dug.sum() == finds or tally.objects == 100 * finds)
+}
+
+spec fn dropped(occupations: [Occupation]) -> Int {
+  occupations.sum(occupation => if occupation.amount is :count(objects) { objects } else { 0 })
+}
 
 // Whether erosion can take an object of this size from the surface in this year.
 spec fn is_risky(year: Int, site: Site, size: Str) -> Bool {
@@ -99,7 +128,7 @@ pub proof fn safe_years_spare(step: Step, site: Site, size: Str) {
 fn dig(site: Site, group: Group, steps: [Step], edit rng: Rng) -> Tally {
   proved require any each in site.groups { identical(each, group) }
   proved require timeline.is_history(steps, site, group.size), bedrock.fits(site)
-  claim result.objects == dropped(group) and result.dug.size == site.intervals.size
+  claim result.objects == dropped(group.occupations) and result.dug.size == site.intervals.size
   claim if is_safe(group, site) { result.eroded == 0 }
 
   // Nothing is dug from below the bedrock.
@@ -117,13 +146,35 @@ fn dig(site: Site, group: Group, steps: [Step], edit rng: Rng) -> Tally {
       safe_years_spare(step, site, group.size)
     }
 
-    for done in 0..occupation.objects {
-      invariant tally.objects == group.occupations[..at].sum(each => each.objects) + done
+    :count(objects) = occupation.amount else panic("the group isn't matched")
+    for done in 0..objects {
+      invariant tally.objects == dropped(group.occupations[..at]) + done
 
       place = drift.follow(occupation.years, steps, edit rng)
         else panic("the steps run to the end of every occupation")
       tally.add(place, site.intervals, site.bedrock)
     }
+  }
+
+  tally
+}
+
+fn dig_to_match(site: Site, group: Group, finds: Size, steps: [Step], edit rng: Rng) -> Tally {
+  proved require any each in site.groups { identical(each, group) }
+  proved require timeline.is_history(steps, site, group.size), bedrock.fits(site)
+  claim meets_total(result, finds) and result.dug.size == site.intervals.size
+  claim if is_safe(group, site) { result.eroded == 0 }
+
+  // Nothing is dug from below the bedrock.
+  claim before Tally.add(_, place, _, rock) { rock == site.bedrock and not place.is_below(rock) }
+
+  weights = matching.weights(group)
+  var tally = Tally(site.intervals.size)
+  while matching.needs_more(tally, finds) {
+    at = rng.weighted(weights) else panic("every occupation has a share")
+    place = drift.follow(group.occupations[at].years, steps, edit rng)
+      else panic("the steps run to the end of every occupation")
+    tally.add(place, site.intervals, site.bedrock)
   }
 
   tally
