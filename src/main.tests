@@ -662,6 +662,34 @@ test "one size of a kind is matched while another keeps its count" with scenario
   expect_report(site, "B,pots,large,7\nA,pots,small,5\nB,pots,small,1", expected)
 }
 
+test "shares and `some` are matched together, and with none cataloged none is dropped"
+    with scenarios {
+  site = """
+    occupation 100 to 120 75% small pots
+    occupation 120 to 150 some small pots
+    occupation 150 to 200 some small pots
+    occupation 200 to 290 100% large flint
+    deposit 100 to 300 20 cm
+    interval 10 to 20 cm B
+    """
+  expected = """
+    pots, small
+    Dropped to match the catalog's 12: mean 12.0, 95% range 12.
+    On average 12.0 buried, 0.0 on the surface, 0.0 eroded away. The dig misses 0.0.
+    interval     cm  catalog   mean  95% range  as many
+    B         10-20       12  12.00         12     100%
+
+    flint, large
+    Dropped to match the catalog's 0: mean 0.0, 95% range 0.
+    On average 0.0 buried, 0.0 on the surface, 0.0 eroded away. The dig misses 0.0.
+    interval     cm  catalog  mean  95% range  as many
+    B         10-20        0  0.00          0
+
+    No find lies outside its own layer, and no entry is flagged.
+    """
+  expect_report(site, "B,pots,small,12", expected)
+}
+
 test "the trials are the same whichever intervals the catalog's finds are in" (
   bags: [Bag; 4],
   seed: u8,
@@ -736,6 +764,32 @@ test "a plow that's deeper than the soil of its day is refused" with scenarios {
     write_file("finds", "interval,kind,size,count\nA,pots,small,10")
     expect run_command("site finds")
       == refusal("site: the plow is deeper than the soil over the bedrock in AD 300")
+  })
+}
+
+test "a matched kind is refused if it has a count, or its shares don't fit 100%" with scenarios {
+  (occupations, message) = each(
+    (
+      "occupation 100 to 200 some small pots\noccupation 200 to 300 0 small pots",
+      `it can't have a count beside "some" or shares, which must make 100%`,
+    ),
+    (
+      "occupation 100 to 200 60% small pots\noccupation 200 to 300 39% small pots",
+      "its shares make 99%, but must make 100%",
+    ),
+    (
+      """
+        occupation 100 to 150 60% small pots
+        occupation 150 to 200 40% small pots
+        occupation 200 to 300 some small pots
+        """,
+      `its shares make 100%, but must be under 100% beside "some"`,
+    ),
+  )
+  with_tool(() => {
+    write_file("site", "{occupations}\ndeposit 100 to 300 10 cm\ninterval 0 to 10 cm A")
+    write_file("finds", "interval,kind,size,count\nA,pots,small,4")
+    expect run_command("site finds") == refusal("site: pots, small: {message}")
   })
 }
 

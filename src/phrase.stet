@@ -1,6 +1,6 @@
 // Reads the words of one line of a site file, from left to right.
 import unicode
-import ./site { Amount, Band, Count, Rate, Span, Year }
+import ./site { Amount, Band, Count, Rate, Share, Span, Year }
 import ./soil { Length }
 
 pub data Mistake { message: Text }
@@ -63,10 +63,13 @@ pub fn Phrase.name(edit self, what: Str) -> Text {
   name
 }
 
-// Reads "300" or "some".
+// Reads "300", "75%" or "some".
 pub fn Phrase.amount(edit self) -> Amount {
   if @accept("some") { return :unknown }
-  :count(@value(`a count from 0 to a billion or "some"`, word => Count.of(try word.to_int())))
+  @value<Amount>(`a count from 0 to a billion, a whole share from 1% to 100% or "some"`, word => {
+    if word.strip_suffix("%") is some(digits) { return :share(try Share.of(try digits.to_int())) }
+    :count(try Count.of(try word.to_int()))
+  })
 }
 
 // Reads "0.5 per century".

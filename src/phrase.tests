@@ -29,6 +29,20 @@ expect band("0 to 2.55 cm") fails Mistake { .. }
 expect band("-1 to 2 cm") fails Mistake { .. }
 expect band("5 to 5 cm") fails Mistake { .. }
 
+fn amount(text: Str) -> Amount {
+  var phrase = Phrase(text)
+  phrase.amount()
+}
+
+expect amount("0") == :count(0)
+expect amount("1%") == :share(1)
+expect amount("100%") == :share(100)
+expect amount("Some") == :unknown
+
+test "a share is a whole percentage in range" {
+  expect amount(each("0%", "101%", "-5%", "12.5%", "%", "5%%", "some%")) fails Mistake { .. }
+}
+
 fn rate(text: Str) -> F64 {
   var phrase = Phrase(text)
   phrase.rate()

@@ -5,6 +5,7 @@ import ./soil { Length }
 // 1 BC is year 0. These ranges are far wider than any site needs, and keep sums from overflowing.
 pub type Year = Int where -10_000_000 <= it <= 10_000_000
 pub type Count = Int where 0 <= it <= 1_000_000_000
+pub type Share = Int where 1 <= it <= 100  // A percentage of the objects that a group drops.
 pub type Rate = F64 where 0.0 <= it <= 1_000_000.0  // Moves per object per century.
 
 // From the beginning of `start` to the beginning of `end`.
@@ -39,7 +40,7 @@ pub fn Band.deepest_dug(self, bedrock: Length?) -> Int {
 pub fn Band.overlaps(self, other: Band) -> Bool { @top < other.bottom and other.top < @bottom }
 
 // How much an occupation drops. `unknown` is the site file's "some".
-pub type Amount = count(Count) | unknown
+pub type Amount = count(Count) | share(Share) | unknown
 
 pub data Deposit { years: Span, thickness: Length }
 pub data Erosion { years: Span, thickness: Length, sizes_left: List<Text> }

@@ -1,6 +1,7 @@
 // Reads a site file, which has one event, dug interval or bedrock on each line, in any order.
 import unicode
 import ./bedrock
+import ./matching
 import ./phrase { Mistake, Phrase }
 import ./site { Burrower, Burrowing, Deposit, Erosion, Group, Interval, Occupation, Plowing, Site }
 
@@ -40,7 +41,12 @@ pub fn parse(text: Str) -> Site {
     }
   }
 
-  for group in site.groups { check_amounts(group) }
+  for group in site.groups {
+    check_amounts(group) catch mistake {
+      fail Problem { line: none, message: "{group.kind}, {group.size}: {mistake.message}" }
+    }
+  }
+
   site.intervals.sort_by(interval => interval.band.top)
   check_bedrock(site)
   site
@@ -48,10 +54,17 @@ pub fn parse(text: Str) -> Site {
 
 fn check_amounts(group: Group) {
   if not group.is_matched() { return }
-
-  name = "\"{group.kind}, {group.size}\""
   if group.occupations.any(occupation => occupation.amount is :count(_)) {
-    fail Problem { line: none, message: "{name} can't have a count as well as \"some\"" }
+    fail Mistake { message: `it can't have a count beside "some" or shares, which must make 100%` }
+  }
+
+  stated = matching.stated_percent(group)
+  if group.occupations.any(occupation => occupation.amount == :unknown) {
+    if stated >= 100 {
+      fail Mistake { message: "its shares make {stated}%, but must be under 100% beside \"some\"" }
+    }
+  } else if stated != 100 {
+    fail Mistake { message: "its shares make {stated}%, but must make 100%" }
   }
 }
 

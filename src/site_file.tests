@@ -126,11 +126,22 @@ fn complaint_of_amounts(amounts: Str) -> Text {
   "accepted"
 }
 
-expect complaint_of_amounts("some Some") == "accepted"
+test "shares make just 100% with no `some`, or less with one" {
+  for amounts in ["some some", "100%", "60% 39% 1%", "some 99%", "1% some 1% some"] {
+    expect complaint_of_amounts(amounts) == "accepted"
+  }
+
+  expect complaint_of_amounts("60% 39%") == "pots, small: its shares make 99%, but must make 100%"
+  expect complaint_of_amounts("60% 41%") == "pots, small: its shares make 101%, but must make 100%"
+  for last in [40, 41] {
+    expect complaint_of_amounts("60% {last}% some")
+      == "pots, small: its shares make {60 + last}%, but must be under 100% beside \"some\""
+  }
+}
 
 test "a matched kind and size can't have a count, even 0" {
-  expect complaint_of_amounts(each("some 0", "7 some"))
-    == `"pots, small" can't have a count as well as "some"`
+  expect complaint_of_amounts(each("some 0", "7 some", "100% 0", "40 60%"))
+    == `pots, small: it can't have a count beside "some" or shares, which must make 100%`
 }
 
 expect parse(sample).bedrock is none

@@ -168,10 +168,10 @@ fn dig_to_match(site: Site, group: Group, finds: Size, steps: [Step], edit rng: 
   // Nothing is dug from below the bedrock.
   claim before Tally.add(_, place, _, rock) { rock == site.bedrock and not place.is_below(rock) }
 
-  weights = matching.weights(group)
+  shares = matching.shares(group)
   var tally = Tally(site.intervals.size)
   while matching.needs_more(tally, finds) {
-    at = rng.weighted(weights) else panic("every occupation has a share")
+    at = rng.weighted(shares) else panic("the shares make 100%")
     place = drift.follow(group.occupations[at].years, steps, edit rng)
       else panic("the steps run to the end of every occupation")
     tally.add(place, site.intervals, site.bedrock)

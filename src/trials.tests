@@ -78,16 +78,41 @@ fn matched_tally(events: Str, finds: Size) -> Tally {
 }
 
 test "occupations with `some` share the drops by their years" {
-  tally = matched_tally(
+  history = """
+    occupation 1 to 301 some small pots
+    deposit 301 to 302 10 cm
+    occupation 302 to 402 some small pots
     """
-      occupation 1 to 301 some small pots
-      deposit 301 to 302 10 cm
-      occupation 302 to 402 some small pots
-      """,
-    20_000,
-  )
+  tally = matched_tally(history, 20_000)
   expect tally.objects == 20_000 and tally.dug[0] + tally.dug[1] == 20_000
   expect (tally.dug[0] - 5000).abs() < 200
+}
+
+test "`some` divides what the shares leave, however long their occupations are" {
+  history = """
+    occupation 1 to 2 60% small pots
+    deposit 2 to 3 10 cm
+    occupation 3 to 33 some small pots
+    deposit 33 to 34 10 cm
+    occupation 34 to 900 20% small pots
+    deposit 900 to 901 10 cm
+    occupation 901 to 911 some small pots
+    """
+  tally = matched_tally(history, 20_000)
+  for at, expected in [1000, 4000, 3000, 12_000] { expect (tally.dug[at] - expected).abs() < 200 }
+}
+
+test "shares are of those dropped, so 10 finds take 40 drops if 75% are lost" {
+  site = site_of("""
+    occupation 1 to 2 75% small pots
+    {each("erosion 2 to 3 1 cm", "deposit 2 to 3 50 cm")}
+    occupation 3 to 4 {each("some", "25%")} small pots
+    """)
+  tallies = run(site, [10], 2000, 1).map(trial => trial.tallies[0])
+  expect tallies.all(tally => tally.dug == [10, 0, 0, 0])
+
+  // The mean's standard error is 0.25.
+  expect (F64(tallies.sum(tally => tally.objects)) / 2000.0 - 40.0).abs() < 0.75
 }
 
 test "a trial gives up after 100 drops for each find, whether they're eroded away or missed" {
