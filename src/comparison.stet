@@ -66,6 +66,12 @@ pub fn total_dug(all_trials: [Trial], group: Int) -> Spread {
   rarity.spread(all_trials.map(trial => trial.tallies[group].dug.sum()))
 }
 
+// Returns how often a trial stopped short of a matched group's finds.
+pub fn gave_up(all_trials: [Trial], group: Int, finds: Int) -> Frequency {
+  hits = all_trials.count(trial => trial.tallies[group].bagged() < finds)
+  Frequency { hits, trials: all_trials.size }
+}
+
 // Returns how often a trial would have an entry flagged if it were the catalog. With many entries,
 // that's far more often than the threshold.
 pub fn flagged_by_chance(all_trials: [Trial], threshold: Threshold) -> Frequency {

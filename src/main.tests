@@ -690,6 +690,59 @@ test "shares and `some` are matched together, and with none cataloged none is dr
   expect_report(site, "B,pots,small,12", expected)
 }
 
+test "trials that give up are judged as they stand, with both cautions" with scenarios {
+  site = """
+    occupation 200 to 300 some small pots
+    deposit 100 to 300 20 cm
+    erosion 400 to 500 10 cm
+    interval 0 to 10 cm A
+    interval 10 to 20 cm B
+    """
+  expected = """
+    pots, small
+    Dropped to match the catalog's 3: mean 300.0, 95% range 300.
+    On average 0.0 buried, 0.0 on the surface, 300.0 eroded away. The dig misses 0.0.
+    interval     cm  catalog  mean  95% range  as many
+    A          0-10        3  0.00          0       0%  FLAGGED
+    B         10-20        0  0.00          0
+
+    1 oddity, 1 flagged
+    FLAGGED   pots, small: 3 in A, though its own layer was eroded away
+              Mixing alone put at least that many there in 0 of 2,000 trials (0%).
+
+    Cautions
+    - pots, small: 2,000 of 2,000 trials (100%) gave up before digging the catalog's 3. Check the history and the intervals.
+    - pots, small: its own layer wasn't dug, so check that the number dropped is plausible.
+    - Flags can come by chance: judged like the catalog, 0 of 2,000 trials (0%) get one.
+    """
+  expect_report(site, "A,pots,small,3", expected)
+}
+
+test "a matched kind is cautioned if only its strays were dug" with scenarios {
+  site = """
+    occupation 100 to 200 some small pots
+    deposit 100 to 200 10 cm
+    burrowing 200 to 700 all 0 to 50 cm 50 per century up 0 cm down 5 cm
+    interval 10 to 20 cm B
+    bedrock 20 cm
+    """
+  expected = """
+    pots, small
+    Dropped to match the catalog's 4: mean 4.0, 95% range 4.
+    On average 4.0 buried, 0.0 on the surface, 0.0 eroded away. The dig misses 0.0.
+    interval     cm  catalog  mean  95% range  as many
+    B         10-20        4  4.00          4     100%
+
+    1 oddity, 0 flagged
+    ordinary  pots, small: 4 in B, below its own layer
+              Mixing alone put at least that many there in 2,000 of 2,000 trials (100%).
+
+    Cautions
+    - pots, small: its own layer wasn't dug, so check that the number dropped is plausible.
+    """
+  expect_report(site, "B,pots,small,4", expected)
+}
+
 test "the trials are the same whichever intervals the catalog's finds are in" (
   bags: [Bag; 4],
   seed: u8,

@@ -70,7 +70,11 @@ pub fn draft(
     caption = "{title(group)}\n{number_dropped(site, all_trials, at, finds)}{fates(all_trials, at)}"
     tables.push(Table { caption, rows: count_rows(site, entries) })
     oddities.append(find_oddities(site, at, entries))
-    if total_caution(group, finds, comparison.total_dug(all_trials, at)) is some(caution) {
+    if group.is_matched() {
+      cautions.append(
+        matching_cautions(site, group, finds, comparison.gave_up(all_trials, at, finds))
+      )
+    } else if total_caution(group, finds, comparison.total_dug(all_trials, at)) is some(caution) {
       cautions.push(caution)
     }
   }
@@ -145,6 +149,32 @@ fn caution_list(cautions: [Text]) -> Text {
 fn total_caution(group: Group, cataloged: Int, dug: Spread) -> Text? {
   if dug.low <= cataloged <= dug.high { return none }
   "{title(group)}: the catalog has {cataloged} in all, but trials dig {range(dug)}. Check the number dropped."
+}
+
+fn matching_cautions(site: Site, group: Group, finds: Int, gave_up: Frequency) -> List<Text> {
+  var cautions = List<Text>()
+  if gave_up.hits > 0 {
+    cautions.push(
+      "{title(group)}: {how_often(gave_up)} gave up before digging the catalog's {finds}. "
+        + "Check the history and the intervals."
+    )
+  }
+
+  // Every find is then a stray, and enough drops would explain any number of them.
+  if finds > 0 and not is_own_layer_dug(site, group) {
+    cautions.push(
+      "{title(group)}: its own layer wasn't dug, so check that the number dropped is plausible."
+    )
+  }
+
+  cautions
+}
+
+fn is_own_layer_dug(site: Site, group: Group) -> Bool {
+  steps = timeline.steps(site, group.size)
+  site.intervals.any(
+    interval => layer.position(interval.band, site.bedrock, group, steps) == :inside
+  )
 }
 
 fn range(spread: Spread) -> Text {

@@ -49,3 +49,41 @@ test "a report on trials that differ is as it's worked out by hand" {
     """
   expect draft(site, found, all_trials, 7, Threshold { millionths: 120_000 }).text(site) == expected
 }
+
+test "a matched kind's report counts just the trials that fell short as giving up" {
+  site = site_of("occupation 1 to 2 some small pots\ndeposit 2 to 3 5 cm")
+  missed = List.filled(198, 600)
+  all_trials = trials_with(190, [50, 50], site)
+    + trials_with(9, missed + [50, 50], site)
+    + trials_with(1, missed + [50, 600], site)
+  found = Catalog { counts: [[2, 0, 0, 0]] }
+
+  expected = """
+    200 trials with seed 7. An entry is flagged if under 5% of them put as many finds there.
+
+    pots, small
+    Dropped to match the catalog's 2: mean 11.9, 95% range 2-200.
+    On average 11.9 buried, 0.0 on the surface, 0.0 eroded away. The dig misses 9.9.
+    interval     cm  catalog  mean  95% range  as many
+    A          0-10        2  2.00          2    99.5%
+    B         10-20        0  0.00          0
+    C         20-30        0  0.00          0
+    D         30-40        0  0.00          0
+
+    No find lies outside its own layer, and no entry is flagged.
+
+    Cautions
+    - pots, small: 1 of 200 trials (0.5%) gave up before digging the catalog's 2. Check the history and the intervals.
+
+    """
+  expect draft(site, found, all_trials, 7, Threshold { millionths: 50_000 }).text(site) == expected
+}
+
+test "one dug layer of several is enough to spare a matched kind the caution" {
+  site = site_of("""
+    occupation 1 to 2 99% small pots
+    {each("deposit 2 to 3 50 cm", "erosion 2 to 3 1 cm")}
+    occupation 3 to 4 1% small pots
+    """)
+  expect matching_cautions(site, site.groups[0], 5, Frequency { hits: 0, trials: 9 }).is_empty()
+}
