@@ -47,6 +47,15 @@ fn run(options: Options) -> Text {
       }
   }
 
+  // All that the trials know of the catalog is its totals.
+  claim before trials.run(site, totals, _, _) {
+    (any site_file.parse(_) returned given { identical(given, site) })
+      and any catalog.parse(_, _) returned found {
+        totals.size == found.counts.size
+          and every group, counts in found.counts { totals[group] == counts.sum() }
+      }
+  }
+
   claim before report.draft(site, found, _, _, _) { catalog.parse(_, site) returned found }
   claim if succeeds {
     any report.draft(site, _, _, _, _) returned draft { result == draft.text(site) }

@@ -16,6 +16,7 @@ pub fn parse(text: Str) -> Site {
   // No depth is in two intervals, so there's never a choice of where to bag a find.
   claim if succeeds { are_apart(result.intervals) }
   claim if succeeds { is_above_bedrock(result) }
+  claim if succeeds { result.groups.all(group => amounts_agree(group.occupations)) }
 
   var site = Site {}, sizes_named = List<(Int, Text)>()
   for index, line in lines(text.trim_prefix("\u{feff}")) {
@@ -52,7 +53,19 @@ pub fn parse(text: Str) -> Site {
   site
 }
 
+// Either all have counts, or none does and the shares make just 100% with no "some", or less with
+// one.
+spec fn amounts_agree(occupations: [Occupation]) -> Bool {
+  percent = occupations.sum(each => if each.amount is :share(share) { share } else { 0 })
+  has_some = occupations.any(each => each.amount == :unknown)
+  occupations.all(each => each.amount is :count(_))
+    or (occupations.all(each => each.amount is not :count(_))
+      and if has_some { percent < 100 } else { percent == 100 })
+}
+
 fn check_amounts(group: Group) {
+  claim succeeds == amounts_agree(group.occupations)
+
   if not group.is_matched() { return }
   if group.occupations.any(occupation => occupation.amount is :count(_)) {
     fail Mistake { message: `it can't have a count beside "some" or shares, which must make 100%` }

@@ -125,6 +125,27 @@ pub proof fn safe_years_spare(step: Step, site: Site, size: Str) {
   }
 }
 
+// A group's steps are fit to follow an object of any of its occupations.
+proof fn steps_suit(occupation: Occupation, group: Group, steps: [Step], site: Site) {
+  require any each in site.groups { identical(each, group) }
+  require group.occupations.has(occupation)
+  require timeline.is_history(steps, site, group.size), bedrock.fits(site)
+  claim drift.can_drop_in(occupation.years, steps) and timeline.rest_on_rock(steps)
+  claim steps.size > 0 and steps[steps.size - 1].shift.rock == site.bedrock
+  claim if is_safe(group, site) {
+    steps.all(step => step.years.start < occupation.years.start or drift.spares(step))
+  }
+
+  prove site.turns_in(occupation.years.start) and site.turns_in(occupation.years.end)
+
+  bedrock.history_rests(steps, site, group.size)
+  prove every step in steps {
+    if is_safe(group, site) and step.years.start >= occupation.years.start { drift.spares(step) }
+  } by {
+    safe_years_spare(step, site, group.size)
+  }
+}
+
 fn dig(site: Site, group: Group, steps: [Step], edit rng: Rng) -> Tally {
   proved require any each in site.groups { identical(each, group) }
   proved require timeline.is_history(steps, site, group.size), bedrock.fits(site)
@@ -138,14 +159,7 @@ fn dig(site: Site, group: Group, steps: [Step], edit rng: Rng) -> Tally {
   for at, occupation in group.occupations {
     invariant if is_safe(group, site) { tally.eroded == 0 }
 
-    prove site.turns_in(occupation.years.start) and site.turns_in(occupation.years.end)
-    proof bedrock.history_rests(steps, site, group.size)
-    prove every step in steps {
-      if is_safe(group, site) and step.years.start >= occupation.years.start { drift.spares(step) }
-    } by {
-      safe_years_spare(step, site, group.size)
-    }
-
+    proof steps_suit(occupation, group, steps, site)
     :count(objects) = occupation.amount else panic("the group isn't matched")
     for done in 0..objects {
       invariant tally.objects == dropped(group.occupations[..at]) + done
@@ -168,10 +182,19 @@ fn dig_to_match(site: Site, group: Group, finds: Size, steps: [Step], edit rng: 
   // Nothing is dug from below the bedrock.
   claim before Tally.add(_, place, _, rock) { rock == site.bedrock and not place.is_below(rock) }
 
+  // Each object that's dropped is counted, and none is dropped once the total has been bagged.
+  claim result.objects == drift.follow.calls.size
+  claim before Tally.add(so_far, _, _, _) { so_far.dug.sum() < finds }
+
   shares = matching.shares(group)
   var tally = Tally(site.intervals.size)
   while matching.needs_more(tally, finds) {
+    invariant tally.dug.sum() <= finds and tally.objects <= 100 * finds
+    invariant tally.objects == drift.follow.calls.size
+    invariant if is_safe(group, site) { tally.eroded == 0 }
+
     at = rng.weighted(shares) else panic("the shares make 100%")
+    proof steps_suit(group.occupations[at], group, steps, site)
     place = drift.follow(group.occupations[at].years, steps, edit rng)
       else panic("the steps run to the end of every occupation")
     tally.add(place, site.intervals, site.bedrock)
