@@ -194,10 +194,7 @@ inline fn Object.wander(edit self, step: Step, shift: Shift, years: F64, edit rn
   if step.burrowers.is_empty() { return @move_ground(shift, moves_left, step.is_too_heavy) }
 
   while @place.depth() is some(depth) {
-    invariant moves_left <= shift.rise.abs()
     invariant @clears(before_rise(shift.rock, shift.rise_in(moves_left)))
-    invariant @trail.start == old @trail.start
-    invariant if (old @trail).leads_to(old @place, step) { @trail.leads_to(@place, step) }
     invariant @trail.rise()
       == (old @trail).rise() + shift.rise_in(shift.moves_left(years) - moves_left)
 

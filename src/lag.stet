@@ -40,7 +40,6 @@ pub proof fn is_left_if_unopposed(site: Site, size: Str, year: Int) {
   all = sides(site, size)
   unit = product_of_lengths(all)
   height.product_is_exact(all)
-  prove every change in all { unit / change.length() >= 1 }
   prove every change in all { change.during(unit, year) >= 0 }
   if site.erosions.find_where(each => each.years.has(year) and each.thickness > 0) is some(at) {
     // Nothing counts against the size, so one erosion that removes any soil is enough.

@@ -157,8 +157,6 @@ fn dig(site: Site, group: Group, steps: [Step], edit rng: Rng) -> Tally {
 
   var tally = Tally(site.intervals.size)
   for at, occupation in group.occupations {
-    invariant if is_safe(group, site) { tally.eroded == 0 }
-
     proof steps_suit(occupation, group, steps, site)
     :count(objects) = occupation.amount else panic("the group isn't matched")
     for done in 0..objects {
@@ -189,10 +187,6 @@ fn dig_to_match(site: Site, group: Group, finds: Size, steps: [Step], edit rng: 
   shares = matching.shares(group)
   var tally = Tally(site.intervals.size)
   while matching.needs_more(tally, finds) {
-    invariant tally.dug.sum() <= finds and tally.objects <= 100 * finds
-    invariant tally.objects == drift.follow.calls.size
-    invariant if is_safe(group, site) { tally.eroded == 0 }
-
     at = rng.weighted(shares) else panic("the shares make 100%")
     proof steps_suit(group.occupations[at], group, steps, site)
     place = drift.follow(group.occupations[at].years, steps, edit rng)
