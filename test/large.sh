@@ -19,6 +19,12 @@ awk 'BEGIN {
 "$PROGRAM" mound finds --trials 4 > report
 test "$(grep -c '^Spit [0-9]* *[0-9-]* *40 ' report)" = 5000
 
+# Every kind can be matched instead.
+sed 's/ 4000 small / some small /' mound > matched
+"$PROGRAM" matched finds --trials 4 > report
+test "$(grep -c "^Dropped to match the catalog's 4000: " report)" = 50
+test "$(grep -c 'gave up' report)" = 0
+
 # A ditto mark is found after any number of quoted notes.
 awk '{ print $0 ",\"rim,\nworn\"" } END { print "Spit 1,Ware 1,small,1,\"" }' finds > noted
 code=0
@@ -48,3 +54,15 @@ bedrock 100000 cm
 END
 "$PROGRAM" extremes finds --trials 4 > report
 grep '20.0 buried, .* The dig misses 0.0' report > /dev/null
+
+# The longest occupations share the drops, and a trial that can dig none of them gives up.
+cat > extremes <<'END'
+occupation 10000000 BC to 9999999 some small Flint
+occupation 10000000 BC to 9999999 some small Flint
+occupation 1 to 2 99% small Flint
+erosion 9999999 to 10000000 1 cm
+interval 0 to 100000 cm Everything
+END
+printf 'interval,kind,size,count\nEverything,Flint,small,2\n' > finds
+"$PROGRAM" extremes finds --trials 4 > report
+grep "^Dropped to match the catalog's 2: mean 200.0, 95% range 200.$" report > /dev/null

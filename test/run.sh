@@ -6,6 +6,7 @@ cat > site <<'END'
 occupation 1 to 401 300 small Roman pottery
 deposit 1 to 1201 40 cm
 occupation 1201 to 1401 100 small Glazed pottery
+occupation 1 to 401 some small Tile
 burrowing 1 to 1901 all 0 to 50 cm 1 per century up 3 cm down 5 cm
 plowing 1401 to 1901 15 cm
 interval 0 to 20 cm Upper
@@ -13,6 +14,7 @@ interval 20 to 60 cm Lower
 interval 150 to 160 cm Sondage
 END
 printf 'interval,kind,size,count\nLower,Glazed pottery,small,1\nSondage,Glazed pottery,small,1\n' > finds
+printf 'Lower,Tile,small,40\n' >> finds
 
 # Burrowing explains the sherd in Lower, but not the one in Sondage.
 "$PROGRAM" site finds > report
