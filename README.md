@@ -24,15 +24,16 @@ the oddities, rarest first: the entries that are flagged, or that lie where no s
 nothing mixed. Three of the example's are:
 
     FLAGGED   Medieval pottery, large: 1 in Spit 5, below its own layer
-              Mixing alone put at least that many there in 2 of 2,000 trials (0.1%).
+              Mixing alone put at least that many there in 0 of 2,000 trials (0%).
     ordinary  Medieval pottery, small: 1 in Spit 3, below its own layer
-              Mixing alone put at least that many there in 1,072 of 2,000 trials (53.6%).
+              Mixing alone put at least that many there in 977 of 2,000 trials (48.85%).
     ordinary  Iron Age pottery, small: 67 in Spit 5, below its own layer
               Mixing alone put at least that many there in 1,469 of 2,000 trials (73.45%).
 
 A flag means that the history and rates you gave seldom produce the entry, so try other plausible
 rates too. The report ends with cautions if flags could come by chance, if there are too few trials
-for the threshold, or if the catalog's totals don't fit the numbers dropped.
+for the threshold, or if the catalog's totals don't fit the counts that you gave. A matched kind has
+cautions of its own, which are described below.
 
 ## The site file
 
@@ -41,6 +42,7 @@ or a lone CR. A word that begins with `#` starts a comment, as in `pots #guess`,
 0 to 9 comes next. So `Spit #3` is a name. A line that begins with `#` is always a comment.
 
     occupation  800 BC to 50 BC  300 small Iron Age pottery
+    occupation  1200 to 1400     some small Medieval pottery
     occupation  1200 to 1400     30 large Medieval pottery
     deposit     800 BC to 1400   80 cm
     plowing     1600 to 1974     20 cm
@@ -50,7 +52,8 @@ or a lone CR. A word that begins with `#` starts a comment, as in `pots #guess`,
     bedrock     90 cm
 
 - **occupation** drops that many objects on the ground, at random times in its years. The size is
-  one word of your choice, and the rest of the line is the kind.
+  one word of your choice, and the rest of the line is the kind. If you don't know the count, write
+  `some` or a share (see "Matching the catalog").
 - **deposit** and **erosion** add or remove that much soil, evenly over their years. Erosion carries
   off the objects in it, except that sizes listed after `leaving` settle on the new surface.
   In each year, a size is left if the erosions that leave it together remove more soil per year than
@@ -81,6 +84,32 @@ all. Finds dropped on still ground before it lie at 10 cm, and go with the deepe
 
 The column is dug when the last event ends.
 
+## Matching the catalog
+
+In place of its count, an occupation may have `some`, or a whole share from `1%` to `100%`. That
+kind and size is then *matched*. Others, even another size of that kind, may keep their counts.
+
+    occupation  100 to 200    60% small pots
+    occupation  200 to 500    some small pots   # 30%
+    occupation  900 to 1000   some small pots   # 10%
+
+A share is of the objects dropped, not of those dug. The `some` occupations divide the rest of 100%
+in proportion to their years. So the shares must make just 100% with no `some`, or less with one. A
+matched kind and size can't also have a count, even 0.
+
+Each trial drops its objects one at a time, from occupations drawn by those shares, until the dig
+has bagged the catalog's total over all intervals. Objects that are eroded away or missed count as
+dropped, but not as bagged. With none cataloged, none is dropped. The report says how many it took:
+
+    Dropped to match the catalog's 129: mean 159.2, 95% range 147-172.
+
+A trial that's still short after 100 drops for each find gives up, and is judged as it stands. The
+report cautions you if any did, and if the kind has finds but no interval is its own layer.
+
+**Matching judges only how finds are spread among the dug intervals, never their total.** With just
+one interval, it can flag nothing unless trials give up. So check that the number dropped is
+plausible.
+
 ## The catalog
 
 It's a CSV file in UTF-8 with these columns, in any order. Other columns are ignored. Names have to
@@ -102,6 +131,12 @@ since reading them is only tested. Under each is where its proof stops.
   eroded away. An object is bagged at most once, only with an interval that holds its depth, and
   always if there is one. A site file that's accepted has no overlapping intervals.
   - That the depth that's bagged is the one that the object reached is only tested.
+- **No trial bags more of a matched kind than the catalog has,** and it bags fewer only after
+  dropping 100 for each find. It never drops more than that, and stops once it has the total. A
+  kind's amounts are refused exactly when a count is mixed in, or the shares don't fit 100%.
+  - That occupations are drawn by their shares is only tested. So is what a refusal says.
+- **Only the catalog's totals affect the trials.** They're given nothing else but the site, the
+  number of trials and the seed.
 - **No event is left out.** The history is cut into steps of at most a century, which run without a
   gap through every event, and no event starts or ends inside one. Each has the deepest plow of its
   years, the burrowers for a size, and whether erosion leaves that size, by the exact rates. Each
@@ -121,8 +156,8 @@ since reading them is only tested. Under each is where its proof stops.
     only tested.
 - **No object is ever below the bedrock,** after any move or when it's dug. A site's bedrock is
   refused as too shallow exactly when an interval, the ground or a plow would go below it.
-  - That a move that's cut short ends on the rock itself, and that the object can be moved again,
-    are only tested. So is what a refusal says.
+  - That a move that's cut short ends on the rock itself, and which burrowers move the object
+    again, are only tested. So is what a refusal says.
 - **Nothing is eroded away in a step when deposit keeps up with erosion,** or when the erosions
   that leave its size remove more soil than the others. If that holds from a kind's first occupation
   on, no trial loses any of it.
@@ -132,8 +167,8 @@ since reading them is only tested. Under each is where its proof stops.
   entries have a table row that ends in FLAGGED, and an oddity that starts with it. A run that
   succeeds prints them all, for the threshold, trials and seed of its options.
   - The rest of the report is only tested: the names and numbers beside a flag, which ordinary
-    oddities are listed, their order, the line that counts them, and the cautions. So is reading
-    the threshold's digits.
+    oddities are listed, their order, the line that counts them, the number dropped and the
+    cautions. So is reading the threshold's digits.
 - **Only the seed is left to chance.** The program uses no clock, and no other random numbers.
   - That a seed repeats on any number of cores is tested too, since the proof takes that as given.
 
@@ -154,3 +189,5 @@ no report.
 Time grows with objects, trials and the length of the history, above all its plowed years. On four
 cores the example takes under a second, and with 150,000 trials about 50 seconds and 60 MB. Memory
 grows with trials, kinds and intervals: 20,000 trials of 50 kinds in 100 intervals take about 1 GB.
+A matched kind's time grows with its total in the catalog, and is up to 100 times as long if few of
+its objects are dug.

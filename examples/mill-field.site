@@ -3,7 +3,7 @@
 occupation  800 BC to 50 BC  300 small Iron Age pottery
 deposit     800 BC to 50 BC  30 cm
 deposit     50 BC to 1200    35 cm  # Hillwash, with no finds of its own.
-occupation  1200 to 1400     160 small Medieval pottery
+occupation  1200 to 1400     some small Medieval pottery  # The catalog settles how many.
 occupation  1200 to 1400     30 large Medieval pottery
 deposit     1200 to 1400     15 cm
 plowing     1600 to 1974     20 cm
