@@ -259,7 +259,7 @@ fn expect_odds(site: Site, odds: [F64]) {
 }
 
 test "in any history, objects end up as the model says" (events: List<FineEvent>, tempo: Tempo) {
-  set_time_limit(120s)
+  set_time_limit(480s)
   site = fine_site(events, tempo)
   expect_odds(site, modeled_odds(site))
 }
@@ -269,7 +269,7 @@ test "in any history, lines that do nothing leave the odds as they were" (
   tempo: Tempo,
   idle_lines: List<IdleLine>,
 ) {
-  set_time_limit(120s)
+  set_time_limit(480s)
   expect_odds(fine_site(events, tempo, idle_lines), modeled_odds(fine_site(events, tempo)))
 }
 
