@@ -2,7 +2,9 @@
 
 ## Open questions about the spec
 
-None.
+- What should trampling do where the soil is thinner than its range? The ticket makes each depth
+  equally likely, but no object may be below the bedrock (rule 14). For now, an object that would be
+  trodden below the rock stops on it, as it does when a burrower moves it. The site isn't refused.
 
 ## Rules that must always hold
 
@@ -17,8 +19,8 @@ None.
 8. Nothing is eroded away in years when deposit keeps up with erosion.
 9. Apart from chance, each mean is within 1% of the number dropped of what README.md's rule for the
    ground gives.
-10. With no burrowing, plowing or erosion, a find dropped while a deposit builds up lies within that
-    deposit, never under it.
+10. With no trampling, burrowing, plowing or erosion, a find dropped while a deposit builds up lies
+    within that deposit, never under it.
 11. An interval that only touches a layer's top or bottom isn't the own layer of finds dropped as it
     built up.
 12. Ditto marks alone never make a row go uncounted in a report.
@@ -27,6 +29,7 @@ None.
 15. No trial bags more of a matched kind than the catalog has, and it bags fewer only after dropping
     100 for each find.
 16. Only the catalog's totals affect the trials, never which intervals its finds are in.
+17. Trampling never takes an object deeper than its line says.
 
 ## Other rules
 
@@ -34,7 +37,8 @@ None.
 - Case doesn't tell kinds apart, so `Fabric a` and `Fabric A` are one.
 - Catalog rows with the same interval, kind and size are added up and judged together.
 - A step is at most a century, and may be as short as it needs to be.
-- The plow passes as each plowed year begins and ends, and turns in a new object at once.
+- The plow passes as each plowed year begins and ends. It turns in a new object at once, after any
+  trampling, if that leaves it within the plow's depth.
 - Just as a year begins, a fall comes first, then that moment's plowing, then a rise, and then
   anything that's dropped in the new year.
 - A span stops as its second year begins, so a single year is `1348 to 1349`. There's no year 0.
@@ -53,8 +57,8 @@ None.
 - A trial that bags a matched kind's last find with its last allowed drop hasn't given up.
 - A matched kind with several own layers is cautioned only if none of them was dug.
 - A share is one word, as in `75%`. In `75 %`, 75 is a count and `%` is a size.
-- A catalog row with an unknown interval, kind or size is refused, and so is a burrowing or erosion
-  line with a size that no occupation has.
+- A catalog row with an unknown interval, kind or size is refused, and so is a burrowing, trampling
+  or erosion line with a size that no occupation has.
 - A catalog's cells may be parted by commas, semicolons, tabs or bars. Other columns may share a
   name, but a catalog that repeats one of the four that it needs is refused.
 - A ditto mark is called one even if no later quote closes its cell, or a lone CR ends its line.
