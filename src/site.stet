@@ -54,6 +54,13 @@ pub data Burrower { band: Band, rate: Rate, up: Length, down: Length }
 // With no size, it moves objects of every size.
 pub data Burrowing { years: Span, size: Text?, burrower: Burrower }
 
+// The depths that objects are trodden to as they're dropped. With no size, it covers every size.
+pub data Trampling { size: Text?, band: Band }
+
+pub fn Trampling.shares_a_size(self, other: Trampling) -> Bool {
+  @size is none or other.size is none or @size == other.size
+}
+
 // The objects that a catalog can't tell apart. Sizes are kept as their `unicode.name_key`.
 pub data Group { kind: Text, size: Text, occupations: List<Occupation> }
 
@@ -67,6 +74,7 @@ pub data Site {
   erosions: List<Erosion> = [],
   plowings: List<Plowing> = [],
   burrowings: List<Burrowing> = [],
+  tramplings: List<Trampling> = [],
   groups: List<Group> = [],
   intervals: List<Interval> = [],  // From the top down.
   bedrock: Length? = none,         // Its depth below the final ground.

@@ -3,12 +3,14 @@ import unicode
 import ./bedrock
 import ./matching
 import ./phrase { Mistake, Phrase }
-import ./site { Burrower, Burrowing, Deposit, Erosion, Group, Interval, Occupation, Plowing, Site }
+import ./site {
+  Burrower, Burrowing, Deposit, Erosion, Group, Interval, Occupation, Plowing, Site, Trampling,
+}
 
 // What's wrong with an input file. A problem with the whole file has no line.
 pub data Problem { line: Int?, message: Text }
 
-type Keyword = deposit | erosion | plowing | burrowing | occupation | interval | bedrock
+type Keyword = deposit | erosion | plowing | burrowing | trampling | occupation | interval | bedrock
 
 const every_size = "all"
 
@@ -138,6 +140,11 @@ fn read_line(edit site: Site, edit phrase: Phrase) -> List<Text> {
       if burrowing.size is some(size) { sizes.push(size) }
       site.burrowings.push(burrowing)
     }
+    :trampling => {
+      trampling = read_trampling(site.tramplings, edit phrase)
+      if trampling.size is some(size) { sizes.push(size) }
+      site.tramplings.push(trampling)
+    }
     :occupation => read_occupation(edit site, edit phrase)
     :interval => read_interval(edit site, edit phrase)
     :bedrock => {
@@ -155,10 +162,17 @@ fn read_keyword(edit phrase: Phrase) -> Keyword {
     if phrase.accept(keyword.name) { return keyword }
   }
 
-  fail phrase.expected("deposit, erosion, plowing, burrowing, occupation, interval or bedrock")
+  fail phrase.expected(
+    "deposit, erosion, plowing, burrowing, trampling, occupation, interval or bedrock"
+  )
 }
 
 fn read_size(edit phrase: Phrase) -> Text { unicode.name_key(phrase.word("a size, such as small")) }
+
+// Returns none for every size.
+fn read_size_or_all(edit phrase: Phrase) -> Text? {
+  if phrase.accept(every_size) { none } else { read_size(edit phrase) }
+}
 
 // 1850 to 1974  8 cm  leaving large
 fn read_erosion(edit phrase: Phrase) -> Erosion {
@@ -174,7 +188,7 @@ fn read_erosion(edit phrase: Phrase) -> Erosion {
 // 800 BC to 1974  small  0 to 30 cm  2 per century  up 3 cm  down 5 cm
 fn read_burrowing(edit phrase: Phrase) -> Burrowing {
   years = phrase.span()
-  size: Text? = if phrase.accept(every_size) { none } else { read_size(edit phrase) }
+  size = read_size_or_all(edit phrase)
   band = phrase.band()
   rate = phrase.rate()
   phrase.keyword("up")
@@ -182,6 +196,17 @@ fn read_burrowing(edit phrase: Phrase) -> Burrowing {
   phrase.keyword("down")
   down = phrase.length()
   Burrowing { years, size, burrower: Burrower { band, rate, up, down } }
+}
+
+// small  0 to 4 cm
+fn read_trampling(earlier: [Trampling], edit phrase: Phrase) -> Trampling {
+  trampling = Trampling { size: read_size_or_all(edit phrase), band: phrase.band() }
+  if earlier.first_where(other => other.shares_a_size(trampling)) is some(other) {
+    size = other.size else every_size
+    fail Mistake { message: "there's already a trampling line for \"{size}\"" }
+  }
+
+  trampling
 }
 
 // 800 BC to 50 BC  400 small Iron Age pottery

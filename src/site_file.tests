@@ -144,6 +144,36 @@ test "a matched kind and size can't have a count, even 0" {
     == `pots, small: it can't have a count beside "some" or shares, which must make 100%`
 }
 
+test "a trampling line has a size or `all`, and a range of depths" {
+  expect parse("Trampling SMALL 0 to 4 cm\n{sample}\ntrampling large 0.5 to 2 cm").tramplings == [
+    Trampling { size: "small", band: Band { top: 0, bottom: 40 } },
+    Trampling { size: "large", band: Band { top: 5, bottom: 20 } },
+  ]
+
+  expect parse("{sample}\ntrampling All 0 to 0.1 cm").tramplings
+    == [Trampling { size: none, band: Band { top: 0, bottom: 1 } }]
+}
+
+expect complaint("trampling tiny 0 to 4 cm") == `no occupation has objects of size "tiny"`
+expect complaint("trampling small 4 to 4 cm") == "the second depth must be deeper than the first"
+expect complaint("trampling small 4 to 2 cm") == "the second depth must be deeper than the first"
+expect complaint("trampling 1 to 101 small 0 to 4 cm").starts_with("expected a length")
+
+// Returns what's said of a trampling line for the second size, some way below one for the first.
+fn complaint_of_trampling(first: Str, second: Str) -> Text {
+  _ = parse("trampling {first} 0 to 4 cm\n{sample}\ntrampling {second} 5 to 6 cm") catch problem {
+    expect problem.line == 14
+    return problem.message
+  }
+
+  "accepted"
+}
+
+test "two trampling lines can't cover the same size, even by way of `all`" {
+  (first, second) = each(("small", "Small"), ("small", "all"), ("all", "large"), ("all", "all"))
+  expect complaint_of_trampling(first, second) == "there's already a trampling line for \"{first}\""
+}
+
 expect parse(sample).bedrock is none
 expect parse("Bedrock 27.5 cm\n{sample}").bedrock == 275
 expect complaint("bedrock 30") == `expected "cm", but the line ends`
