@@ -2,7 +2,9 @@
 // error is then at most 0.0023.
 import random
 import ./model { modeled_odds, shallowest_bedrock }
-import ./samples { Event, Few, FineEvent, IdleLine, Tempo, fine_site, generated_site, site_of }
+import ./samples {
+  Event, Few, FineEvent, FineTrampling, IdleLine, Tempo, fine_site, generated_site, site_of,
+}
 import ./site { Site }
 import ./timeline
 
@@ -167,6 +169,44 @@ test "an erosion of 0 cm doesn't take what another leaves" {
   expect share(all, 0, 1) == 1.0
 }
 
+test "trampling fills its range evenly, with its top and without its bottom" {
+  all = places("occupation 1 to 301 1 small pots\ntrampling {each("small", "all")} 2 to 2.4 cm")
+  expect share(all, 20, 24) == 1.0
+  for depth in 20..24 { expect is_near(share(all, depth, depth + 1), 0.25) }
+}
+
+test "trampling leaves another size just where it would have been" {
+  history = "occupation 1 to 9 1 small pots\noccupation 1 to 9 1 large pots\ndeposit 1 to 9 5 cm"
+  expect places("{history}\ntrampling large 2 to 4 cm") == places(history)
+}
+
+test "an object that comes to the surface isn't trodden again, though people still live there" {
+  all = places("""
+    occupation 1 to 2 1 small pots
+    occupation 2 to 502 1 small pots
+    trampling small 1 to 2 cm
+    erosion 2 to 102 5 cm leaving small
+    """)
+  expect all.all(place => place == :surface)
+}
+
+test "a plow turns in only the trodden objects that lie within its depth" {
+  all = places("occupation 1 to 9 1 small pots\nplowing 1 to 9 2 cm\ntrampling small 1.9 to 2.1 cm")
+  expect is_near(share(all, 20, 21), 0.5)
+  for top in [0, 10] { expect is_near(share(all, top, top + 10), 0.25) }
+}
+
+test "an object that's trodden below the plow meets just the deposit that follows its drop" {
+  all = places("""
+    occupation 1 to 9 1 small pots
+    deposit 1 to 9 10 cm
+    plowing 1 to 9 2 cm
+    trampling small 2 to 2.1 cm
+    """)
+  expect share(all, 20, 120) == 1.0
+  for top in 20..120 by 10 { expect is_near(share(all, top, top + 10), 0.1) }
+}
+
 const sunk_to_the_rock = """
   occupation 1 to 2 1 small pots
   burrowing 2 to 102 all 0 to 90 cm 30 per century up 0 cm down 90 cm
@@ -285,4 +325,14 @@ test "in any history on shallow bedrock, objects end up as the model says" (
   site = Site { ..history, bedrock: rock }
   expect_odds(site, modeled_odds(site))
   expect not places_in(site, seed: 0).any(place => place.depth() is some(depth) and depth > rock)
+}
+
+test "in any history, trodden objects end up as the model says" (
+  events: [FineEvent; 4],
+  tempo: Tempo,
+  trampling: FineTrampling,
+) {
+  set_time_limit(480s)
+  site = trampling.added_to(fine_site(events, tempo))
+  expect_odds(site, modeled_odds(site))
 }

@@ -1,6 +1,6 @@
 // A slow model with no steps and no chance. It goes a year at a time, moves the ground a millimeter
 // at a time, and keeps the odds that an object is at each depth.
-import ./site { Burrower, Site, Span }
+import ./site { Band, Burrower, Site, Span }
 
 // Returns the odds that an object of the site's first occupation ends up at each depth. What they
 // lack of 1 is the odds that it's eroded away.
@@ -16,6 +16,11 @@ pub fn modeled_odds(site: Site) -> List<F64> {
   for (years, _) in changes { millimeter *= length(years) / millimeter.gcd(length(years)) }
 
   rock = site.bedrock.map(depth => depth - height_in(history.end, site))
+
+  var trodden = Band { top: 0, bottom: 1 }
+  for trampling in site.tramplings {
+    if trampling.size is none or trampling.size == size { trodden = trampling.band }
+  }
 
   // `soil` is all deposit so far less all erosion, and the ground's `height` is that rounded up.
   var column = Column { odds: [0.0], rock }, soil = 0, height = 0
@@ -33,6 +38,7 @@ pub fn modeled_odds(site: Site) -> List<F64> {
     reaches = site.plowings.filter(each => is_during(each.years, year)).map(each => each.reach)
     work = Work {
       drop_rate: if is_during(period, year) { 1.0 / F64(length(period)) } else { 0.0 },
+      trodden,
       reach: reaches.max() else 0,
       burrowers: site.burrowings
         .filter(each => is_during(each.years, year) and (each.size is none or each.size == size))
@@ -110,7 +116,7 @@ fn length(years: Span) -> Int { years.end - years.start }
 data Column { odds: List<F64>, rock: Int? }
 
 // What goes on all through one year.
-data Work { drop_rate: F64, reach: Int, burrowers: List<Burrower> }
+data Work { drop_rate: F64, trodden: Band, reach: Int, burrowers: List<Burrower> }
 
 fn Column.add(edit self, depth: Int, odds: F64) {
   while @odds.size <= depth { @odds.push(0.0) }
@@ -128,14 +134,24 @@ fn Column.plow(edit self, reach: Int) {
   for depth in 0..reach { @odds[depth] = turned / F64(reach) }
 }
 
+// New objects are trodden in, and then the plow turns in those that lie within its depth.
+fn Column.drop_in(edit self, odds: F64, work: Work) {
+  share = odds / F64(work.trodden.bottom - work.trodden.top)
+  var turned = 0.0
+  for depth in work.trodden.top..work.trodden.bottom {
+    if depth < work.reach { turned += share } else { @add(depth, share) }
+  }
+
+  for depth in 0..work.reach { @add(depth, turned / F64(work.reach)) }
+}
+
 // Lets time pass on still ground, in slices so short that two moves seldom fall in one.
 fn Column.wait(edit self, years: F64, work: Work) {
   moves = work.burrowers.sum(burrower => burrower.rate) * years / 100.0
   slices = 1 + ((moves / 0.005).to_int() else panic("rates are finite"))
   slice = years / F64(slices)
-  turned_in = max(work.reach, 1)
   for _ in 0..slices {
-    for depth in 0..turned_in { @add(depth, work.drop_rate * slice / F64(turned_in)) }
+    @drop_in(work.drop_rate * slice, work)
     for burrower in work.burrowers { @burrow(burrower, burrower.rate * slice / 100.0) }
   }
 }

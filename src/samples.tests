@@ -1,5 +1,5 @@
 // Sites for the tests of several modules.
-import ./site { Site }
+import ./site { Band, Site, Trampling }
 import ./site_file
 
 // Reads a site's events, and digs it in 10 cm intervals named A, B, C and D.
@@ -62,6 +62,14 @@ fn FineEvent.line(self, tempo: Tempo) -> Text {
     }
     :occupation => "occupation {years} {@amount} large coins"
   }
+}
+
+// Trampling to a few millimeters, so that it can end within a fine plow's depth or below it.
+pub data FineTrampling { top: Few, spread: Few }
+
+pub fn FineTrampling.added_to(self, site: Site) -> Site {
+  band = Band { top: @top, bottom: @top + 1 + @spread }
+  Site { ..site, tramplings: [Trampling { size: "small", band }] }
 }
 
 pub type Idle =

@@ -94,6 +94,11 @@ pub spec fn Site.is_steady(self, years: Span) -> Bool {
   every year in years.start + 1..years.end { not @turns_in(year) }
 }
 
+// Returns none if objects of this size are left on the surface.
+pub fn Site.trampling_of(self, size: Str) -> Band? {
+  @tramplings.first_where(trampling => trampling.size is none or trampling.size == size)?.band
+}
+
 // Names match whatever their case and spacing, since they're typed once for each bag.
 fn is_same_name(a: Str, b: Str) -> Bool {
   unicode.words(unicode.name_key(a)) == unicode.words(unicode.name_key(b))

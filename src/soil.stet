@@ -28,6 +28,13 @@ fn at_depth(depth: Int) -> Place {
   if depth <= 0 { :surface } else { :buried(depth) }
 }
 
+// Treads a new object into the ground. As with an interval, `bottom` itself is left out.
+pub fn trample(top: Length, bottom: Length, edit rng: Rng) -> Place {
+  require top < bottom
+
+  at_depth(rng.between(top, bottom - 1))
+}
+
 // Lays new soil over an object.
 pub fn bury(place: Place, thickness: Size) -> Place {
   claim result.depth() == place.depth().map(depth => depth + thickness)

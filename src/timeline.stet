@@ -2,7 +2,7 @@
 import ./ground { Ground, Shift }
 import ./height { changes, is_even }
 import ./lag { Lag, is_left }
-import ./site { Burrower, Site, Span, Year }
+import ./site { Band, Burrower, Site, Span, Year }
 import ./soil { Length }
 
 const century = 100
@@ -19,6 +19,7 @@ pub data Step {
   plow_reach: Length,
   between_passes: List<Shift>,  // The shift, cut at the plow's passes, which are a year apart.
   burrowers: List<Burrower>,
+  trampling: Band?,  // Where the objects that are dropped in these years are trodden to.
 }
 
 // Whether the steps go through each year from `start` to `end` once, in order.
@@ -209,6 +210,7 @@ fn steps_between(
     if moves_this_size and burrowing.years.has(stretch.start) { burrowing.burrower } else { none }
   })
 
+  trampling = site.trampling_of(size)
   length = stretch.length()
   longest = if plow_reach > 0 { longest_plowed_step } else { century }
   count = length.ceil_div(longest)
@@ -237,6 +239,7 @@ fn steps_between(
       plow_reach,
       between_passes,
       burrowers,
+      trampling,
     })
   }
 
