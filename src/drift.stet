@@ -143,22 +143,19 @@ fn Object.undergo(edit self, step: Step, years: F64, edit rng: Rng) {
   if @can_skip_passes(step, years) { return @wander(step, step.shift, years, edit rng) }
 
   // Only the year in which it's dropped can be met in part.
-  var is_whole = years >= step.shift.duration, years_after = step.shift.duration
+  (first, part) = step.shift_under_way(years)
   for at, shift in step.between_passes {
     invariant @clears(
       if at == 0 { step.shift.first_rock() } else { step.between_passes[at - 1].rock }
     )
-    invariant is_whole or (identical(self, turned_in) and not (years >= step.shift.duration))
+    invariant at > first or identical(self, turned_in)
     invariant if years >= step.shift.duration and @place != :eroded {
       @trail.rise() == step.between_passes[..at].sum(each => each.rise)
     }
 
-    years_after -= shift.duration
-    part = if is_whole { shift.duration } else { min(years - years_after, shift.duration) }
-    if part <= 0.0 { continue }
-    @wander(step, shift, part, edit rng)
+    if at < first { continue }
+    @wander(step, shift, if at == first { part } else { shift.duration }, edit rng)
     @plow(step, edit rng)
-    is_whole = true
   }
 }
 

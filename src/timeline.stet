@@ -22,6 +22,18 @@ pub data Step {
   trampling: Band?,  // Where the objects that are dropped in these years are trodden to.
 }
 
+// Returns which of `between_passes` is under way this long before the end, and what's left of it.
+pub fn Step.shift_under_way(self, years_left: F64) -> (Size, F64) {
+  if years_left >= @shift.duration { return (0, @between_passes[0].duration) }
+  var years_after = @shift.duration
+  for at, shift in @between_passes {
+    years_after -= shift.duration
+    if years_left > years_after { return (at, min(years_left - years_after, shift.duration)) }
+  }
+
+  panic("some of the step is left")
+}
+
 // Whether the steps go through each year from `start` to `end` once, in order.
 spec fn covers(steps: [Step], start: Int, end: Int) -> Bool {
   if steps.size == 0 { return start == end }

@@ -124,3 +124,9 @@ test "between any two passes of the plow, the ground moves as its height says" (
     }
   }
 }
+
+test "a plowed year is under way from the moment that it begins" {
+  step = steps(site_of("occupation 1 to 5 1 small pots\nplowing 1 to 5 9 cm"), "small")[0]
+  expect [4.0, 3.25, 3.0, 0.5].map(years_left => step.shift_under_way(years_left))
+    == [(0, 1.0), (0, 0.25), (1, 1.0), (3, 0.5)]
+}
