@@ -63,7 +63,7 @@ fn follow_from_drop(steps: [Step], edit rng: Rng) -> Place {
   // It meets only the part of that step that's still to come, so the finds in a growing layer are
   // spread evenly through it. That's never the whole step, since a rise as it begins comes first.
   years = (steps[0].shift.duration * (1.0 - rng.float())).nextafter(0.0)
-  object.place = land(steps[0], edit rng)
+  object.place = land(steps[0], years, edit rng)
   object.undergo(steps[0], years, edit rng)
 
   for at, step in steps[1..] {
@@ -76,10 +76,10 @@ fn follow_from_drop(steps: [Step], edit rng: Rng) -> Place {
   object.place
 }
 
-// Returns where an object lies just as it's dropped.
-fn land(step: Step, edit rng: Rng) -> Place {
+// Returns where an object lies just as it's dropped, this many years before the step ends.
+fn land(step: Step, years: F64, edit rng: Rng) -> Place {
   band = step.trampling else return :surface
-  soil.trample(band.top, band.bottom, edit rng)
+  soil.trample(band.top, band.bottom, step.rock_at(years), edit rng)
 }
 
 // Nothing that happened before an object's period can move it. With the same luck, it ends up in

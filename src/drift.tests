@@ -255,6 +255,30 @@ test "a plow that ends at the rock, or a burrower that ends above it, leaves wha
   expect share(places("{sunk_to_the_rock}\n{later}"), 400, 401) == 1.0
 }
 
+test "an object that would be trodden below the rock stops on it" {
+  history = "occupation 1 to 9 1 small pots\nbedrock 40 cm"
+  all = places("{history}\ntrampling small 39 to 43 cm")
+  expect share(all, 390, 401) == 1.0
+  expect is_near(share(all, 400, 401), 0.75)
+  expect share(places("{history}\ntrampling small 50 to 60 cm"), 400, 401) == 1.0
+}
+
+test "trampling stops at the rock of the moment, while the ground rises or falls" {
+  all = places("""
+    occupation 1 to 201 1 small pots
+    {each("deposit", "erosion")} 1 to 201 {each("0.7", "30")} cm
+    {each("", "plowing 1 to 201 10 cm")}
+    trampling small 90 to 99 cm
+    bedrock 40 cm
+    """)
+  expect share(all, 400, 401) == 1.0
+}
+
+test "nothing is trodden into bare rock" {
+  history = "occupation 1 to 9 1 small pots\ndeposit 9 to 99 40 cm\nbedrock 40 cm"
+  expect share(places("{history}\ntrampling small 0 to 4 cm"), 400, 401) == 1.0
+}
+
 test "in any history, an object appears during its period" (events: List<Event>, seed: u8) {
   site = generated_site(events)
   steps = timeline.steps(site, "small")
@@ -335,4 +359,18 @@ test "in any history, trodden objects end up as the model says" (
   set_time_limit(480s)
   site = trampling.added_to(fine_site(events, tempo))
   expect_odds(site, modeled_odds(site))
+}
+
+test "in any history on shallow bedrock, trodden objects end up as the model says" (
+  events: [FineEvent; 4],
+  tempo: Tempo,
+  trampling: FineTrampling,
+  more_soil: Few,
+) {
+  set_time_limit(480s)
+  history = trampling.added_to(fine_site(events, tempo))
+  rock = shallowest_bedrock(history) + more_soil
+  site = Site { ..history, bedrock: rock }
+  expect_odds(site, modeled_odds(site))
+  expect not places_in(site, seed: 0).any(place => place.depth() is some(depth) and depth > rock)
 }

@@ -45,6 +45,8 @@ pub fn Shift.rock_before(self, moves_left: Size) -> Int? {
   @rock.map(depth => depth - @rise.sign() * moves_left)
 }
 
+pub fn Shift.rock_at(self, years_left: F64) -> Int? { @rock_before(@moves_left(years_left)) }
+
 // The depth of any bedrock before the first move.
 pub spec fn Shift.first_rock(self) -> Int? { before_rise(@rock, @rise) }
 

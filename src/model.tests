@@ -138,7 +138,8 @@ fn Column.plow(edit self, reach: Int) {
 fn Column.drop_in(edit self, odds: F64, work: Work) {
   share = odds / F64(work.trodden.bottom - work.trodden.top)
   var turned = 0.0
-  for depth in work.trodden.top..work.trodden.bottom {
+  for end in work.trodden.top..work.trodden.bottom {
+    depth = if @rock is some(rock) and end > rock { rock } else { end }
     if depth < work.reach { turned += share } else { @add(depth, share) }
   }
 

@@ -28,11 +28,16 @@ fn at_depth(depth: Int) -> Place {
   if depth <= 0 { :surface } else { :buried(depth) }
 }
 
+// A move that would end below the rock ends on it.
+fn stop_at_rock(end: Int, rock: Int?) -> Place {
+  at_depth(if rock is some(floor) { min(end, floor) } else { end })
+}
+
 // Treads a new object into the ground. As with an interval, `bottom` itself is left out.
-pub fn trample(top: Length, bottom: Length, edit rng: Rng) -> Place {
+pub fn trample(top: Length, bottom: Length, rock: Int?, edit rng: Rng) -> Place {
   require top < bottom
 
-  at_depth(rng.between(top, bottom - 1))
+  stop_at_rock(rng.between(top, bottom - 1), rock)
 }
 
 // Lays new soil over an object.
@@ -71,8 +76,7 @@ pub fn plow(place: Place, reach: Length, edit rng: Rng) -> Place {
   if depth < reach { at_depth(rng.below(reach)) } else { place }
 }
 
-// Moves an object once, to anywhere from `up` above where it was to `down` below. A move that would
-// end below the rock ends on it.
+// Moves an object once, to anywhere from `up` above where it was to `down` below.
 pub fn burrow(place: Place, up: Length, down: Length, rock: Int?, edit rng: Rng) -> Place {
   proved require not place.is_below(rock)
   claim not result.is_below(rock)
@@ -83,6 +87,5 @@ pub fn burrow(place: Place, up: Length, down: Length, rock: Int?, edit rng: Rng)
   }
 
   depth = place.depth() else return :eroded
-  end = depth + rng.between(-up, down)
-  at_depth(if rock is some(floor) { min(end, floor) } else { end })
+  stop_at_rock(depth + rng.between(-up, down), rock)
 }

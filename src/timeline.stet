@@ -34,6 +34,14 @@ pub fn Step.shift_under_way(self, years_left: F64) -> (Size, F64) {
   panic("some of the step is left")
 }
 
+// Returns the depth of any bedrock this long before the end. An object goes through a step either
+// at once or year by year, and rounding can make the two differ on whether a move has come yet. The
+// shallower rock is safe for both.
+pub fn Step.rock_at(self, years_left: F64) -> Int? {
+  (at, part) = @shift_under_way(years_left)
+  min(try @shift.rock_at(years_left), try @between_passes[at].rock_at(part))
+}
+
 // Whether the steps go through each year from `start` to `end` once, in order.
 spec fn covers(steps: [Step], start: Int, end: Int) -> Bool {
   if steps.size == 0 { return start == end }
