@@ -54,6 +54,18 @@ fn follow_from_drop(steps: [Step], edit rng: Rng) -> Place {
   claim not result.is_below(steps[steps.size - 1].shift.rock)
   claim if steps.all(step => spares(step)) { result != :eroded }
 
+  // It's trodden at most once, and meets the history from where that left it.
+  claim soil.trample.calls.size <= 1
+  claim before Object.undergo(met, _, _, _) {
+    Object.undergo returned _ or any land(_, _, _) returned place { met.place == place }
+  }
+
+  // If nothing else disturbs it, it never gets deeper than that, however long people live there.
+  spec is_undisturbed =
+    steps.all(step => step.shift.rise == 0 and step.plow_reach == 0 and step.burrowers.is_empty())
+  spec too_deep = steps[0].trampling?.bottom else 1
+  claim if is_undisturbed { result.depth() is some(depth) and depth < too_deep }
+
   var object = Object {
     place: :surface,
     exposure_left: draw_exposure(edit rng),
@@ -68,6 +80,7 @@ fn follow_from_drop(steps: [Step], edit rng: Rng) -> Place {
 
   for at, step in steps[1..] {
     invariant not object.place.is_below(steps[at].shift.rock)
+    invariant if is_undisturbed { object.place.depth() is some(depth) and depth < too_deep }
 
     if object.place == :eroded { break }
     object.undergo(step, step.shift.duration, edit rng)
@@ -78,6 +91,19 @@ fn follow_from_drop(steps: [Step], edit rng: Rng) -> Place {
 
 // Returns where an object lies just as it's dropped, this many years before the step ends.
 fn land(step: Step, years: F64, edit rng: Rng) -> Place {
+  proved require step.rests_on_rock()
+  claim has_room(result, step, years)
+
+  // Trampling never takes an object deeper than its line says, and only the rock stops it short.
+  claim if step.trampling is some(trodden) {
+    result.depth() is some(depth)
+      and depth < trodden.bottom
+      and (depth >= trodden.top or step.rock_at(years) == depth)
+  }
+
+  // With no line, it takes no luck from what follows.
+  claim if step.trampling is none { result == :surface and identical(rng, old rng) }
+
   band = step.trampling else return :surface
   soil.trample(band.top, band.bottom, step.rock_at(years), edit rng)
 }
@@ -108,10 +134,21 @@ spec fn Object.clears(self, rock: Int?) -> Bool {
   not @place.is_below(rock) and @trail.clears(rock)
 }
 
+// Whether a place is no deeper than the rock this long before a step ends, both by the whole step's
+// moves and by that year's.
+spec fn has_room(place: Place, step: Step, years: F64) -> Bool {
+  if step.between_passes.is_empty() { return false }
+  (at, part) = step.shift_under_way(years)
+  has_room_in(place, step.shift, years) and has_room_in(place, step.between_passes[at], part)
+}
+
+spec fn has_room_in(place: Place, shift: Shift, years: F64) -> Bool {
+  not place.is_below(before_rise(shift.rock, shift.rise_in(shift.moves_left(years))))
+}
+
 // Takes an object through the last `years` of a step.
 fn Object.undergo(edit self, step: Step, years: F64, edit rng: Rng) {
-  proved require step.rests_on_rock(), not @place.is_below(step.shift.first_rock())
-  proved require years >= step.shift.duration or @place == :surface
+  proved require step.rests_on_rock(), has_room(@place, step, years)
 
   // No object is ever below the bedrock.
   claim @clears(step.shift.rock)
@@ -145,9 +182,7 @@ fn Object.undergo(edit self, step: Step, years: F64, edit rng: Rng) {
   // Only the year in which it's dropped can be met in part.
   (first, part) = step.shift_under_way(years)
   for at, shift in step.between_passes {
-    invariant @clears(
-      if at == 0 { step.shift.first_rock() } else { step.between_passes[at - 1].rock }
-    )
+    invariant if at > first { @clears(step.between_passes[at - 1].rock) }
     invariant at > first or identical(self, turned_in)
     invariant if years >= step.shift.duration and @place != :eroded {
       @trail.rise() == step.between_passes[..at].sum(each => each.rise)

@@ -57,6 +57,8 @@ pub data Burrowing { years: Span, size: Text?, burrower: Burrower }
 // The depths that objects are trodden to as they're dropped. With no size, it covers every size.
 pub data Trampling { size: Text?, band: Band }
 
+pub spec fn Trampling.covers(self, size: Str) -> Bool { @size is none or @size == size }
+
 pub fn Trampling.shares_a_size(self, other: Trampling) -> Bool {
   @size is none or other.size is none or @size == other.size
 }

@@ -18,6 +18,7 @@ pub fn parse(text: Str) -> Site {
   // No depth is in two intervals, so there's never a choice of where to bag a find.
   claim if succeeds { are_apart(result.intervals) }
   claim if succeeds { is_above_bedrock(result) }
+  claim if succeeds { cover_no_size_twice(result.tramplings) }
   claim if succeeds { result.groups.all(group => amounts_agree(group.occupations)) }
 
   var site = Site {}, sizes_named = List<(Int, Text)>()
@@ -122,9 +123,18 @@ spec fn are_apart(intervals: [Interval]) -> Bool {
   }
 }
 
+spec fn cover_no_size_twice(tramplings: [Trampling]) -> Bool {
+  every a, first in tramplings {
+    every b, second in tramplings {
+      a == b or every size: Text { not (first.covers(size) and second.covers(size)) }
+    }
+  }
+}
+
 // Adds a line to the site, and returns the sizes that it expects an occupation to have.
 fn read_line(edit site: Site, edit phrase: Phrase) -> List<Text> {
   claim if are_apart(old site.intervals) { are_apart(site.intervals) }
+  claim if cover_no_size_twice(old site.tramplings) { cover_no_size_twice(site.tramplings) }
 
   var sizes = List<Text>()
   match read_keyword(edit phrase) {

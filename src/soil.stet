@@ -36,6 +36,11 @@ fn stop_at_rock(end: Int, rock: Int?) -> Place {
 // Treads a new object into the ground. As with an interval, `bottom` itself is left out.
 pub fn trample(top: Length, bottom: Length, rock: Int?, edit rng: Rng) -> Place {
   require top < bottom
+  proved require not Place.surface.is_below(rock)
+  claim not result.is_below(rock)
+
+  // It's never deeper than the range, and only the rock can stop it short.
+  claim result.depth() is some(depth) and depth < bottom and (depth >= top or rock == depth)
 
   stop_at_rock(rng.between(top, bottom - 1), rock)
 }

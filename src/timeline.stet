@@ -24,20 +24,26 @@ pub data Step {
 
 // Returns which of `between_passes` is under way this long before the end, and what's left of it.
 pub fn Step.shift_under_way(self, years_left: F64) -> (Size, F64) {
+  proved require @between_passes.size > 0
+  claim result.0 < @between_passes.size
+
   if years_left >= @shift.duration { return (0, @between_passes[0].duration) }
+  last = @between_passes.size - 1
   var years_after = @shift.duration
-  for at, shift in @between_passes {
+  for at, shift in @between_passes[..last] {
     years_after -= shift.duration
     if years_left > years_after { return (at, min(years_left - years_after, shift.duration)) }
   }
 
-  panic("some of the step is left")
+  (last, years_left)
 }
 
 // Returns the depth of any bedrock this long before the end. An object goes through a step either
 // at once or year by year, and rounding can make the two differ on whether a move has come yet. The
 // shallower rock is safe for both.
 pub fn Step.rock_at(self, years_left: F64) -> Int? {
+  proved require @between_passes.size > 0
+
   (at, part) = @shift_under_way(years_left)
   min(try @shift.rock_at(years_left), try @between_passes[at].rock_at(part))
 }
@@ -50,9 +56,12 @@ spec fn covers(steps: [Step], start: Int, end: Int) -> Bool {
     and every at in 1..steps.size { steps[at].years.start == steps[at - 1].years.end }
 }
 
-// Whether the step has the plow, the burrowers and the lag that the site gives this size that year.
+// Whether the step has the mixing and the lag that the site gives this size that year.
 pub spec fn Step.has_events_of(self, site: Site, size: Str, year: Int) -> Bool {
-  @has_plow_of(site, year) and @has_burrowers_of(site, size, year) and @has_lag_of(site, size, year)
+  @has_plow_of(site, year)
+    and @has_burrowers_of(site, size, year)
+    and @has_lag_of(site, size, year)
+    and @has_trampling_of(site, size)
 }
 
 pub spec fn Step.has_plow_of(self, site: Site, year: Int) -> Bool {
@@ -66,6 +75,11 @@ pub spec fn Step.has_burrowers_of(self, site: Site, size: Str, year: Int) -> Boo
     each => each.years.has(year) and (each.size is none or each.size == size)
   )
   identical(@burrowers, at_work.map(each => each.burrower))
+}
+
+spec fn Step.has_trampling_of(self, site: Site, size: Str) -> Bool {
+  band = @trampling else return site.tramplings.all(each => not each.covers(size))
+  site.tramplings.any(each => each.covers(size) and each.band == band)
 }
 
 pub spec fn Step.has_lag_of(self, site: Site, size: Str, year: Int) -> Bool {
