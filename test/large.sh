@@ -25,6 +25,11 @@ sed 's/ 4000 small / some small /' mound > matched
 test "$(grep -c "^Dropped to match the catalog's 4000: " report)" = 50
 test "$(grep -c 'gave up' report)" = 0
 
+# Trampling every kind to below the deepest interval leaves nothing to dig.
+{ cat mound; echo 'trampling all 1000 to 100000 cm'; } > trodden
+"$PROGRAM" trodden finds --trials 4 > report
+test "$(grep -c 'The dig misses 4000.0' report)" = 50
+
 # A ditto mark is found after any number of quoted notes.
 awk '{ print $0 ",\"rim,\nworn\"" } END { print "Spit 1,Ware 1,small,1,\"" }' finds > noted
 code=0
@@ -51,6 +56,17 @@ erosion 10000000 BC to 10000000 100000 cm leaving small
 burrowing 9999999 to 10000000 all 0 to 100000 cm 1000000 per century up 0 cm down 100000 cm
 interval 0 to 100000 cm Everything
 bedrock 100000 cm
+END
+"$PROGRAM" extremes finds --trials 4 > report
+grep '20.0 buried, .* The dig misses 0.0' report > /dev/null
+
+# The deepest trampling stops on a rock that starts bare, so every find ends up on it.
+cat > extremes <<'END'
+occupation 10000000 BC to 10000000 20 small Flint
+deposit 10000000 BC to 10000000 99999.9 cm
+trampling small 99999.9 to 100000 cm
+interval 99999.8 to 99999.9 cm Everything
+bedrock 99999.9 cm
 END
 "$PROGRAM" extremes finds --trials 4 > report
 grep '20.0 buried, .* The dig misses 0.0' report > /dev/null
