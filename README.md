@@ -1,8 +1,9 @@
 # drift
 
 A late potsherd turns up in a much older layer. Does that need a special explanation? `drift` runs a
-soil column's history of deposits, occupations, burrowing, plowing and erosion many times, digs each
-result in the excavators' own intervals, and shows how often mixing alone matches the catalog.
+soil column's history of deposits, occupations, trampling, burrowing, plowing and erosion many
+times, digs each result in the excavators' own intervals, and shows how often mixing alone matches
+the catalog.
 
     stet build -o tmp/drift
     tmp/drift examples/mill-field.site examples/mill-field.csv
@@ -48,6 +49,7 @@ or a lone CR. A word that begins with `#` starts a comment, as in `pots #guess`,
     plowing     1600 to 1974     20 cm
     erosion     1850 to 1974     5 cm  leaving large
     burrowing   800 BC to 1974   small  0 to 25 cm  1.5 per century  up 3 cm  down 4 cm
+    trampling   small  0 to 4 cm
     interval    0 to 20 cm       Plowsoil
     bedrock     90 cm
 
@@ -63,12 +65,19 @@ or a lone CR. A word that begins with `#` starts a comment, as in `pots #guess`,
 - **burrowing** moves each object of that size, or of `all` sizes, while it lies at those depths
   below the ground of the day. The rate is its average number of moves, and each move is to anywhere
   from `up` above to `down` below. Use a line for each depth, size or animal. They add up.
+- **trampling** treads each object of that size, or of `all` sizes, straight to a depth in that
+  range as it's dropped, below the ground of the day. Each whole millimeter is equally likely, with
+  the top but not the bottom, so `0 to 0.1 cm` leaves it on the surface. The line has no years: it
+  acts once on each object, in every occupation, and never on one that comes to the surface later.
+  A plow then turns the object in only if it's within the plow's depth. Trampling is mixing, so it
+  doesn't change a find's own layer. No two lines may cover the same size, even by way of `all`.
 - **interval** names a dug range of depths below the final ground. It includes its top but not its
   bottom. Intervals may leave gaps, but can't overlap.
 - **bedrock** is the rock's depth below the final ground. A site may have one such line, and without
-  it has no floor. The rock stays put while the ground rises and falls. A burrower's move that would
-  end below it ends on it, and an interval whose bottom is the rock holds that depth too. A site is
-  refused if an interval, the ground or a plow ever goes below the rock, though each may reach it.
+  it has no floor. The rock stays put while the ground rises and falls. An object that would be
+  burrowed or trodden below it stops on it, and an interval whose bottom is the rock holds that
+  depth too. A site is refused if an interval, the ground or a plow ever goes below the rock, though
+  each may reach it.
 
 An object on the rock can be moved again by a burrower whose depths include the rock's, or end just
 at it, at that moment. So worms at `0 to 30 cm` work all of 30 cm of soil. A plow that just reaches
@@ -139,8 +148,8 @@ since reading them is only tested. Under each is where its proof stops.
   number of trials and the seed.
 - **No event is left out.** The history is cut into steps of at most a century, which run without a
   gap through every event, and no event starts or ends inside one. Each has the deepest plow of its
-  years, the burrowers for a size, and whether erosion leaves that size, by the exact rates. Each
-  kind is run through the steps for its own size.
+  years, the burrowers and trampling for a size, and whether erosion leaves that size, by the exact
+  rates. Each kind is run through the steps for its own size.
   - That an object meets each step after its drop, once and in order, is only tested.
 - **The ground follows its rule.** Over each step, and each plowed year, it moves by just the change
   in all deposit less all erosion, rounded up.
@@ -149,13 +158,21 @@ since reading them is only tested. Under each is where its proof stops.
   With the same random numbers, it ends up in the same place if the earlier steps are left out.
   - The moment of the drop within the period, and that the object misses what came before that
     moment, are only tested.
+- **Trampling never takes an object deeper than its line says,** and only the rock can stop it short
+  of the range. It's trodden at most once, before anything else moves it. With no line for its size,
+  it starts on the surface, and no random number is spent on that. A site file that's accepted has
+  at most one line for a size.
+  - That each depth is equally likely is only tested. So is that a site with no trampling line has
+    the report that it had before there were any.
 - **The plow moves only objects within its depth,** and leaves them within it, whatever burrows.
-  Nothing else moves an object in a step but the ground, and a burrower by at most its `up` or
-  `down`. Where nothing burrows, an object that stays below the plow keeps its place in the soil.
+  Once an object has been dropped and trodden, nothing else moves it in a step but the ground, and a
+  burrower by at most its `up` or `down`. Where nothing burrows, an object that stays below the plow
+  keeps its place in the soil.
   - That the plow spreads objects evenly, and that burrowers keep to their depths and rates, are
     only tested.
-- **No object is ever below the bedrock,** after any move or when it's dug. A site's bedrock is
-  refused as too shallow exactly when an interval, the ground or a plow would go below it.
+- **No object is ever below the bedrock,** when it's trodden, after any move or when it's dug. A
+  site's bedrock is refused as too shallow exactly when an interval, the ground or a plow would go
+  below it.
   - That a move that's cut short ends on the rock itself, and which burrowers move the object
     again, are only tested. So is what a refusal says.
 - **Nothing is eroded away in a step when deposit keeps up with erosion,** or when the erosions
@@ -176,7 +193,7 @@ Only tested:
 
 - The odds of where an object ends up. They're within 1% of answers worked by hand. On small
   generated histories, the share in every range of depths is within 0.5% of a year-by-year model's,
-  with and without lines that do nothing.
+  with and without trampling or lines that do nothing.
 - That an unmixed find lies within the deposit that it was dropped in.
 - Finding a find's own layer, and so that an interval that only touches it doesn't count.
 - That ditto marks alone never make a row go uncounted.
