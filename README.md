@@ -133,41 +133,45 @@ quote before text, as in `"rim`, can still join rows: all up to the next quote i
 
 ## What's proved, and what's only tested
 
-These are proved, for every run that finishes. They're about the site and catalog as they were read,
-since reading them is only tested. Under each is where its proof stops.
+The rules below are proved for every run that finishes, and under each is where its proof stops.
+A *step* is one of the stretches, of at most a century, that the history is cut into. The rules rest
+on two things that are only tested:
+
+- That the site file and the catalog are read correctly.
+- That an object goes through each step after its drop, once and in order, and is dug at the depth
+  that it reached.
+
+The rules:
 
 - **No object is lost.** Every trial counts each dropped object once, as buried, on the surface or
   eroded away. An object is bagged at most once, only with an interval that holds its depth, and
   always if there is one. A site file that's accepted has no overlapping intervals.
-  - That the depth that's bagged is the one that the object reached is only tested.
 - **No trial bags more of a matched kind than the catalog has,** and it bags fewer only after
   dropping 100 for each find. It never drops more than that, and stops once it has the total. A
   kind's amounts are refused exactly when a count is mixed in, or the shares don't fit 100%.
   - That occupations are drawn by their shares is only tested. So is what a refusal says.
 - **Only the catalog's totals affect the trials.** They're given nothing else but the site, the
   number of trials and the seed.
-- **No event is left out.** The history is cut into steps of at most a century, which run without a
-  gap through every event, and no event starts or ends inside one. Each has the deepest plow of its
-  years, the burrowers and trampling for a size, and whether erosion leaves that size, by the exact
-  rates. Each kind is run through the steps for its own size.
-  - That an object meets each step after its drop, once and in order, is only tested.
+- **No event is left out.** The steps cover every event without a gap, and no event starts or ends
+  inside one. Each step has the deepest plow of its years. For each kind, it has the burrowers and
+  trampling for that size, and follows the rule for which sizes erosion leaves.
 - **The ground follows its rule.** Over each step, and each plowed year, it moves by just the change
   in all deposit less all erosion, rounded up.
   - The moments of its moves within those years are only tested.
 - **No object exists before its period begins,** and nothing that happened before then can move it.
-  With the same random numbers, it ends up in the same place if the earlier steps are left out.
-  - The moment of the drop within the period, and that the object misses what came before that
+  - This is proved of the years that an object is given, but not that they're its own occupation's.
+    For a kind with several counted occupations, no test checks that either (see REVIEWS.md).
+  - The moment of the drop within those years, and that the object misses what came before that
     moment, are only tested.
-- **Trampling never takes an object deeper than its line says,** and only the rock can stop it short
-  of the range. It's trodden at most once, before anything else moves it. With no line for its size,
-  it starts on the surface, and no random number is spent on that. A site file that's accepted has
-  at most one line for a size.
-  - That each depth is equally likely is only tested. So is that a site with no trampling line has
-    the report that it had before there were any.
+- **Trampling never takes an object deeper than its line says.** An object is trodden at most once,
+  before anything else moves it. With no line for its size, it starts on the surface. A site file
+  that's accepted has at most one line for a size.
+  - That only the rock stops an object short, and that each depth is equally likely, are only
+    tested. So is that a site with no trampling line gets the same report as in earlier versions.
 - **The plow moves only objects within its depth,** and leaves them within it, whatever burrows.
-  Once an object has been dropped and trodden, nothing else moves it in a step but the ground, and a
-  burrower by at most its `up` or `down`. Where nothing burrows, an object that stays below the plow
-  keeps its place in the soil.
+  In a step, after any trampling, only the plow, burrowers and the ground's rise or fall change an
+  object's depth. A burrower's move is within the `up` and `down` of a line that's then at work.
+  Where nothing burrows, an object that stays below the plow keeps its place in the soil.
   - That the plow spreads objects evenly, and that burrowers keep to their depths and rates, are
     only tested.
 - **No object is ever below the bedrock,** when it's trodden, after any move or when it's dug. A
@@ -182,7 +186,7 @@ since reading them is only tested. Under each is where its proof stops.
 - **An entry is flagged exactly when** the share of trials with at least its count is below the
   threshold. One with no finds, or that every trial matches, is never flagged. Just the flagged
   entries have a table row that ends in FLAGGED, and an oddity that starts with it. A run that
-  succeeds prints them all, for the threshold, trials and seed of its options.
+  succeeds prints them all, and uses the threshold, trials and seed that you gave.
   - The rest of the report is only tested: the names and numbers beside a flag, which ordinary
     oddities are listed, their order, the line that counts them, the number dropped and the
     cautions. So is reading the threshold's digits.
@@ -196,7 +200,8 @@ Only tested:
   with and without trampling or lines that do nothing.
 - That an unmixed find lies within the deposit that it was dropped in.
 - Finding a find's own layer, and so that an interval that only touches it doesn't count.
-- That ditto marks alone never make a row go uncounted.
+- That a single ditto mark in a cell never makes a row go uncounted. Three together (`"""`) can
+  still lose rows, as REVIEWS.md shows.
 - That a site file means the same with any comments, and any mix of line endings.
 
 Checked as it runs: indexes, sums and ranges that the compiler couldn't prove safe, and that every
