@@ -76,3 +76,86 @@ README.md or NOTES.md names each of these, but each could hurt a user. All were 
 Nothing checks that each of a counted kind's occupations drops its objects in its own years. A copy
 that dropped them all in the first occupation's years passed every proof, test and script, though it
 flagged 50 ordinary finds. The program as it's committed gets this right.
+
+## 2027-01-08, a second look at the same code
+
+Two more bugs were found, and again neither is in the odds. The two above haven't been fixed.
+
+### What was tried
+
+- Rare outcomes, since a flag can turn on odds far below 1%. 1,500 random sites with deposit,
+  erosion, trampling and bedrock were dug a millimeter at a time, and set against exact odds and own
+  layers. 150 with plows and burrowers were set against exact odds, with five million objects each.
+  No object was at an impossible depth, every own layer agreed, and the rest differed by chance.
+- The report's other numbers against exact sums: `as many`, the 95% ranges, flags by chance, the
+  caution about totals, and trials that give up. All agreed, and 400 neighboring seeds varied as
+  independent runs should.
+- Ten million trials of one kind (7 s, 1.4 GB), 6,000 kinds and sizes (14 to 29 s for one trial),
+  and long plowing.
+- Names in other alphabets, sizes such as `<2cm` and `¼"`, terminal escapes in a name, numbers with
+  separators, inch marks before ditto marks, and Unicode's other line breaks.
+
+### Bugs
+
+**3. A rare burrower in a long-plowed field turns seconds into minutes.** The site:
+
+    occupation 100 to 400 20000 small pots
+    plowing 400 to 1974 20 cm
+    burrowing 400 to 1974 all 0 to 50 cm 0.02 per century up 20 cm down 35 cm
+    interval 0 to 20 cm A
+    interval 20 to 60 cm B
+
+The catalog has `A,pots,small,18000` and `B,pots,small,2000`, and the options are the defaults.
+
+- Right: about half a minute. On four cores the site takes 20 s with just the plow, and 5 s with
+  just the burrower. That's the example's mole, and it never moves most of these sherds. Plowing one
+  year in each century gives both intervals' means to within 4 sherds, in 12 s.
+- Seen: 334 s. With the burrower at `25 to 50 cm`, where it can't reach any sherd, it still takes
+  336 s. README.md warns that plowed years are slow, but here the plowed years are the same, and a
+  line that moves nothing makes the run 17 times as long.
+
+**4. Capitals split a kind that has a Turkish name.** This is a small one. The site:
+
+    occupation 100 to 200 100 small seramik
+    occupation 1 to 100 30 small SERAMİK
+    deposit 100 to 200 10 cm
+    interval 0 to 10 cm A
+    interval 10 to 20 cm B
+
+The catalog has `A,seramik,small,100` and `B,seramik,small,30`.
+
+- Right: one kind and no flag, as with `pots` and `POTS`. NOTES.md says that case doesn't tell kinds
+  apart, and README.md that a name's case can differ in the catalog. Neither makes an exception.
+- Seen: two tables, cautions about both totals, and the 30 in B FLAGGED at 0%. `Kırmızı` and
+  `KIRMIZI` do the same, and so do the Greek `αμφορέας` and `ΑΜΦΟΡΕΑΣ`. Where only the catalog has
+  the capitals, it's refused.
+
+### For the owner to decide
+
+Each of these follows README.md or NOTES.md, but could hurt a user. All were tried.
+
+- **A small share silences the caution about an undug layer.** In the site below, with the one row
+  `A,pots,small,5`, the 5 strays are ordinary at 30.7%, with no caution. The trials drop 86 pots to
+  get them, and the dig misses 81. Without the `1%` line, the report warns that the layer wasn't dug.
+
+      occupation 1200 to 1400 some small pots
+      occupation 100 to 200 1% small pots
+      deposit 100 to 400 30 cm
+      deposit 400 to 1400 30 cm
+      burrowing 100 to 1974 all 0 to 50 cm 0.05 per century up 20 cm down 35 cm
+      interval 30 to 45 cm A
+      interval 45 to 60 cm B
+
+- **Long burrowing moves unmix an even spread.** A move that would pass the surface or the rock stops
+  there. Spread 1,000 pots through 30 cm of soil on rock, and add
+  `burrowing 200 to 1974 all 0 to 30 cm 1 per century up 20 cm down 20 cm`. Then 197 end on the very
+  surface, and a catalog that's even over six spits has the middle four FLAGGED.
+- **A plow that just reaches the rock never turns in what was dropped on it.** Drop 100 pots on bare
+  rock, add 20 cm of soil, and plow all 20 cm for 974 years. All stay on the rock, and 50 in the top
+  half of the plowsoil are FLAGGED at 0%.
+- **A soft line break hides an event in a comment.** If U+2028, U+0085, a vertical tab or a form feed
+  parts `# Hillwash` from the deposit after it, the deposit is lost with no warning. 100 ordinary
+  finds were FLAGGED at 0%. Some editors show these as line breaks.
+- **A count written `1 000` is one object, of size `000`.** If the kind has another occupation, the
+  catalog is accepted, and the thousand finds are FLAGGED. The signs are an extra table and cautions
+  about the totals. A curly apostrophe in one `potter’s waste` splits a kind in the same way.
