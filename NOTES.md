@@ -2,9 +2,7 @@
 
 ## Open questions about the spec
 
-- What should trampling do where the soil is thinner than its range? The ticket makes each depth
-  equally likely, but no object may be below the bedrock (rule 14). For now, an object that would be
-  trodden below the rock stops on it, as it does when a burrower moves it. The site isn't refused.
+None.
 
 ## Rules that must always hold
 
