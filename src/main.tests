@@ -1082,6 +1082,26 @@ test "ditto marks that would swallow a row are refused" with scenarios {
   })
 }
 
+const two_layer_site = """
+  occupation 100 to 200 100 small pots
+  deposit 100 to 200 10 cm
+  interval 0 to 10 cm A
+  interval 10 to 20 cm B
+  """
+
+test "quotes that would swallow a whole row are refused" with scenarios {
+  rows = each(
+    "interval,kind,size,count,notes\nA,pots,small,100,\"\"\"\nB,pots,small,7,\"\"\"\n",
+    "notes;interval;kind;size;count\n\"rim;B;pots;small;7\nabout 2\";A;pots;small;100\n",
+  )
+  with_tool(() => {
+    write_file("site", two_layer_site)
+    write_file("finds", rows)
+    expect run_command("site finds")
+      == refusal("finds:2: a quote isn't closed on its line, and it may hide a whole row")
+  })
+}
+
 test "a note may span lines, be a quote or begin with a comma" with scenarios {
   expected = """
     2,000 trials with seed 1. An entry is flagged if under 5% of them put as many finds there.
