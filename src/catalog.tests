@@ -112,6 +112,36 @@ test "up to two ditto marks lose no row, whichever cells they're in" {
   expect found[0] == [3, 0, 0, 0]
 }
 
+// A note that's typed with no thought for what its quotes mean in CSV.
+table Stray    | typed: Str {
+  plain        | "rim"
+  one_mark     | `"`
+  two_marks    | `""`
+  three_marks  | `"""`
+  five_marks   | `"""""`
+  opening      | `"rim`
+  inches       | `about 2"`
+  inch_and_all | `2""`
+}
+
+test "whatever quotes its notes hold, a catalog is refused or has every row counted" (
+  notes: [Stray; 4],
+  column: u8,
+) {
+  var rows = List<Text>()
+  for at, note in notes {
+    row = if at == 0 { "interval,kind,size,count" } else { "A,Roman pots,small,1" }
+    var cells = row.split(',').list()
+    cells.insert(Int(column) % 5, note.typed)
+    rows.push(cells.join(","))
+  }
+
+  text = rows.join("\n").replace(",", each(",", ";", "\t", "|"))
+  (first, some(rest)) = text.cut('\n') else panic("there are four rows")
+  found = counts("{first}\n{rest.replace("\n", each("\n", "\r\n", "\r"))}") catch _ { return }
+  expect found[0] == [3, 0, 0, 0]
+}
+
 expect counts("") fails Problem { line: none, message: `there's no column called "interval"` }
 
 expect counts("interval,kind,size,qty\n") fails Problem {
