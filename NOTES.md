@@ -21,7 +21,7 @@ None.
     within that deposit, never under it.
 11. An interval that only touches a layer's top or bottom isn't the own layer of finds dropped as it
     built up.
-12. Ditto marks alone never make a row go uncounted in a report.
+12. Quotes, such as ditto marks, never make a whole catalog row go uncounted in a report.
 13. A site file means the same whichever of the three line endings it uses.
 14. No object is ever below the bedrock.
 15. No trial bags more of a matched kind than the catalog has, and it bags fewer only after dropping
@@ -60,6 +60,8 @@ None.
 - A catalog's cells may be parted by commas, semicolons, tabs or bars. Other columns may share a
   name, but a catalog that repeats one of the four that it needs is refused.
 - A ditto mark is called one even if no later quote closes its cell, or a lone CR ends its line.
+- Quotes that may hide a row are reported only if the catalog has no mistake that stops it being
+  read.
 - A no-break space, or any other of Unicode's spaces, is read as an ordinary one in both files.
 - Percentages are rounded down to four decimals.
 - To keep sums from overflowing, years go up to ten million either way, lengths to a kilometer,

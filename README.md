@@ -128,8 +128,12 @@ be in the site file, though their case and spacing can differ.
     Plowsoil,Medieval pottery,large,28
 
 A cell in quotes may span lines. But if its opening quote is followed, spaces aside, by the
-separator or the line's end, it looks like a ditto mark (`"`), and the catalog is refused. A stray
-quote before text, as in `"rim`, can still join rows: all up to the next quote is read as one cell.
+separator or the line's end, it looks like a ditto mark (`"`), and the catalog is refused.
+
+Stray quotes, as in `"rim` and a later `about 2"`, would join rows into one cell. So the catalog is
+also refused if a quoted cell spans lines and holds at least as many separators as a whole row has,
+which is 4 with five columns. **A real note can be refused for that.** Put it on one line, or take
+out some separators.
 
 ## What's proved, and what's only tested
 
@@ -200,8 +204,7 @@ Only tested:
   with and without trampling or lines that do nothing.
 - That an unmixed find lies within the deposit that it was dropped in.
 - Finding a find's own layer, and so that an interval that only touches it doesn't count.
-- That a single ditto mark in a cell never makes a row go uncounted. Three together (`"""`) can
-  still lose rows, as REVIEWS.md shows.
+- That ditto marks and other quotes never make a whole row go uncounted.
 - That a site file means the same with any comments, and any mix of line endings.
 
 Checked as it runs: indexes, sums and ranges that the compiler couldn't prove safe, and that every

@@ -34,12 +34,16 @@ fn read_rows(text: Str, site: Site) -> Catalog {
   headings = read_headings(edit reader)
   places = Column.all.map(column => find_column(column, headings))
 
+  // This is reported only if every row can be read, since it may be a real note.
+  var suspect_line: Int? = if may_hide_row(reader.row, separator) { reader.line } else { none }
+
   // Finding a name is slow, and a long catalog repeats each one many times.
   var intervals = Map<Text, Int?>(), groups = Map<(Text, Text), Int?>()
   var counts = List.filled(site.groups.size, List.filled(site.intervals.size, 0))
   while reader.next() {
     line = reader.line
     if reader.row.size != headings.size { fail csv.ParseError { line, kind: :wrong_cell_count } }
+    if suspect_line is none and may_hide_row(reader.row, separator) { suspect_line = line }
     if reader.row.all(cell => unicode.trim(cell).is_empty()) { continue }
     [name, kind, size, digits] =
       places.map(at => unicode.trim(reader.row[at])) else panic("there are four columns")
@@ -55,7 +59,22 @@ fn read_rows(text: Str, site: Site) -> Catalog {
     counts[group][interval] += count
   }
 
+  if suspect_line is some(line) {
+    fail Problem { line, message: "a quote isn't closed on its line, and it may hide a whole row" }
+  }
+
   Catalog { counts }
+}
+
+// Whether a cell spans lines, and holds as many separators as there are between the row's cells.
+fn may_hide_row(row: [Text], separator: csv.Separator) -> Bool {
+  row.any(cell => spans_lines(cell) and separators_in(cell, separator) >= row.size - 1)
+}
+
+fn spans_lines(cell: Str) -> Bool { cell.find_in(line_endings) is not none }
+
+fn separators_in(cell: Str, separator: csv.Separator) -> Int {
+  cell.bytes.count(byte => byte == separator)
 }
 
 // Goes by the columns that a catalog needs, since the others may hold anything.

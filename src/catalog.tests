@@ -142,6 +142,35 @@ test "whatever quotes its notes hold, a catalog is refused or has every row coun
   expect found[0] == [3, 0, 0, 0]
 }
 
+const noted_header = "interval,kind,size,count,notes\n"
+const hidden_row = "a quote isn't closed on its line, and it may hide a whole row"
+
+test "a cell is refused just if it spans lines and holds a whole row's separators" {
+  (separator, other) = each((",", ";"), (";", ","), ("\t", ","), ("|", ","))
+  (ending, held) = (each("", "\n", "\r\n", "\r"), each(3, 4, 5))
+  note = "\"rim{",lid".repeat(held)}{ending}worn\"".replace(",", separator).replace("lid", other)
+  row = "A,Roman pots,small,1,".replace(",", separator)
+  text = "{noted_header.replace(",", separator)}{row}\"two\nlines\"\n\n{row}{note}\n{row}{note}"
+  if ending != "" and held >= 4 {
+    expect counts(text) fails Problem { line: 5, message: hidden_row }
+  } else {
+    expect counts(text)[0] == [3, 0, 0, 0]
+  }
+}
+
+test "a heading can hide a row too" {
+  text = "\ninterval,kind,size,count,\"notes\nA,Roman pots,small,1,about 2\""
+  expect counts(text) fails Problem { line: 2, message: hidden_row }
+}
+
+test "any other mistake is reported before a row that may be hidden" {
+  rows = "A,Roman pots,small,1,\"rim\nB,Roman pots,small,1,about 2\"\nE,Roman pots,small,1,"
+  expect counts("{noted_header}{rows}") fails Problem {
+    line: 4,
+    message: `the site has no interval called "E"`,
+  }
+}
+
 expect counts("") fails Problem { line: none, message: `there's no column called "interval"` }
 
 expect counts("interval,kind,size,qty\n") fails Problem {
