@@ -1127,6 +1127,24 @@ test "a note may span lines, be a quote or begin with a comma" with scenarios {
   })
 }
 
+test "a slip in an occupation is refused, since no catalog row names what it makes" with scenarios {
+  (words, kind, size) = each(
+    ("30 small pots #2nd phase", "pots #2nd phase", "small"),
+    ("some small pots #2nd phase", "pots #2nd phase", "small"),
+    ("30 small pots# guess", "pots# guess", "small"),
+    ("1 000 small pots", "small pots", "000"),
+    ("75 % small pots", "small pots", "%"),
+  )
+  with_tool(() => {
+    write_file("site", "{two_layer_site}\noccupation 1 to 100 {words}")
+    write_file("finds", "interval,kind,size,count\nA,pots,small,100\nB,pots,small,30")
+    expect run_command("site finds") == refusal(
+      "finds: no catalog row names \"{kind}\" of size \"{size}\". "
+        + "Mend its occupation, or add a row with a count of 0"
+    )
+  })
+}
+
 test "a wrong option is refused" with scenarios {
   options = each(
     "--trials 0",
