@@ -216,6 +216,24 @@ test "a ditto mark after a cell of two lines is reported where its row starts" {
   expect counts(text) fails Problem { line: 3, .. }
 }
 
+test "however its amount and comment are typed, an occupation keeps its kind or is refused" (
+  number: u16,
+  remark: Text,
+) {
+  amount = each("{number}", "{number} {number.zero_pad(3)}", "{number} %", "{number}\u{202f}000")
+  comment = "{each(" #", "#", " #{number}")}{unicode.words(remark).join(" ")}"
+  site = site_of("""
+    occupation 1 to 2 9 small pots
+    occupation 2 to 3 {amount} small pots{each("", comment)}
+    """)
+  _ = parse("{header}A,pots,small,9", site) catch problem {
+    expect problem.message.contains("no catalog row")
+    return
+  }
+
+  expect site.groups.size == 1
+}
+
 test "a damaged catalog is read or refused, without a panic" (position: u16, new_byte: u8?) {
   var damaged = copy "{header}A,\"Roman pots\",small,12\n".bytes
   at = Int(position) % damaged.size
