@@ -54,14 +54,15 @@ None.
   dropped.
 - A trial that bags a matched kind's last find with its last allowed drop hasn't given up.
 - A matched kind with several own layers is cautioned only if none of them was dug.
-- A share is one word, as in `75%`. In `75 %`, 75 is a count and `%` is a size.
+- A share is one word, as in `75%`. In `75 %`, 75 is a count and `%` is a size, which then needs a
+  catalog row. A size is all digits only if they're from 0 to 9.
 - A catalog row with an unknown interval, kind or size is refused, and so is a burrowing, trampling
   or erosion line with a size that no occupation has.
 - A catalog's cells may be parted by commas, semicolons, tabs or bars. Other columns may share a
   name, but a catalog that repeats one of the four that it needs is refused.
 - A ditto mark is called one even if no later quote closes its cell, or a lone CR ends its line.
 - Quotes that may hide a row are reported only if the catalog has no mistake that stops it being
-  read.
+  read. A kind and size that needs a row and has none is reported last, and only the first of them.
 - A no-break space, or any other of Unicode's spaces, is read as an ordinary one in both files.
 - Percentages are rounded down to four decimals.
 - To keep sums from overflowing, years go up to ten million either way, lengths to a kilometer,

@@ -127,6 +127,11 @@ be in the site file, though their case and spacing can differ.
     interval,kind,size,count
     Plowsoil,Medieval pottery,large,28
 
+If an occupation's kind or size holds `#` or `%`, or its size is all digits, some row must name that
+kind and size, even with a count of 0. That catches slips such as `pots #2nd phase`, `pots# guess`,
+and an amount of `1 000` or `75 %`. **A misspelled kind in an occupation is still another kind,**
+with a table of its own, and the finds that it should explain may be flagged.
+
 A cell in quotes may span lines. But if its opening quote is followed, spaces aside, by the
 separator or the line's end, it looks like a ditto mark (`"`), and the catalog is refused.
 
@@ -205,6 +210,7 @@ Only tested:
 - That an unmixed find lies within the deposit that it was dropped in.
 - Finding a find's own layer, and so that an interval that only touches it doesn't count.
 - That ditto marks and other quotes never make a whole row go uncounted.
+- That a kind or size that may be a slip is refused unless the catalog names it.
 - That a site file means the same with any comments, and any mix of line endings.
 
 Checked as it runs: indexes, sums and ranges that the compiler couldn't prove safe, and that every

@@ -1,7 +1,7 @@
 // Reads the catalog, a CSV file that says how many finds of each kind and size an interval held.
 import csv
 import unicode
-import ./site { Count, Site }
+import ./site { Count, Group, Site }
 import ./site_file { Problem }
 
 // A count for each of the site's groups, and within that for each interval.
@@ -40,6 +40,7 @@ fn read_rows(text: Str, site: Site) -> Catalog {
   // Finding a name is slow, and a long catalog repeats each one many times.
   var intervals = Map<Text, Int?>(), groups = Map<(Text, Text), Int?>()
   var counts = List.filled(site.groups.size, List.filled(site.intervals.size, 0))
+  var has_row = List.filled(site.groups.size, false)
   while reader.next() {
     line = reader.line
     if reader.row.size != headings.size { fail csv.ParseError { line, kind: :wrong_cell_count } }
@@ -57,13 +58,30 @@ fn read_rows(text: Str, site: Site) -> Catalog {
     count = parse_count(digits)
       else fail Problem { line, message: "the count \"{digits}\" isn't from 0 to a billion" }
     counts[group][interval] += count
+    has_row[group] = true
   }
 
   if suspect_line is some(line) {
     fail Problem { line, message: "a quote isn't closed on its line, and it may hide a whole row" }
   }
 
+  for at, group in site.groups {
+    if has_row[at] or not may_be_slip(group) { continue }
+    fail Problem {
+      line: none,
+      message: "no catalog row names \"{group.kind}\" of size \"{group.size}\". "
+        + "Mend its occupation, or add a row with a count of 0",
+    }
+  }
+
   Catalog { counts }
+}
+
+// Whether the names may have taken in a comment, as in "pots #2nd phase", or the end of an amount
+// such as "1 000" or "75 %".
+fn may_be_slip(group: Group) -> Bool {
+  [group.kind, group.size].any(name => name.has('#') or name.has('%'))
+    or group.size.bytes.all(byte => byte.is_digit())
 }
 
 // Whether a cell spans lines, and holds as many separators as there are between the row's cells.

@@ -234,6 +234,22 @@ test "however its amount and comment are typed, an occupation keeps its kind or 
   expect site.groups.size == 1
 }
 
+test "a kind or size with # or %, or a size of digits, needs a row of its own, even of 0" {
+  (size, kind) = each(("2", "pots"), ("#2", "pots"), ("5%", "pots"), ("big", each("a#", "5% grog")))
+  site = site_of("occupation 1 to 2 9 {size} {kind}\noccupation 1 to 2 9 {size} lids")
+  others = "{header}A,lids,{size},1\n"
+  expect parse("{others}B,{kind.upper_ascii()},{size},0", site).counts[0] == [0, 0, 0, 0]
+  expect parse(others, site) fails Problem { line: none, .. }
+
+  // Any other mistake comes first.
+  expect parse("{others}E,lids,{size},1", site) fails Problem { line: 3, .. }
+}
+
+test "other kinds and sizes need no row" {
+  site = site_of("occupation 1 to 2 9 {each("2cm pots", "2.5 pots", "small 37", "small Ware 2")}")
+  expect parse(header, site).counts == [[0, 0, 0, 0]]
+}
+
 test "a damaged catalog is read or refused, without a panic" (position: u16, new_byte: u8?) {
   var damaged = copy "{header}A,\"Roman pots\",small,12\n".bytes
   at = Int(position) % damaged.size

@@ -1145,6 +1145,45 @@ test "a slip in an occupation is refused, since no catalog row names what it mak
   })
 }
 
+test "names with #, % or digits are fine if the catalog has them, and so are long notes"
+    with scenarios {
+  site = """
+    occupation 100 to 200 10 2 Fabric #3
+    occupation 100 to 200 some small 50% grog
+    deposit 200 to 300 5 cm
+    interval 0 to 10 cm A
+    """
+  rows = """
+    interval,kind,size,count,notes
+    A,Fabric #3,2,6,"rim, base, lid,
+    worn"
+    A,Fabric #3,2,4,"rim, base, body, handle, spout, lid"
+    A,50% grog,small,0,
+    """
+  expected = """
+    2,000 trials with seed 1. An entry is flagged if under 5% of them put as many finds there.
+
+    Fabric #3, 2
+    10 dropped. On average 10.0 buried, 0.0 on the surface, 0.0 eroded away. The dig misses 0.0.
+    interval    cm  catalog   mean  95% range  as many
+    A         0-10       10  10.00         10     100%
+
+    50% grog, small
+    Dropped to match the catalog's 0: mean 0.0, 95% range 0.
+    On average 0.0 buried, 0.0 on the surface, 0.0 eroded away. The dig misses 0.0.
+    interval    cm  catalog  mean  95% range  as many
+    A         0-10        0  0.00          0
+
+    No find lies outside its own layer, and no entry is flagged.
+
+    """
+  with_tool(() => {
+    write_file("site", site)
+    write_file("finds", rows)
+    expect run_command("site finds") == CommandResult { stdout: expected }
+  })
+}
+
 test "a wrong option is refused" with scenarios {
   options = each(
     "--trials 0",
