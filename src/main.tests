@@ -594,6 +594,41 @@ test "a no-break space in a kind's name doesn't make it another kind" with scena
   expect_report(site, "A,Roman pots,small,28", expected)
 }
 
+test "Turkish and Greek capitals, and pasted characters, don't make another kind" with scenarios {
+  site = """
+    occupation 100 to 200 10 iri seramik
+    occupation 1 to 100 3 İRİ SERAMİK
+    occupation 100 to 200 10 iri αμφορέας
+    occupation 1 to 100 3 iri ΑΜΦΟΡΕΑΣ
+    occupation 100 to 200 10 iri potter's waste
+    occupation 1 to 100 3 iri pot\u{ad}ter’s waste\u{200b}
+    deposit 100 to 200 10 cm
+    deposit 200 to 300 5 cm
+    interval 0 to 15 cm Fill
+    interval 15 to 25 cm Base
+    """
+  rows = """
+    FİLL,seramık,iri,10
+    Base,seramik,iri,3
+    Fill,αμφορέας,iri,10
+    Base,ΑΜΦΟΡΕΑΣ,iri,3
+    Fill,potter's waste,iri,10
+    Base,potter’s waste,iri,3
+    """
+  figures = """
+    13 dropped. On average 13.0 buried, 0.0 on the surface, 0.0 eroded away. The dig misses 0.0.
+    interval     cm  catalog   mean  95% range  as many
+    Fill       0-15       10  10.00         10     100%
+    Base      15-25        3   3.00          3     100%
+    """
+  tables = ["seramik", "αμφορέας", "potter's waste"].map(kind => "{kind}, iri\n{figures}\n\n")
+  expect_report(
+    site,
+    rows,
+    "{tables.join("")}No find lies outside its own layer, and no entry is flagged.",
+  )
+}
+
 test "a comment with no space after its # doesn't make another kind" with scenarios {
   site = """
     #1 trench
