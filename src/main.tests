@@ -1,4 +1,5 @@
 // These tests run the real main on a simulated machine.
+import unicode
 import server/scenarios { CommandResult, run_command, start_command, write_file }
 
 // Nothing mixes here, so every trial is the same.
@@ -627,6 +628,58 @@ test "Turkish and Greek capitals, and pasted characters, don't make another kind
     rows,
     "{tables.join("")}No find lies outside its own layer, and no entry is flagged.",
   )
+}
+
+// Ways to type one part of a name.
+const spellings: List<List<Text>> = [
+  ["i", "ı", "I", "İ", "I\u{307}"],
+  ["έ", "ε", "Ε", "Έ", "ε\u{301}", "ἔ"],
+  ["ϊ", "ι", "Ι", "Ϊ", "ΐ", "ῖ"],
+  ["σ", "ς", "Σ"],
+  ["é", "É", "e\u{301}", "e\u{ad}\u{301}"],
+  ["'", "’"],
+  ["x", "x\u{ad}", "\u{200b}X", "\u{2060}x\u{feff}"],
+]
+
+fn spell(parts: [u8], ways: [u8]) -> Text {
+  var name = ""
+  for at, part in parts {
+    choices = spellings[Int(part) % spellings.size]
+    name += choices[Int(ways[at]) % choices.size]
+  }
+
+  name
+}
+
+// Has one name as a kind, a size and an interval, in every place that can hold one.
+fn run_with_names(names: [Text]) -> CommandResult {
+  write_file(
+    "site",
+    """
+      burrowing 1 to 200 {names[0]} 0 to 9 cm 5 per century up 0 cm down 4 cm
+      occupation 100 to 200 9 {names[1]} {names[2]}
+      occupation 1 to 100 5 {names[3]} {names[4]}
+      deposit 100 to 200 2 cm
+      erosion 200 to 300 9 cm leaving {names[5]}
+      trampling {names[6]} 0 to 4 cm
+      interval 0 to 1 cm {names[7]}
+      """,
+  )
+  write_file("finds", "interval,kind,size,count\n{names[8]},{names[9]},{names[10]},7")
+  run_command("site finds --trials 5")
+}
+
+test "however a name is spelled in each place, the report goes by the line that brings it in" (
+  parts: [u8; 3],
+  ways: [[u8; 3]; 11],
+) with scenarios {
+  names = ways.map(way => spell(parts, way))
+  with_tool(() => {
+    result = run_with_names(names)
+    expect result.exit_code == 0
+    expect result.stdout.contains("\n{names[2]}, {unicode.name_key(names[1])}\n14 dropped.")
+    expect result == run_with_names([1, 1, 2, 1, 2, 1, 1, 7, 7, 2, 1].map(at => names[at]))
+  })
 }
 
 test "a comment with no space after its # doesn't make another kind" with scenarios {
