@@ -33,6 +33,8 @@ None.
 
 - Too few finds are never flagged. A shortfall only shows in the table.
 - Case doesn't tell kinds apart, so `Fabric a` and `Fabric A` are one.
+- A Greek letter's accents include its breathing and diaeresis, but an iota under it is read as one
+  after it, as in capitals. The zero-width spaces are U+200B, U+2060 and U+FEFF.
 - Catalog rows with the same interval, kind and size are added up and judged together.
 - A step is at most a century, and may be as short as it needs to be.
 - The plow passes as each plowed year begins and ends. It turns in a new object at once, after any

@@ -122,7 +122,7 @@ plausible.
 ## The catalog
 
 It's a CSV file in UTF-8 with these columns, in any order. Other columns are ignored. Names have to
-be in the site file, though their case and spacing can differ.
+be in the site file, though their spelling can differ a little (see "Names").
 
     interval,kind,size,count
     Plowsoil,Medieval pottery,large,28
@@ -139,6 +139,19 @@ Stray quotes, as in `"rim` and a later `about 2"`, would join rows into one cell
 also refused if a quoted cell spans lines and holds at least as many separators as a whole row has,
 which is 4 with five columns. **A real note can be refused for that.** Put it on one line, or take
 out some separators.
+
+## Names
+
+Wherever kinds, sizes or intervals' names are compared, in either file:
+
+- Case and spacing don't count.
+- `i`, `ı`, `I` and `İ` are one letter.
+- Greek letters match with or without accents, so `αμφορέας` is `ΑΜΦΟΡΕΑΣ`. Other alphabets'
+  accents still count.
+- `’` is `'`.
+- Soft hyphens and zero-width spaces are ignored.
+
+The report spells a kind and size as its first occupation does, with the size in small letters.
 
 ## What's proved, and what's only tested
 
@@ -210,6 +223,7 @@ Only tested:
 - That an unmixed find lies within the deposit that it was dropped in.
 - Finding a find's own layer, and so that an interval that only touches it doesn't count.
 - That ditto marks and other quotes never make a whole row go uncounted.
+- Which spellings are one name, and that they give the same report.
 - That a kind or size that may be a slip is refused unless the catalog names it.
 - That a site file means the same with any comments, and any mix of line endings.
 

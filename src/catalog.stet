@@ -69,7 +69,7 @@ fn read_rows(text: Str, site: Site) -> Catalog {
     if has_row[at] or not may_be_slip(group) { continue }
     fail Problem {
       line: none,
-      message: "no catalog row names \"{group.kind}\" of size \"{group.size}\". "
+      message: "no catalog row names \"{group.kind}\" of size \"{group.size_name}\". "
         + "Mend its occupation, or add a row with a count of 0",
     }
   }

@@ -241,7 +241,9 @@ fn counted(count: Int, one: Str, many: Str) -> Text {
   "{count.with_commas()} {if count == 1 { one } else { many }}"
 }
 
-fn title(group: Group) -> Text { printf.replace_control_chars("{group.kind}, {group.size}") }
+fn title(group: Group) -> Text {
+  printf.replace_control_chars("{group.kind}, {group.size_name}")
+}
 
 // It ends with the space or the line break that comes before the fates.
 fn number_dropped(site: Site, all_trials: [Trial], group: Int, finds: Int) -> Text {

@@ -1,5 +1,5 @@
 // A soil column's history, and how it was dug.
-import unicode
+import ./names
 import ./soil { Length }
 
 // 1 BC is year 0. These ranges are far wider than any site needs, and keep sums from overflowing.
@@ -63,8 +63,9 @@ pub fn Trampling.shares_a_size(self, other: Trampling) -> Bool {
   @size is none or other.size is none or @size == other.size
 }
 
-// The objects that a catalog can't tell apart. Sizes are kept as their `unicode.name_key`.
-pub data Group { kind: Text, size: Text, occupations: List<Occupation> }
+// The objects that a catalog can't tell apart. Here and in every event, a size is its `names.key`.
+// `kind` and `size_name` are for the reader, and are spelled as in the first occupation.
+pub data Group { kind: Text, size: Text, size_name: Text, occupations: List<Occupation> }
 
 // Whether the catalog settles how many are dropped.
 pub fn Group.is_matched(self) -> Bool {
@@ -101,15 +102,12 @@ pub fn Site.trampling_of(self, size: Str) -> Band? {
   @tramplings.first_where(trampling => trampling.size is none or trampling.size == size)?.band
 }
 
-// Names match whatever their case and spacing, since they're typed once for each bag.
-fn is_same_name(a: Str, b: Str) -> Bool {
-  unicode.words(unicode.name_key(a)) == unicode.words(unicode.name_key(b))
-}
-
 pub fn Site.find_group(self, kind: Str, size: Str) -> Int? {
-  @groups.find_where(group => is_same_name(group.size, size) and is_same_name(group.kind, kind))
+  (kind_key, size_key) = (names.key(kind), names.key(size))
+  @groups.find_where(group => group.size == size_key and names.key(group.kind) == kind_key)
 }
 
 pub fn Site.find_interval(self, name: Str) -> Int? {
-  @intervals.find_where(interval => is_same_name(interval.name, name))
+  key = names.key(name)
+  @intervals.find_where(interval => names.key(interval.name) == key)
 }

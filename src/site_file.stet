@@ -2,6 +2,7 @@
 import unicode
 import ./bedrock
 import ./matching
+import ./names
 import ./phrase { Mistake, Phrase }
 import ./site {
   Burrower, Burrowing, Deposit, Erosion, Group, Interval, Occupation, Plowing, Site, Trampling,
@@ -14,6 +15,9 @@ type Keyword = deposit | erosion | plowing | burrowing | trampling | occupation 
 
 const every_size = "all"
 
+// A size that a line expects an occupation to have. `name` is how a message spells it.
+data Mention { line: Int, size: Text, name: Text }
+
 pub fn parse(text: Str) -> Site {
   // No depth is in two intervals, so there's never a choice of where to bag a find.
   claim if succeeds { are_apart(result.intervals) }
@@ -21,15 +25,17 @@ pub fn parse(text: Str) -> Site {
   claim if succeeds { cover_no_size_twice(result.tramplings) }
   claim if succeeds { result.groups.all(group => amounts_agree(group.occupations)) }
 
-  var site = Site {}, sizes_named = List<(Int, Text)>()
+  var site = Site {}, mentions = List<Mention>()
   for index, line in lines(text.trim_prefix("\u{feff}")) {
     var phrase = Phrase(line)
     if phrase.is_done() { continue }
-    sizes = read_line(edit site, edit phrase) catch mistake {
+    size_names = read_line(edit site, edit phrase, mentions) catch mistake {
       fail Problem { line: index + 1, message: mistake.message }
     }
 
-    for size in sizes { sizes_named.push((index + 1, size)) }
+    for name in size_names {
+      mentions.push(Mention { line: index + 1, size: names.key(name), name })
+    }
   }
 
   if site.groups.is_empty() {
@@ -39,15 +45,18 @@ pub fn parse(text: Str) -> Site {
   if site.intervals.is_empty() { fail Problem { line: none, message: "there's no interval" } }
 
   // A misspelled size would quietly turn mixing off, and make ordinary finds look odd.
-  for (line, size) in sizes_named {
-    if not site.groups.any(group => group.size == size) {
-      fail Problem { line, message: "no occupation has objects of size \"{size}\"" }
+  for mention in mentions {
+    if not site.groups.any(group => group.size == mention.size) {
+      fail Problem {
+        line: mention.line,
+        message: "no occupation has objects of size \"{mention.name}\"",
+      }
     }
   }
 
   for group in site.groups {
     check_amounts(group) catch mistake {
-      fail Problem { line: none, message: "{group.kind}, {group.size}: {mistake.message}" }
+      fail Problem { line: none, message: "{group.kind}, {group.size_name}: {mistake.message}" }
     }
   }
 
@@ -131,28 +140,20 @@ spec fn cover_no_size_twice(tramplings: [Trampling]) -> Bool {
   }
 }
 
-// Adds a line to the site, and returns the sizes that it expects an occupation to have.
-fn read_line(edit site: Site, edit phrase: Phrase) -> List<Text> {
+// Adds a line to the site, and returns the names of the sizes that it expects an occupation to
+// have.
+fn read_line(edit site: Site, edit phrase: Phrase, mentions: [Mention]) -> List<Text> {
   claim if are_apart(old site.intervals) { are_apart(site.intervals) }
   claim if cover_no_size_twice(old site.tramplings) { cover_no_size_twice(site.tramplings) }
 
-  var sizes = List<Text>()
+  var size_names = List<Text>()
   match read_keyword(edit phrase) {
     :deposit => site.deposits.push(Deposit { years: phrase.span(), thickness: phrase.length() })
     :plowing => site.plowings.push(Plowing { years: phrase.span(), reach: phrase.length() })
-    :erosion => {
-      erosion = read_erosion(edit phrase)
-      sizes = erosion.sizes_left
-      site.erosions.push(erosion)
-    }
-    :burrowing => {
-      burrowing = read_burrowing(edit phrase)
-      if burrowing.size is some(size) { sizes.push(size) }
-      site.burrowings.push(burrowing)
-    }
+    :erosion => site.erosions.push(read_erosion(edit phrase, edit size_names))
+    :burrowing => site.burrowings.push(read_burrowing(edit phrase, edit size_names))
     :trampling => {
-      trampling = read_trampling(site.tramplings, edit phrase)
-      if trampling.size is some(size) { sizes.push(size) }
+      trampling = read_trampling(site.tramplings, mentions, edit phrase, edit size_names)
       site.tramplings.push(trampling)
     }
     :occupation => read_occupation(edit site, edit phrase)
@@ -164,7 +165,7 @@ fn read_line(edit site: Site, edit phrase: Phrase) -> List<Text> {
   }
 
   phrase.finish()
-  sizes
+  size_names
 }
 
 fn read_keyword(edit phrase: Phrase) -> Keyword {
@@ -177,28 +178,43 @@ fn read_keyword(edit phrase: Phrase) -> Keyword {
   )
 }
 
-fn read_size(edit phrase: Phrase) -> Text { unicode.name_key(phrase.word("a size, such as small")) }
+// A word that can't be seen is passed over, or the real size would be taken for a part of the kind.
+fn read_size_name(edit phrase: Phrase) -> Text {
+  loop {
+    word = phrase.word("a size, such as small")
+    if not names.key(word).is_empty() { return unicode.name_key(word) }
+  }
+}
+
+// Returns the size's key, and adds its name to the list.
+fn read_size(edit phrase: Phrase, edit size_names: List<Text>) -> Text {
+  name = read_size_name(edit phrase)
+  size_names.push(name)
+  names.key(name)
+}
 
 // Returns none for every size.
-fn read_size_or_all(edit phrase: Phrase) -> Text? {
-  if phrase.accept(every_size) { none } else { read_size(edit phrase) }
+fn read_size_or_all(edit phrase: Phrase, edit size_names: List<Text>) -> Text? {
+  if phrase.accept(every_size) { none } else { read_size(edit phrase, edit size_names) }
 }
 
 // 1850 to 1974  8 cm  leaving large
-fn read_erosion(edit phrase: Phrase) -> Erosion {
+fn read_erosion(edit phrase: Phrase, edit size_names: List<Text>) -> Erosion {
   var erosion = Erosion { years: phrase.span(), thickness: phrase.length(), sizes_left: [] }
   if phrase.accept("leaving") {
-    erosion.sizes_left.push(read_size(edit phrase))
-    while not phrase.is_done() { erosion.sizes_left.push(read_size(edit phrase)) }
+    erosion.sizes_left.push(read_size(edit phrase, edit size_names))
+    while not phrase.is_done() {
+      erosion.sizes_left.push(read_size(edit phrase, edit size_names))
+    }
   }
 
   erosion
 }
 
 // 800 BC to 1974  small  0 to 30 cm  2 per century  up 3 cm  down 5 cm
-fn read_burrowing(edit phrase: Phrase) -> Burrowing {
+fn read_burrowing(edit phrase: Phrase, edit size_names: List<Text>) -> Burrowing {
   years = phrase.span()
-  size = read_size_or_all(edit phrase)
+  size = read_size_or_all(edit phrase, edit size_names)
   band = phrase.band()
   rate = phrase.rate()
   phrase.keyword("up")
@@ -209,11 +225,20 @@ fn read_burrowing(edit phrase: Phrase) -> Burrowing {
 }
 
 // small  0 to 4 cm
-fn read_trampling(earlier: [Trampling], edit phrase: Phrase) -> Trampling {
-  trampling = Trampling { size: read_size_or_all(edit phrase), band: phrase.band() }
+fn read_trampling(
+  earlier: [Trampling],
+  mentions: [Mention],
+  edit phrase: Phrase,
+  edit size_names: List<Text>,
+) -> Trampling {
+  trampling = Trampling {
+    size: read_size_or_all(edit phrase, edit size_names),
+    band: phrase.band(),
+  }
+
   if earlier.first_where(other => other.shares_a_size(trampling)) is some(other) {
-    size = other.size else every_size
-    fail Mistake { message: "there's already a trampling line for \"{size}\"" }
+    name = mentions.first_where(mention => other.size == mention.size)?.name else every_size
+    fail Mistake { message: "there's already a trampling line for \"{name}\"" }
   }
 
   trampling
@@ -222,16 +247,17 @@ fn read_trampling(earlier: [Trampling], edit phrase: Phrase) -> Trampling {
 // 800 BC to 50 BC  400 small Iron Age pottery
 fn read_occupation(edit site: Site, edit phrase: Phrase) {
   occupation = Occupation { years: phrase.span(), amount: phrase.amount() }
-  size = read_size(edit phrase)
+  size_name = read_size_name(edit phrase)
+  size = names.key(size_name)
   if size == every_size {
     fail Mistake { message: "a size can't be called \"{every_size}\"" }
   }
 
   kind = phrase.name("a kind of object, such as Roman pottery")
-  if site.find_group(kind, size) is some(at) {
+  if site.find_group(kind, size_name) is some(at) {
     site.groups[at].occupations.push(occupation)
   } else {
-    site.groups.push(Group { kind, size, occupations: [occupation] })
+    site.groups.push(Group { kind, size, size_name, occupations: [occupation] })
   }
 }
 

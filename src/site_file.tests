@@ -174,6 +174,20 @@ test "two trampling lines can't cover the same size, even by way of `all`" {
   expect complaint_of_trampling(first, second) == "there's already a trampling line for \"{first}\""
 }
 
+test "a refusal spells a size with its accents" {
+  expect complaint("trampling Μεγάλο 0 to 4 cm") == `no occupation has objects of size "μεγάλο"`
+  expect complaint_of_trampling("Μεγάλο", each("ΜΕΓΑΛΟ", "all"))
+    == `there's already a trampling line for "μεγάλο"`
+}
+
+test "two intervals can't have one name, however it's spelled" {
+  expect complaint("interval 20 to 30 cm SPİT 2") == `there's already an interval called "SPİT 2"`
+}
+
+test "a zero-width space isn't taken for a size" {
+  expect parse(sample.replace("5 SMALL", "5 \u{200b} SMALL")) == parse(sample)
+}
+
 expect parse(sample).bedrock is none
 expect parse("Bedrock 27.5 cm\n{sample}").bedrock == 275
 expect complaint("bedrock 30") == `expected "cm", but the line ends`
