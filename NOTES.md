@@ -28,6 +28,7 @@ None.
     100 for each find.
 16. Only the catalog's totals affect the trials, never which intervals its finds are in.
 17. Trampling never takes an object deeper than its line says.
+18. Each occupation drops its objects in its own years, however its kind is spelled.
 
 ## Other rules
 

@@ -181,10 +181,9 @@ The rules:
   in all deposit less all erosion, rounded up.
   - The moments of its moves within those years are only tested.
 - **No object exists before its period begins,** and nothing that happened before then can move it.
-  - This is proved of the years that an object is given, but not that they're its own occupation's.
-    For a kind with several counted occupations, no test checks that either (see REVIEWS.md).
-  - The moment of the drop within those years, and that the object misses what came before that
-    moment, are only tested.
+  Each occupation drops its objects in its own years.
+  - Which kind an occupation belongs to, the moment of the drop within its years, and that the
+    object misses what came before that moment, are only tested.
 - **Trampling never takes an object deeper than its line says.** An object is trodden at most once,
   before anything else moves it. With no line for its size, it starts on the surface. A site file
   that's accepted has at most one line for a size.

@@ -155,12 +155,27 @@ fn dig(site: Site, group: Group, steps: [Step], edit rng: Rng) -> Tally {
   // Nothing is dug from below the bedrock.
   claim before Tally.add(_, place, _, rock) { rock == site.bedrock and not place.is_below(rock) }
 
+  // The occupations take turns, and each drops all its objects in its own years.
+  claim result.objects == drift.follow.calls.size
+  claim before drift.follow(period, _, _) {
+    any at, occupation in group.occupations {
+      period == occupation.years
+        and dropped(group.occupations[..at])
+          <= drift.follow.calls.size
+          < dropped(group.occupations[..at + 1])
+    }
+  }
+
   var tally = Tally(site.intervals.size)
   for at, occupation in group.occupations {
+    invariant tally.objects == drift.follow.calls.size
+
     proof steps_suit(occupation, group, steps, site)
     :count(objects) = occupation.amount else panic("the group isn't matched")
+    prove dropped(group.occupations[..at + 1]) == dropped(group.occupations[..at]) + objects
     for done in 0..objects {
       invariant tally.objects == dropped(group.occupations[..at]) + done
+      invariant tally.objects == drift.follow.calls.size
 
       place = drift.follow(occupation.years, steps, edit rng)
         else panic("the steps run to the end of every occupation")
@@ -183,6 +198,11 @@ fn dig_to_match(site: Site, group: Group, finds: Size, steps: [Step], edit rng: 
   // Each object that's dropped is counted, and none is dropped once the total has been bagged.
   claim result.objects == drift.follow.calls.size
   claim before Tally.add(so_far, _, _, _) { so_far.dug.sum() < finds }
+
+  // Each object is dropped in the years of the occupation that was just drawn.
+  claim before drift.follow(period, _, _) {
+    last Rng.weighted returned some(drawn) and period == group.occupations[drawn].years
+  }
 
   shares = matching.shares(group)
   var tally = Tally(site.intervals.size)
