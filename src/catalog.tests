@@ -158,6 +158,13 @@ test "a cell is refused just if it spans lines and holds a whole row's separator
   }
 }
 
+test "ditto marks in three columns don't hide a row" {
+  marks = `""",""","""`
+  text = "interval,kind,size,count,fabric,form,notes\n"
+    + "A,Roman pots,small,100,{marks}\nB,Roman pots,small,7,{marks}\n"
+  expect counts(text) fails Problem { line: 2, message: hidden_row }
+}
+
 test "a heading can hide a row too" {
   text = "\ninterval,kind,size,count,\"notes\nA,Roman pots,small,1,about 2\""
   expect counts(text) fails Problem { line: 2, message: hidden_row }
