@@ -142,6 +142,27 @@ test "whatever quotes its notes hold, a catalog is refused or has every row coun
   expect found[0] == [3, 0, 0, 0]
 }
 
+test "no row is lost to quotes in three columns of notes, wherever those are" {
+  column = each(0..5)
+  site = site_of("occupation 1 to 2 9 small pots")
+  notes = [`rim`, `"""`, `"rim`, `about 2"`]
+  var lines = List<Text>()
+  for choice in 0..64 {
+    var cells = ["A", "pots", "small", "1"].map(cell => "{cell}")
+    for digit in [1, 4, 16] { cells.insert(column, notes[choice / digit % 4]) }
+    lines.push(cells.join(","))
+  }
+
+  var headings = ["interval", "kind", "size", "count"].map(cell => "{cell}")
+  for _ in 0..3 { headings.insert(column, "notes") }
+  for first in lines {
+    for second in lines {
+      found = parse("{headings.join(",")}\n{first}\n{second}", site) catch _ { continue }
+      expect found.counts[0] == [2, 0, 0, 0]
+    }
+  }
+}
+
 const noted_header = "interval,kind,size,count,notes\n"
 const hidden_row = "a quote isn't closed on its line, and it may hide a whole row"
 
