@@ -2,7 +2,10 @@
 
 ## Open questions about the spec
 
-None.
+- Should ditto marks in several columns be refused as they are now? With `""",""","""` ending two
+  rows, the cell that spans lines holds too few separators to be refused by itself, but a whole row
+  is lost (rule 12). So a row that spans lines is refused too if its quoted cells together hold a
+  whole row's separators, and an interval's name and a kind. The ticket left such cells unchanged.
 
 ## Rules that must always hold
 

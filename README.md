@@ -137,8 +137,9 @@ separator or the line's end, it looks like a ditto mark (`"`), and the catalog i
 
 Stray quotes, as in `"rim` and a later `about 2"`, would join rows into one cell. So the catalog is
 also refused if a quoted cell spans lines and holds at least as many separators as a whole row has,
-which is 4 with five columns. **A real note can be refused for that.** Put it on one line, or take
-out some separators.
+which is 4 with five columns. The same goes for a row that spans lines, if its quoted cells hold
+that many together, with both an interval's name and a kind between them. **A real note can be
+refused for either.** Put it on one line, or take out some separators.
 
 ## Names
 

@@ -1,6 +1,7 @@
 // Reads the catalog, a CSV file that says how many finds of each kind and size an interval held.
 import csv
 import unicode
+import ./names
 import ./site { Count, Group, Site }
 import ./site_file { Problem }
 
@@ -35,7 +36,12 @@ fn read_rows(text: Str, site: Site) -> Catalog {
   places = Column.all.map(column => find_column(column, headings))
 
   // This is reported only if every row can be read, since it may be a real note.
-  var suspect_line: Int? = if may_hide_row(reader.row, separator) { reader.line } else { none }
+  known = KnownNames(site)
+  var suspect_line: Int? = if may_hide_row(reader.row, separator, known) {
+    reader.line
+  } else {
+    none
+  }
 
   // Finding a name is slow, and a long catalog repeats each one many times.
   var intervals = Map<Text, Int?>(), groups = Map<(Text, Text), Int?>()
@@ -44,7 +50,7 @@ fn read_rows(text: Str, site: Site) -> Catalog {
   while reader.next() {
     line = reader.line
     if reader.row.size != headings.size { fail csv.ParseError { line, kind: :wrong_cell_count } }
-    if suspect_line is none and may_hide_row(reader.row, separator) { suspect_line = line }
+    if suspect_line is none and may_hide_row(reader.row, separator, known) { suspect_line = line }
     if reader.row.all(cell => unicode.trim(cell).is_empty()) { continue }
     [name, kind, size, digits] =
       places.map(at => unicode.trim(reader.row[at])) else panic("there are four columns")
@@ -84,9 +90,33 @@ fn may_be_slip(group: Group) -> Bool {
     or group.size.bytes.all(byte => byte.is_digit())
 }
 
-// Whether a cell spans lines, and holds as many separators as there are between the row's cells.
-fn may_hide_row(row: [Text], separator: csv.Separator) -> Bool {
-  row.any(cell => spans_lines(cell) and separators_in(cell, separator) >= row.size - 1)
+// The keys of a site's names.
+data KnownNames { intervals: Set<Text>, kinds: Set<Text> }
+
+fn KnownNames.new(site: Site) -> KnownNames {
+  KnownNames {
+    intervals: Set.of(site.intervals.map(interval => names.key(interval.name))),
+    kinds: Set.of(site.groups.map(group => names.key(group.kind))),
+  }
+}
+
+// Quotes that join two rows have to take in as many separators as there are between a row's cells.
+fn may_hide_row(row: [Text], separator: csv.Separator, known: KnownNames) -> Bool {
+  whole_row = row.size - 1
+  if not row.any(cell => spans_lines(cell)) { return false }
+  if row.sum(cell => separators_in(cell, separator)) < whole_row { return false }
+  if row.any(cell => spans_lines(cell) and separators_in(cell, separator) >= whole_row) {
+    return true
+  }
+
+  // Quotes in several columns can share those separators out. But so can real notes, so these cells
+  // also have to hold a row's names.
+  parts = row
+    .filter(cell => cell.has(separator))
+    .flat_map(
+      cell => cell.split_in(ascii_set([separator, '\r', '\n'])).map(part => names.key(part))
+    )
+  parts.any(part => known.intervals.has(part)) and parts.any(part => known.kinds.has(part))
 }
 
 fn spans_lines(cell: Str) -> Bool { cell.find_in(line_endings) is not none }

@@ -186,6 +186,14 @@ test "ditto marks in three columns don't hide a row" {
   expect counts(text) fails Problem { line: 2, message: hidden_row }
 }
 
+test "real notes may hold a whole row's separators between them" {
+  first =
+    each("rim, base, lid,\nworn", "joins in A, B, C,\nD", "with tiles, Roman pots, bone,\nash")
+  second = each("red, gray, buff,\nblack", "rim, base, body, handle, spout, lid")
+  text = "interval,kind,size,count,notes,more\nA,Roman pots,small,2,\"{first}\",\"{second}\""
+  expect counts(text)[0] == [2, 0, 0, 0]
+}
+
 test "a heading can hide a row too" {
   text = "\ninterval,kind,size,count,\"notes\nA,Roman pots,small,1,about 2\""
   expect counts(text) fails Problem { line: 2, message: hidden_row }
