@@ -32,6 +32,7 @@
 16. Only the catalog's totals affect the trials, never which intervals its finds are in.
 17. Trampling never takes an object deeper than its line says.
 18. Each occupation drops its objects in its own years, however its kind is spelled.
+19. A site with no plowing gives the same report as in earlier versions, unless they misread it.
 
 ## Other rules
 

@@ -1050,6 +1050,18 @@ test "a site with no trampling line keeps its report" with scenarios {
   })
 }
 
+// These figures were printed by an earlier version. One more random draw would change them.
+test "a site with no plowing keeps its report" with scenarios {
+  with_tool(() => {
+    write_file("site", example_site.replace("\nplowing", "\n# plowing"))
+    write_file("finds", example_finds)
+    lines = run_command("site finds --trials 20").stdout.lines()
+    expect lines.has("Spit 4    60-75      140  135.05    122-146      30%")
+    expect lines.has("Dropped to match the catalog's 129: mean 158.6, 95% range 147-174.")
+    expect lines.has("Plowsoil   0-20       28  28.65      26-30      85%")
+  })
+}
+
 test "a seed repeats its report" with scenarios {
   with_tool(() => {
     write_file("site", plowed_site)
