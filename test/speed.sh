@@ -26,3 +26,39 @@ alone=$(cost young 50)
 together=$(cost old 50)
 expect_near 'an old deposit' "$together" "$alone"
 diff young.report old.report
+
+# Nor does any other event before the drops, for few objects of many kinds or many of one, whether
+# they're counted or matched.
+for kinds in 1 50; do
+  objects=$((5000 / kinds))
+  awk -v kinds=$kinds -v objects=$objects 'BEGIN {
+    print "interval,kind,size,count"
+    for (k = 0; k < kinds; k++) printf "A,Ware %d,small,%d\n", k, objects
+  }' > finds
+  for amount in $objects some; do
+    awk -v kinds=$kinds -v amount=$amount 'BEGIN {
+      print "deposit 1200 to 1400 20 cm\ninterval 0 to 20 cm A"
+      for (k = 0; k < kinds; k++) printf "occupation 1200 to 1400 %s small Ware %d\n", amount, k
+    }' > young
+    alone=$(cost young 20)
+    for event in \
+      'deposit 10000000 BC to 1200 300 cm' \
+      'erosion 10000000 BC to 1200 300 cm leaving small' \
+      'plowing 200000 BC to 1200 20 cm' \
+      'burrowing 10000000 BC to 1400 all 90 to 99 cm 1 per century up 1 cm down 1 cm' \
+      'occupation 2000000 BC to 1200 0 small flints'
+    do
+      { cat young; echo "$event"; } > old
+      together=$(cost old 20)
+      expect_near "$kinds kinds of $amount after $event" "$together" "$alone"
+    done
+  done
+done
+
+# A kind's own early occupation doesn't slow its later one.
+printf 'interval,kind,size,count\nA,pots,small,5000\n' > finds
+printf 'occupation 1200 to 1400 5000 small pots\ninterval 0 to 20 cm A\n' > young
+{ cat young; echo 'occupation 2000000 BC to 1999000 BC 1 small pots'; } > old
+alone=$(cost young 20)
+together=$(cost old 20)
+expect_near 'an early occupation' "$together" "$alone"
