@@ -42,9 +42,18 @@ pub fn follow(period: Span, steps: [Step], edit rng: Rng) -> Place? {
   claim if result is some(place) { not place.is_below(steps[steps.size - 1].shift.rock) }
 
   year = rng.between(period.start, period.end - 1)
-  first = try steps.find_where(step => year < step.years.end)
+  first = try find_step(year, steps)
   prove every at in first..steps.size { steps[at].years.start >= period.start }
   follow_from_drop(steps[first..], edit rng)
+}
+
+// Returns the first step that ends after this year begins. Millions of years may come before it.
+fn find_step(year: Int, steps: [Step]) -> Int? {
+  proved require every at in 1..steps.size { steps[at].years.start == steps[at - 1].years.end }
+  claim result == steps.find_where(step => year < step.years.end)
+
+  first = steps.partition_point(step => step.years.end <= year)
+  if first < steps.size { first } else { none }
 }
 
 // Drops an object during the first of these steps, and returns where it is after the last.
