@@ -175,9 +175,10 @@ The rules:
   - That occupations are drawn by their shares is only tested. So is what a refusal says.
 - **Only the catalog's totals affect the trials.** They're given nothing else but the site, the
   number of trials and the seed.
-- **No event is left out.** The steps cover every event without a gap, and no event starts or ends
-  inside one. Each step has the deepest plow of its years. For each kind, it has the burrowers and
-  trampling for that size, and follows the rule for which sizes erosion leaves.
+- **No event is left out.** From a kind's first occupation on, the steps cover every event without
+  a gap, and no event starts or ends inside one. Each step has the deepest plow of its years, and
+  the burrowers and trampling for the kind's size. It follows the rule for which sizes erosion
+  leaves.
 - **The ground follows its rule.** Over each step, and each plowed year, it moves by just the change
   in all deposit less all erosion, rounded up.
   - The moments of its moves within those years are only tested.

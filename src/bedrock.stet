@@ -129,8 +129,8 @@ proof fn fits_after(site: Site, year: Int) {
 }
 
 // The steps of a site that fits leave its rock at the depth that the site gives.
-pub proof fn history_rests(steps: [Step], site: Site, size: Str) {
-  require fits(site), timeline.is_history(steps, site, size), steps.size > 0
+pub proof fn history_rests(steps: [Step], site: Site, size: Str, from: Int) {
+  require fits(site), timeline.is_history(steps, site, size, from), steps.size > 0
   claim timeline.rest_on_rock(steps) and steps[steps.size - 1].shift.rock == site.bedrock
 
   prove every step in steps { step.rests_on_rock() } by { step_rests(step, site) }

@@ -171,7 +171,7 @@ fn matching_cautions(site: Site, group: Group, finds: Int, gave_up: Frequency) -
 }
 
 fn is_own_layer_dug(site: Site, group: Group) -> Bool {
-  steps = timeline.steps(site, group.size)
+  steps = timeline.steps(site, group.size, group.first_year())
   site.intervals.any(
     interval => layer.position(interval.band, site.bedrock, group, steps) == :inside
   )
@@ -192,7 +192,7 @@ fn find_oddities(site: Site, group: Int, entries: [Entry]) -> List<Oddity> {
     if entry.is_flagged and entry.cataloged > 0 { lists(result, group, at) }
   }
 
-  steps = timeline.steps(site, site.groups[group].size)
+  steps = timeline.steps(site, site.groups[group].size, site.groups[group].first_year())
   var oddities = List<Oddity>()
   for at, entry in entries {
     invariant every oddity in oddities {

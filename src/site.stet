@@ -3,7 +3,8 @@ import ./names
 import ./soil { Length }
 
 // 1 BC is year 0. These ranges are far wider than any site needs, and keep sums from overflowing.
-pub type Year = Int where -10_000_000 <= it <= 10_000_000
+pub const earliest_year = -10_000_000
+pub type Year = Int where earliest_year <= it <= 10_000_000
 pub type Count = Int where 0 <= it <= 1_000_000_000
 pub type Share = Int where 1 <= it <= 100  // A percentage of the objects that a group drops.
 pub type Rate = F64 where 0.0 <= it <= 1_000_000.0  // Moves per object per century.
@@ -70,6 +71,13 @@ pub data Group { kind: Text, size: Text, size_name: Text, occupations: List<Occu
 // Whether the catalog settles how many are dropped.
 pub fn Group.is_matched(self) -> Bool {
   @occupations.any(occupation => occupation.amount is not :count(_))
+}
+
+// None of the group's objects exists before this year.
+pub fn Group.first_year(self) -> Year {
+  claim @occupations.all(occupation => result <= occupation.years.start)
+
+  @occupations.map(occupation => occupation.years.start).min() else panic("an occupation made it")
 }
 
 pub data Site {

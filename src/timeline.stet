@@ -2,7 +2,7 @@
 import ./ground { Ground, Shift }
 import ./height { changes, is_even }
 import ./lag { Lag, is_left }
-import ./site { Band, Burrower, Site, Span, Year }
+import ./site { Band, Burrower, Site, Span, Year, earliest_year }
 import ./soil { Length }
 
 const century = 100
@@ -125,12 +125,17 @@ pub spec fn rest_on_rock(steps: [Step]) -> Bool {
     and every at in 1..steps.size { steps[at].shift.first_rock() == steps[at - 1].shift.rock }
 }
 
-// Whether these steps are the site's whole history, as objects of this size meet it.
-pub spec fn is_history(steps: [Step], site: Site, size: Str) -> Bool {
+// Whether these steps are all of the site's history from that year on, as objects of this size meet
+// it.
+pub spec fn is_history(steps: [Step], site: Site, size: Str, from: Int) -> Bool {
   has_no_gap = every at in 1..steps.size { steps[at].years.start == steps[at - 1].years.end }
   has_every_event = every year: Int {
     if site.turns_in(year) {
-      steps.size > 0 and steps[0].years.start <= year <= steps[steps.size - 1].years.end
+      if steps.size == 0 {
+        year <= from
+      } else {
+        steps[0].years.start <= max(year, from) and year <= steps[steps.size - 1].years.end
+      }
     }
   }
 
@@ -141,8 +146,9 @@ pub spec fn is_history(steps: [Step], site: Site, size: Str) -> Bool {
   }
 }
 
-pub fn steps(site: Site, size: Str) -> List<Step> {
-  claim is_history(result, site, size)
+// Stretches that are over when the year `from` begins get no steps, however long they are.
+pub fn steps(site: Site, size: Str, from: Year = earliest_year) -> List<Step> {
+  claim is_history(result, site, size, from)
   claim every step in result { step.years.length() <= 100 }
 
   turns = turning_years(site)
@@ -152,10 +158,18 @@ pub fn steps(site: Site, size: Str) -> List<Step> {
   for at in 1..turns.size {
     invariant if turns.size > 0 { ground.is_at(site, turns[at - 1]) }
     invariant if turns.size > 0 { lag.is_at(site, size, turns[at - 1]) }
-    invariant if turns.size > 0 { covers(all, turns[0], turns[at - 1]) }
+    invariant if turns.size > 0 {
+      start = all.first()?.years.start else turns[at - 1]
+      start <= max(turns[0], from) and covers(all, start, turns[at - 1])
+    }
 
     stretch = Span { start: turns[at - 1], end: turns[at] }
     is_too_heavy = lag.advance(stretch)
+    if stretch.end <= from {
+      _ = shifts(stretch, is_yearly: false, edit ground, proof_only(site))
+      continue
+    }
+
     next = steps_between(site, size, stretch, is_too_heavy, edit ground)
     prove every step in next { step.has_events_of(site, size, step.years.start) } by {
       events_last(step, site, size, stretch, step.years.start)

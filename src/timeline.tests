@@ -15,6 +15,14 @@ test "a step ends where an event starts or ends, and plowed years go by decades"
   expect all.map(step => step.between_passes.size) == [10, 10, 1, 1]
 }
 
+test "in any history, starting at a kind's first year leaves the later steps as they were" (
+  events: List<Event>,
+) {
+  site = generated_site(events)
+  from = site.groups[0].first_year()
+  expect steps(site, "small", from) == steps(site, "small").filter(step => step.years.start >= from)
+}
+
 test "the ground rises a millimeter at a time within a step, even in a flood" {
   site = site_of("occupation 1 to 31 5 small pots\ndeposit 1 to 31 3 cm\ndeposit 31 to 33 50 cm")
   shifts = steps(site, "small").map(step => step.shift)
