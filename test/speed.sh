@@ -62,3 +62,26 @@ printf 'occupation 1200 to 1400 5000 small pots\ninterval 0 to 20 cm A\n' > youn
 alone=$(cost young 20)
 together=$(cost old 20)
 expect_near 'an early occupation' "$together" "$alone"
+
+# Fails if the site in `field` is much slower with a plow and these burrowers than with each in turn.
+plow_and_burrow() {
+  { cat field; echo 'plowing 400 to 1974 20 cm'; } > plowed
+  for burrower in "$@"; do echo "burrowing 400 to 1974 all $burrower"; done > burrowers
+  cat field burrowers > burrowed
+  cat plowed burrowers > both
+  plowed=$(cost plowed 10)
+  burrowed=$(cost burrowed 10)
+  together=$(cost both 10)
+  expect_near "a plow and $*" "$together" $((plowed + burrowed))
+}
+
+cat > bare <<'END'
+occupation 100 to 400 20000 small pots
+interval 0 to 20 cm A
+interval 20 to 60 cm B
+END
+printf 'interval,kind,size,count\nA,pots,small,18000\nB,pots,small,2000\n' > finds
+rarely='0.02 per century up 20 cm down 35 cm'
+cp bare field
+plow_and_burrow "0 to 50 cm $rarely"
+plow_and_burrow "25 to 50 cm $rarely"
