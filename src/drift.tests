@@ -68,6 +68,17 @@ test "among burrowers, the plow still stops exactly at its depth" {
   expect is_near(share(turned, 0, 10), 0.5)
 }
 
+test "a burrower in a part of the plowsoil gets each object for that part of the years" {
+  (rate, years) = each((0.4, 1000), (2000.0, 4))
+  all = places("""
+    occupation 1 to 2 1 small pots
+    plowing 2 to {2 + years} 20 cm
+    burrowing 2 to {2 + years} all {each("0 to 5", "15 to 20")} cm {rate} per century up 0 cm down 90000 cm
+    """)
+  spared_in_a_year = 0.75 + 0.25 * (-rate / 100.0).exp()
+  expect is_near(share(all, 0, 200), spared_in_a_year.powi(years))
+}
+
 test "a rise as a year begins comes after that moment's plowing" {
   all = places("occupation 1 to 2 1 small pots\nplowing 2 to 4 0.2 cm\ndeposit 2 to 4 0.2 cm")
 
@@ -335,6 +346,22 @@ test "in any history, lines that do nothing leave the odds as they were" (
 ) {
   set_time_limit(480s)
   expect_odds(fine_site(events, tempo, idle_lines), modeled_odds(fine_site(events, tempo)))
+}
+
+test "in a plowed field, with burrowers at any depths, objects end up as the model says" (
+  reach: Few,
+  burrowers: [(Few, Few); 2],
+  other: FineEvent,
+  tempo: Tempo,
+) {
+  set_time_limit(480s)
+  plow = FineEvent { process: :plowing, start: 0, length: 11, amount: reach, depth: 0 }
+  burrowings = burrowers.map(((depth, down)) => {
+    FineEvent { process: :burrowing, start: 0, length: 11, amount: down, depth }
+  })
+
+  site = fine_site(burrowings + [plow, other], tempo)
+  expect_odds(site, modeled_odds(site))
 }
 
 test "in any history on shallow bedrock, objects end up as the model says" (

@@ -85,3 +85,14 @@ rarely='0.02 per century up 20 cm down 35 cm'
 cp bare field
 plow_and_burrow "0 to 50 cm $rarely"
 plow_and_burrow "25 to 50 cm $rarely"
+
+# That holds wherever the burrowers work and however many there are, for finds in the plowsoil or
+# under it, and where the ground slowly moves.
+for ground in '' 'deposit 399 to 400 30 cm' 'deposit 400 to 1974 2 cm' 'erosion 400 to 1974 2 cm'; do
+  { cat bare; echo "$ground"; } > field
+  echo "With ${ground:-still ground}:"
+  plow_and_burrow "0 to 10 cm $rarely"
+  plow_and_burrow "10 to 50 cm $rarely" "0 to 5 cm $rarely"
+  plow_and_burrow '0 to 25 cm 1.5 per century up 3 cm down 3 cm'
+  plow_and_burrow '60 to 90 cm 1000 per century up 3 cm down 3 cm'
+done
