@@ -25,11 +25,11 @@ the oddities, rarest first: the entries that are flagged, or that lie where no s
 nothing mixed. Three of the example's are:
 
     FLAGGED   Medieval pottery, large: 1 in Spit 5, below its own layer
-              Mixing alone put at least that many there in 0 of 2,000 trials (0%).
+              Mixing alone put at least that many there in 1 of 2,000 trials (0.05%).
     ordinary  Medieval pottery, small: 1 in Spit 3, below its own layer
-              Mixing alone put at least that many there in 977 of 2,000 trials (48.85%).
+              Mixing alone put at least that many there in 1,012 of 2,000 trials (50.6%).
     ordinary  Iron Age pottery, small: 67 in Spit 5, below its own layer
-              Mixing alone put at least that many there in 1,469 of 2,000 trials (73.45%).
+              Mixing alone put at least that many there in 1,435 of 2,000 trials (71.75%).
 
 A flag means that the history and rates you gave seldom produce the entry, so try other plausible
 rates too. The report ends with cautions if flags could come by chance, if there are too few trials
@@ -110,7 +110,7 @@ Each trial drops its objects one at a time, from occupations drawn by those shar
 has bagged the catalog's total over all intervals. Objects that are eroded away or missed count as
 dropped, but not as bagged. With none cataloged, none is dropped. The report says how many it took:
 
-    Dropped to match the catalog's 129: mean 159.2, 95% range 147-172.
+    Dropped to match the catalog's 129: mean 159.1, 95% range 148-172.
 
 A trial that's still short after 100 drops for each find gives up, and is judged as it stands. The
 report cautions you if any did, and if the kind has finds but no interval is its own layer.
@@ -190,7 +190,7 @@ The rules:
   before anything else moves it. With no line for its size, it starts on the surface. A site file
   that's accepted has at most one line for a size.
   - That only the rock stops an object short, and that each depth is equally likely, are only
-    tested. So is that a site with no trampling line gets the same report as in earlier versions.
+    tested.
 - **The plow moves only objects within its depth,** and leaves them within it, whatever burrows.
   In a step, after any trampling, only the plow, burrowers and the ground's rise or fall change an
   object's depth. A burrower's move is within the `up` and `down` of a line that's then at work.
@@ -224,6 +224,9 @@ Only tested:
 - That an unmixed find lies within the deposit that it was dropped in.
 - Finding a find's own layer, and so that an interval that only touches it doesn't count.
 - That ditto marks and other quotes never make a whole row go uncounted.
+- That a site with no plowing gets the same report as in earlier versions, tried on the example.
+- That years before a drop add next to no time, and that a plow and burrowers together take at most
+  about twice as long as they do apart, tried on a few dozen sites.
 - Which spellings are one name, and that they give the same report.
 - That a kind or size that may be a slip is refused unless the catalog names it.
 - That a site file means the same with any comments, and any mix of line endings.
@@ -232,8 +235,8 @@ Checked as it runs: indexes, sums and ranges that the compiler couldn't prove sa
 object has been dropped by the time of the dig. If one of those failed, the program would stop with
 no report.
 
-Time grows with objects, trials and the length of the history, above all its plowed years. On four
-cores the example takes under a second, and with 150,000 trials about 50 seconds and 60 MB. Memory
-grows with trials, kinds and intervals: 20,000 trials of 50 kinds in 100 intervals take about 1 GB.
-A matched kind's time grows with its total in the catalog, and is up to 100 times as long if few of
-its objects are dug.
+Time grows with objects, trials and the years after each drop, above all plowed years in which the
+ground moves. On four cores the example takes under a second, and with 150,000 trials about 40
+seconds and 60 MB. Memory grows with trials, kinds and intervals: 20,000 trials of 50 kinds in 100
+intervals take about 1 GB. A matched kind's time grows with its total in the catalog, and is up to
+100 times as long if few of its objects are dug.

@@ -186,6 +186,7 @@ fn Object.undergo(edit self, step: Step, years: F64, edit rng: Rng) {
   // it, and it cuts as deep as it ever does, whether the ground is rising or falling.
   @plow(step, edit rng)
   spec turned_in = self
+  if step.plow_reach > 0 and @sits_out(step, step.shift, years) { return }
   if @can_skip_passes(step, years) { return @wander(step, step.shift, years, edit rng) }
 
   // Only the year in which it's dropped can be met in part.
@@ -198,7 +199,10 @@ fn Object.undergo(edit self, step: Step, years: F64, edit rng: Rng) {
     }
 
     if at < first { continue }
-    @wander(step, shift, if at == first { part } else { shift.duration }, edit rng)
+    var years_left = if at == first { part } else { shift.duration }
+    if @sits_out(step, shift, years_left) { continue }
+    if shift.rise == 0 { years_left -= @wait_for_attempt(step, shift, edit rng) }
+    @wander(step, shift, years_left, edit rng)
     @plow(step, edit rng)
   }
 }
@@ -209,9 +213,40 @@ inline fn Object.plow(edit self, step: Step, edit rng: Rng) {
   @trail = proof_only(@trail.then(:plow, from, @place))
 }
 
-// More passes change no odds if nothing happens between them, or if they can't reach the object.
+// On still ground, an object that's just been plowed stays evenly spread through the plowsoil until
+// a burrower strikes, so more passes change no odds. Its depth meanwhile isn't known. So burrowers
+// make *attempts* on it at a rate that no depth exceeds, and each strikes with the odds that bring
+// that down to the rate at its depth of the moment.
+//
+// Lets the last `years` of a shift go by, if the ground is still and no attempt comes in them.
+inline fn Object.sits_out(edit self, step: Step, shift: Shift, years: F64) -> Bool {
+  if shift.rise != 0 { return false }
+  depth = @place.depth() else return false
+  exposure = attempt_rate(step, depth, shift.rock == depth) * years
+  if exposure > @exposure_left { return false }
+  @exposure_left -= exposure
+  true
+}
+
+// Returns the years until an attempt that `sits_out` foresaw. If it strikes, no exposure is left.
+fn Object.wait_for_attempt(edit self, step: Step, shift: Shift, edit rng: Rng) -> F64 {
+  depth = @place.depth() else return 0.0
+  attempts = attempt_rate(step, depth, shift.rock == depth)
+  wait = @exposure_left / attempts
+  is_strike = rng.chance(total_rate(step.burrowers, depth, shift.rock == depth) / attempts)
+  @exposure_left = if is_strike { 0.0 } else { draw_exposure(edit rng) }
+  wait
+}
+
+// In attempts a year. In the plowsoil, it counts each burrower that works in any part of it.
+inline fn attempt_rate(step: Step, depth: Int, is_on_rock: Bool) -> F64 {
+  if depth >= step.plow_reach { return total_rate(step.burrowers, depth, is_on_rock) }
+  step.burrowers.sum(each => if each.band.top < step.plow_reach { each.rate } else { 0.0 }) * 0.01
+}
+
+// More passes change no odds if they can't reach the object.
 fn Object.can_skip_passes(self, step: Step, years: F64) -> Bool {
-  if step.plow_reach == 0 or (step.shift.rise == 0 and step.burrowers.is_empty()) { return true }
+  if step.plow_reach == 0 { return true }
   depth = @place.depth() else return true
   moves = step.shift.moves_left(years)
   if min(depth, depth + step.shift.rise.sign() * moves) < step.plow_reach { return false }

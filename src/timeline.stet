@@ -7,8 +7,8 @@ import ./soil { Length }
 
 const century = 100
 
-// Only for speed. An object below the plow skips a step's passes if nothing can disturb it in that
-// step, which is likelier in a short one.
+// Only for speed. An object skips a step's passes if nothing else can disturb it in that step,
+// which is likelier in a short one.
 const longest_plowed_step = 10
 
 // What happens to objects of one size during some years. No event starts or ends inside a step.

@@ -1,17 +1,29 @@
 #!/bin/sh
-# Compares the processor time of histories, so that a slow or busy machine doesn't matter.
+# Compares the processor time of histories, so that a slow machine doesn't matter.
 set -eu
 
 # Runs a site with the catalog in `finds`, and prints the milliseconds that it took.
 cost() {
-  (STET_CORES=1 "$PROGRAM" "$1" finds --trials "$2" > "$1.report"; times > spent)
+  (STET_CORES=1 "$PROGRAM" "$1" finds --trials "$2" > "$1.report" && times > spent) || return
   awk -F '[ms ]+' 'NR == 2 { printf "%d\n", 1000 * (60 * ($1 + $3) + $2 + $4) }' spent
 }
 
-# Fails if a run took over twice as long as it should, beyond the clock's own error.
+# Given a label, trials and sites, fails if the first site takes over twice as long as the others
+# together, beyond the clock's own error. Other work on the machine upsets times, so it has 5 tries.
 expect_near() {
-  echo "$1: $2 ms, against $3"
-  test "$2" -le $((2 * $3 + 200))
+  label=$1 trials=$2 site=$3
+  shift 3
+  for _ in 1 2 3 4 5; do
+    apart=0
+    for other in "$@"; do
+      taken=$(cost "$other" "$trials")
+      apart=$((apart + taken))
+    done
+    taken=$(cost "$site" "$trials")
+    echo "$label: $taken ms, against $apart"
+    if [ "$taken" -le $((2 * apart + 200)) ]; then return; fi
+  done
+  return 1
 }
 
 # An old deposit that no find meets adds next to no time.
@@ -22,9 +34,7 @@ interval 0 to 20 cm A
 END
 printf 'interval,kind,size,count\nA,pots,small,20000\n' > finds
 { echo 'deposit 2000000 BC to 10000 BC 300 cm'; cat young; } > old
-alone=$(cost young 50)
-together=$(cost old 50)
-expect_near 'an old deposit' "$together" "$alone"
+expect_near 'an old deposit' 50 old young
 diff young.report old.report
 
 # Nor does any other event before the drops, for few objects of many kinds or many of one, whether
@@ -40,7 +50,6 @@ for kinds in 1 50; do
       print "deposit 1200 to 1400 20 cm\ninterval 0 to 20 cm A"
       for (k = 0; k < kinds; k++) printf "occupation 1200 to 1400 %s small Ware %d\n", amount, k
     }' > young
-    alone=$(cost young 20)
     for event in \
       'deposit 10000000 BC to 1200 300 cm' \
       'erosion 10000000 BC to 1200 300 cm leaving small' \
@@ -49,8 +58,7 @@ for kinds in 1 50; do
       'occupation 2000000 BC to 1200 0 small flints'
     do
       { cat young; echo "$event"; } > old
-      together=$(cost old 20)
-      expect_near "$kinds kinds of $amount after $event" "$together" "$alone"
+      expect_near "$kinds kinds of $amount after $event" 20 old young
     done
   done
 done
@@ -59,9 +67,7 @@ done
 printf 'interval,kind,size,count\nA,pots,small,5000\n' > finds
 printf 'occupation 1200 to 1400 5000 small pots\ninterval 0 to 20 cm A\n' > young
 { cat young; echo 'occupation 2000000 BC to 1999000 BC 1 small pots'; } > old
-alone=$(cost young 20)
-together=$(cost old 20)
-expect_near 'an early occupation' "$together" "$alone"
+expect_near 'an early occupation' 20 old young
 
 # Fails if the site in `field` is much slower with a plow and these burrowers than with each in turn.
 plow_and_burrow() {
@@ -69,10 +75,7 @@ plow_and_burrow() {
   for burrower in "$@"; do echo "burrowing 400 to 1974 all $burrower"; done > burrowers
   cat field burrowers > burrowed
   cat plowed burrowers > both
-  plowed=$(cost plowed 10)
-  burrowed=$(cost burrowed 10)
-  together=$(cost both 10)
-  expect_near "a plow and $*" "$together" $((plowed + burrowed))
+  expect_near "a plow and $*" 10 both plowed burrowed
 }
 
 cat > bare <<'END'
