@@ -158,6 +158,7 @@ pub fn steps(site: Site, size: Str, from: Year = earliest_year) -> List<Step> {
   for at in 1..turns.size {
     invariant if turns.size > 0 { ground.is_at(site, turns[at - 1]) }
     invariant if turns.size > 0 { lag.is_at(site, size, turns[at - 1]) }
+    invariant if all.size > 0 { from < turns[at - 1] }
     invariant if turns.size > 0 {
       start = all.first()?.years.start else turns[at - 1]
       start <= max(turns[0], from) and covers(all, start, turns[at - 1])
