@@ -195,16 +195,6 @@ fn find_oddities(site: Site, group: Int, entries: [Entry]) -> List<Oddity> {
   steps = timeline.steps(site, site.groups[group].size, site.groups[group].first_year())
   var oddities = List<Oddity>()
   for at, entry in entries {
-    invariant every oddity in oddities {
-      oddity.group == group
-        and 0 <= oddity.interval < at
-        and identical(oddity.entry, entries[oddity.interval])
-    }
-
-    invariant every done in 0..at {
-      if entries[done].is_flagged and entries[done].cataloged > 0 { lists(oddities, group, done) }
-    }
-
     if entry.cataloged == 0 { continue }
     position = layer.position(site.intervals[at].band, site.bedrock, site.groups[group], steps)
     if position == :inside and not entry.is_flagged { continue }

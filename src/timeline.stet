@@ -156,6 +156,7 @@ pub fn steps(site: Site, size: Str, from: Year = earliest_year) -> List<Step> {
   prove every change in changes(site) { site.turns_in(change.years.start) }
   prove every year in turns { turns[0] <= year }
   for at in 1..turns.size {
+    // The ground and the lag go through every stretch, even one that gets no steps.
     invariant if turns.size > 0 { ground.is_at(site, turns[at - 1]) }
     invariant if turns.size > 0 { lag.is_at(site, size, turns[at - 1]) }
     invariant if all.size > 0 { from < turns[at - 1] }

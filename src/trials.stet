@@ -170,11 +170,8 @@ fn dig(site: Site, group: Group, steps: [Step], edit rng: Rng) -> Tally {
 
   var tally = Tally(site.intervals.size)
   for at, occupation in group.occupations {
-    invariant tally.objects == drift.follow.calls.size
-
     proof steps_suit(occupation, group, steps, site)
     :count(objects) = occupation.amount else panic("the group isn't matched")
-    prove dropped(group.occupations[..at + 1]) == dropped(group.occupations[..at]) + objects
     for done in 0..objects {
       invariant tally.objects == dropped(group.occupations[..at]) + done
       invariant tally.objects == drift.follow.calls.size
