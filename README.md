@@ -138,8 +138,8 @@ separator or the line's end, it looks like a ditto mark (`"`), and the catalog i
 Stray quotes, as in `"rim` and a later `about 2"`, would join rows into one cell. So the catalog is
 also refused if a quoted cell spans lines and holds at least as many separators as a whole row has,
 which is 4 with five columns. The same goes for a row that spans lines, if its quoted cells hold
-that many together, with both an interval's name and a kind between them. **A real note can be
-refused for either.** Put it on one line, or take out some separators.
+that many together, and also hold an interval's name and a kind. **A real note can be refused for
+either.** Put it on one line, or take out some separators.
 
 ## Names
 
@@ -226,7 +226,7 @@ Only tested:
 - That ditto marks and other quotes never make a whole row go uncounted.
 - That a site with no plowing gets the same report as in earlier versions, tried on the example.
 - That years before a drop add next to no time, and that a plow and burrowers together take at most
-  about twice as long as they do apart, tried on a few dozen sites.
+  about twice as long as they do apart, where the ground is still or moves slowly.
 - Which spellings are one name, and that they give the same report.
 - That a kind or size that may be a slip is refused unless the catalog names it.
 - That a site file means the same with any comments, and any mix of line endings.

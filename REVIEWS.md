@@ -1,5 +1,9 @@
 # Reviews
 
+Bugs 1 to 4 below have since been mended, and the gap in the checks is closed. So are stray quotes,
+comments that start with a digit, counts such as `1 000`, and pasted characters in a name. The owner
+has settled that trampling stops on the rock. The other questions for the owner still stand.
+
 ## 2027-01-08, after trampling was added
 
 Two bugs were found. Neither is in the odds.

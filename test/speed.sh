@@ -69,7 +69,7 @@ printf 'occupation 1200 to 1400 5000 small pots\ninterval 0 to 20 cm A\n' > youn
 { cat young; echo 'occupation 2000000 BC to 1999000 BC 1 small pots'; } > old
 expect_near 'an early occupation' 20 old young
 
-# Fails if the site in `field` is much slower with a plow and these burrowers than with each in turn.
+# Fails if the site in `field` is much slower with both a plow and these burrowers than with each.
 plow_and_burrow() {
   { cat field; echo 'plowing 400 to 1974 20 cm'; } > plowed
   for burrower in "$@"; do echo "burrowing 400 to 1974 all $burrower"; done > burrowers
@@ -91,7 +91,8 @@ plow_and_burrow "25 to 50 cm $rarely"
 
 # That holds wherever the burrowers work and however many there are, for finds in the plowsoil or
 # under it, and where the ground slowly moves.
-for ground in '' 'deposit 399 to 400 30 cm' 'deposit 400 to 1974 2 cm' 'erosion 400 to 1974 2 cm'; do
+for ground in '' 'deposit 399 to 400 30 cm' 'deposit 400 to 1974 2 cm' 'erosion 400 to 1974 2 cm'
+do
   { cat bare; echo "$ground"; } > field
   echo "With ${ground:-still ground}:"
   plow_and_burrow "0 to 10 cm $rarely"
