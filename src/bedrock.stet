@@ -1,7 +1,7 @@
 // Checks that a site's history has room above its bedrock.
 import ./ground { Ground }
 import ./height { changes, is_even }
-import ./site { Site, Span, Year }
+import ./site { Site, SizeName, Span, Year }
 import ./timeline { Step }
 
 // What would go below the rock, and when.
@@ -129,7 +129,7 @@ proof fn fits_after(site: Site, year: Int) {
 }
 
 // The steps of a site that fits leave its rock at the depth that the site gives.
-pub proof fn history_rests(steps: [Step], site: Site, size: Str, from: Int) {
+pub proof fn history_rests(steps: [Step], site: Site, size: SizeName, from: Int) {
   require fits(site), timeline.is_history(steps, site, size, from), steps.size > 0
   claim timeline.rest_on_rock(steps) and steps[steps.size - 1].shift.rock == site.bedrock
 

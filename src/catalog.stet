@@ -75,7 +75,7 @@ fn read_rows(text: Str, site: Site) -> Catalog {
     if has_row[at] or not may_be_slip(group) { continue }
     fail Problem {
       line: none,
-      message: "no catalog row names \"{group.kind}\" of size \"{group.size_name}\". "
+      message: "no catalog row names \"{group.kind}\" of size \"{group.size.spelling}\". "
         + "Mend its occupation, or add a row with a count of 0",
     }
   }
@@ -86,8 +86,8 @@ fn read_rows(text: Str, site: Site) -> Catalog {
 // Whether the names may have taken in a comment, as in "pots #2nd phase", or the end of an amount
 // such as "1 000" or "75 %".
 fn may_be_slip(group: Group) -> Bool {
-  [group.kind, group.size].any(name => name.has('#') or name.has('%'))
-    or group.size.bytes.all(byte => byte.is_digit())
+  [group.kind, group.size.key].any(name => name.has('#') or name.has('%'))
+    or group.size.key.bytes.all(byte => byte.is_digit())
 }
 
 // The keys of a site's names.

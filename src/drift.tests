@@ -292,7 +292,7 @@ test "nothing is trodden into bare rock" {
 
 test "in any history, an object appears during its period" (events: List<Event>, seed: u8) {
   site = generated_site(events)
-  steps = timeline.steps(site, "small")
+  steps = timeline.steps(site, site.groups[0].size)
   var rng = random.new(seed)
   for occupation in site.groups[0].occupations {
     before = steps.filter(step => step.years.start < occupation.years.start)

@@ -2,22 +2,22 @@
 import big { Integer }
 import ./ground { common_multiple, gain_changes, lists_changes }
 import ./height { Change, gain, is_even, is_exact, product_of_lengths }
-import ./site { Site, Span, Year }
+import ./site { Site, SizeName, Span, Year }
 
 // Whether the erosions that leave this size together remove more soil in this year than the others.
-pub spec fn is_left(site: Site, size: Str, year: Int) -> Bool {
+pub spec fn is_left(site: Site, size: SizeName, year: Int) -> Bool {
   gain(sides(site, size), product_of_lengths(sides(site, size)), year) > 0
 }
 
 // An erosion's soil counts for the size if it leaves it, and otherwise against.
-spec fn sides(site: Site, size: Str) -> [Change] {
+spec fn sides(site: Site, size: SizeName) -> [Change] {
   site.erosions.map(each => Change {
     years: each.years,
-    thickness: if each.sizes_left.has(size) { each.thickness } else { -each.thickness },
+    thickness: if each.leaves(size) { each.thickness } else { -each.thickness },
   })
 }
 
-pub proof fn lasts(site: Site, size: Str, years: Span, year: Int) {
+pub proof fn lasts(site: Site, size: SizeName, years: Span, year: Int) {
   require site.is_steady(years), years.has(year)
   claim is_left(site, size, year) == is_left(site, size, years.start)
 
@@ -33,8 +33,8 @@ pub proof fn lasts(site: Site, size: Str, years: Span, year: Int) {
 }
 
 // A size that every erosion leaves is left whenever the ground can fall.
-pub proof fn is_left_if_unopposed(site: Site, size: Str, year: Int) {
-  require site.erosions.all(each => not each.years.has(year) or each.sizes_left.has(size))
+pub proof fn is_left_if_unopposed(site: Site, size: SizeName, year: Int) {
+  require site.erosions.all(each => not each.years.has(year) or each.leaves(size))
   claim is_left(site, size, year) or height.deposit_keeps_up(site, year)
 
   all = sides(site, size)
@@ -61,7 +61,7 @@ pub type Lag {
 }
 
 // Whether this is the size's lag as the year begins.
-pub spec fn Lag.is_at(self, site: Site, size: Str, year: Int) -> Bool {
+pub spec fn Lag.is_at(self, site: Site, size: SizeName, year: Int) -> Bool {
   unit = @millimeter.value()
   all = sides(site, size)
   is_exact(all, unit)
@@ -70,14 +70,17 @@ pub spec fn Lag.is_at(self, site: Site, size: Str, year: Int) -> Bool {
 }
 
 // Returns the lag before any event.
-pub fn Lag.new(site: Site, size: Str) -> Lag {
+pub fn Lag.new(site: Site, size: SizeName) -> Lag {
   claim every year: Year {
     if site.erosions.all(erosion => year <= erosion.years.start) { result.is_at(site, size, year) }
   }
 
-  events = site.erosions.map(each => Change {
-    years: each.years,
-    thickness: if each.sizes_left.has(size) { each.thickness } else { -each.thickness },
+  events = site.erosions.map(each => {
+    leaves_size = each.sizes_left.any(left => left.key == size.key)
+    Change {
+      years: each.years,
+      thickness: if leaves_size { each.thickness } else { -each.thickness },
+    }
   })
 
   millimeter = common_multiple(events)
@@ -87,14 +90,14 @@ pub fn Lag.new(site: Site, size: Str) -> Lag {
 // Goes through the next years of the history, and returns whether the size is left in them. No
 // event may start or end inside them.
 pub fn Lag.advance(edit self, years: Span) -> Bool {
-  claim every site: Site, size: Text {
+  claim every site: Site, size: SizeName {
     if (old self).is_at(site, size, years.start) and site.is_steady(years) {
       @is_at(site, size, years.end) and result == is_left(site, size, years.start)
     }
   }
 
   if @lead_changes.get(years.start) is some(change) { @lead = @lead.add(change) }
-  prove every site: Site, size: Text {
+  prove every site: Site, size: SizeName {
     if (old self).is_at(site, size, years.start) and site.is_steady(years) {
       @is_at(site, size, years.end) and (@lead.value() > 0) == is_left(site, size, years.start)
     }

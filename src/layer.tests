@@ -11,7 +11,7 @@ const example_site: Str = embed "../examples/mill-field.site"
 // Returns the position of each of the intervals A to D.
 fn positions(events: Str) -> List<Position> {
   site = site_of(events)
-  steps = timeline.steps(site, "small")
+  steps = timeline.steps(site, site.groups[0].size)
   site.intervals.map(interval => position(interval.band, site.bedrock, site.groups[0], steps))
 }
 
@@ -62,7 +62,7 @@ test "finds that were dropped on bare rock belong to the interval that ends on i
 
 test "the example's Iron Age layer ends where Spit 5 begins" {
   site = site_file.parse(example_site)
-  steps = timeline.steps(site, "small")
+  steps = timeline.steps(site, site.groups[0].size)
   expect site.intervals.map(
     interval => position(interval.band, site.bedrock, site.groups[0], steps)
   ) == [:above, :above, :above, :inside, :inside, :below]
@@ -70,7 +70,7 @@ test "the example's Iron Age layer ends where Spit 5 begins" {
 
 test "without mixing, every object stays in its own layer" (events: List<Event>, seed: u8) {
   site = generated_site(events.filter(event => event.process is not :plowing | :burrowing))
-  steps = timeline.steps(site, "small")
+  steps = timeline.steps(site, site.groups[0].size)
   var rng = random.new(seed)
   for occupation in site.groups[0].occupations {
     layer = own_layer(occupation.years, steps)
@@ -87,7 +87,7 @@ test "a layer spans just the depths of the model's unmixed finds" (
   tempo: Tempo,
 ) {
   site = fine_site(events.filter(event => event.process is not :plowing | :burrowing), tempo)
-  layer = own_layer(site.groups[0].occupations[0].years, timeline.steps(site, "small"))
+  layer = own_layer(site.groups[0].occupations[0].years, timeline.steps(site, site.groups[0].size))
   odds = modeled_odds(site)
   expect layer?.shallowest == odds.find_where(each => each > 0.0)
   expect layer?.deepest == odds.find_last_where(each => each > 0.0)
@@ -125,7 +125,7 @@ test "for any occupations, an interval's position goes by where their unmixed fi
   history = fine_site(events.filter(event => event.process is not :plowing | :burrowing), tempo)
   group = Group { ..history.groups[0], occupations: drops.map(each => each.occupation(tempo)) }
   site = Site { ..history, groups: [group] }
-  steps = timeline.steps(site, "small")
+  steps = timeline.steps(site, site.groups[0].size)
   depths = modeled_depths(group, site)
   is_dropped = drops.any(each => each.objects > 0)
 
@@ -169,7 +169,7 @@ test "an unmixed find lies within the deposit that was building up when it was d
   seed: u8,
 ) {
   site = fine_site(events.filter(event => event.process is :deposit | :occupation), tempo)
-  steps = timeline.steps(site, "small")
+  steps = timeline.steps(site, site.groups[0].size)
   var rng = random.new(seed)
   for deposit in site.deposits.filter(each => each.thickness > 0) {
     soil = soil_of(deposit.years, site)
@@ -185,7 +185,7 @@ test "the own layer of a deposit's finds is all of that deposit, and nothing tha
   tempo: Tempo,
 ) {
   site = fine_site(events.filter(event => event.process is not :erosion | :erosion_with_lag), tempo)
-  steps = timeline.steps(site, "small")
+  steps = timeline.steps(site, site.groups[0].size)
   for deposit in site.deposits.filter(each => each.thickness > 0) {
     soil = soil_of(deposit.years, site)
     group = Group {

@@ -5,7 +5,7 @@ import ./site { Band, Burrower, Site, Span }
 // Returns the odds that an object of the site's first occupation ends up at each depth. What they
 // lack of 1 is the odds that it's eroded away.
 pub fn modeled_odds(site: Site) -> List<F64> {
-  size = site.groups[0].size
+  size = site.groups[0].size.key
   period = site.groups[0].occupations[0].years
   changes = site.deposits.map(each => (each.years, Int(each.thickness)))
     + site.erosions.map(each => (each.years, -each.thickness))
@@ -19,7 +19,7 @@ pub fn modeled_odds(site: Site) -> List<F64> {
 
   var trodden = Band { top: 0, bottom: 1 }
   for trampling in site.tramplings {
-    if trampling.size is none or trampling.size == size { trodden = trampling.band }
+    if trampling.size is none or trampling.size?.key == size { trodden = trampling.band }
   }
 
   // `soil` is all deposit so far less all erosion, and the ground's `height` is that rounded up.
@@ -32,7 +32,11 @@ pub fn modeled_odds(site: Site) -> List<F64> {
     var leaving = 0, taking = 0
     for erosion in site.erosions.filter(each => is_during(each.years, year)) {
       removed = erosion.thickness * millimeter / length(erosion.years)
-      if erosion.sizes_left.has(size) { leaving += removed } else { taking += removed }
+      if erosion.sizes_left.any(left => left.key == size) {
+        leaving += removed
+      } else {
+        taking += removed
+      }
     }
 
     reaches = site.plowings.filter(each => is_during(each.years, year)).map(each => each.reach)
@@ -41,7 +45,9 @@ pub fn modeled_odds(site: Site) -> List<F64> {
       trodden,
       reach: reaches.max() else 0,
       burrowers: site.burrowings
-        .filter(each => is_during(each.years, year) and (each.size is none or each.size == size))
+        .filter(
+          each => is_during(each.years, year) and (each.size is none or each.size?.key == size)
+        )
         .map(each => each.burrower),
     }
 

@@ -232,7 +232,7 @@ fn counted(count: Int, one: Str, many: Str) -> Text {
 }
 
 fn title(group: Group) -> Text {
-  printf.replace_control_chars("{group.kind}, {group.size_name}")
+  printf.replace_control_chars("{group.kind}, {group.size.spelling}")
 }
 
 // It ends with the space or the line break that comes before the fates.

@@ -1,5 +1,5 @@
 // Sites for the tests of several modules.
-import ./site { Band, Site, Trampling }
+import ./site { Band, Site, SizeName, Trampling }
 import ./site_file
 
 // Reads a site's events, and digs it in 10 cm intervals named A, B, C and D.
@@ -69,7 +69,7 @@ pub data FineTrampling { top: Few, spread: Few }
 
 pub fn FineTrampling.added_to(self, site: Site) -> Site {
   band = Band { top: @top, bottom: @top + 1 + @spread }
-  Site { ..site, tramplings: [Trampling { size: "small", band }] }
+  Site { ..site, tramplings: [Trampling { size: SizeName("small"), band }] }
 }
 
 pub type Idle =

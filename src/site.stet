@@ -1,4 +1,5 @@
 // A soil column's history, and how it was dug.
+import unicode
 import ./names
 import ./soil { Length }
 
@@ -40,33 +41,48 @@ pub fn Band.deepest_dug(self, bedrock: Length?) -> Int {
 
 pub fn Band.overlaps(self, other: Band) -> Bool { @top < other.bottom and other.top < @bottom }
 
+// A size of object, such as "small". Sizes are compared by `key`, and printed by `spelling`.
+pub data SizeName { key: Text, spelling: Text }
+
+pub fn SizeName.new(word: Str) -> SizeName {
+  // Despite its name, `name_key` only serves to put the word in small letters. It keeps the accents
+  // that a reader expects, some of which `names.key` drops.
+  spelling = unicode.name_key(word)
+  SizeName { key: names.key(spelling), spelling }
+}
+
 // How much an occupation drops. `unknown` is the site file's "some".
 pub type Amount = count(Count) | share(Share) | unknown
 
 pub data Deposit { years: Span, thickness: Length }
-pub data Erosion { years: Span, thickness: Length, sizes_left: List<Text> }
+pub data Erosion { years: Span, thickness: Length, sizes_left: List<SizeName> }
 pub data Plowing { years: Span, reach: Length }
 pub data Occupation { years: Span, amount: Amount }
 pub data Interval { name: Text, band: Band }
+
+pub spec fn Erosion.leaves(self, size: SizeName) -> Bool {
+  any left in @sizes_left { left.key == size.key }
+}
 
 // How one kind of animal moves the objects that lie in `band`.
 pub data Burrower { band: Band, rate: Rate, up: Length, down: Length }
 
 // With no size, it moves objects of every size.
-pub data Burrowing { years: Span, size: Text?, burrower: Burrower }
+pub data Burrowing { years: Span, size: SizeName?, burrower: Burrower }
 
 // The depths that objects are trodden to as they're dropped. With no size, it covers every size.
-pub data Trampling { size: Text?, band: Band }
+pub data Trampling { size: SizeName?, band: Band }
 
-pub spec fn Trampling.covers(self, size: Str) -> Bool { @size is none or @size == size }
-
-pub fn Trampling.shares_a_size(self, other: Trampling) -> Bool {
-  @size is none or other.size is none or @size == other.size
+pub spec fn Trampling.covers(self, size: SizeName) -> Bool {
+  @size is none or @size?.key == size.key
 }
 
-// The objects that a catalog can't tell apart. Here and in every event, a size is its `names.key`.
-// `kind` and `size_name` are for the reader, and are spelled as in the first occupation.
-pub data Group { kind: Text, size: Text, size_name: Text, occupations: List<Occupation> }
+pub fn Trampling.shares_a_size(self, other: Trampling) -> Bool {
+  @size is none or other.size is none or @size?.key == other.size?.key
+}
+
+// The objects that a catalog can't tell apart. Its names are spelled as in its first occupation.
+pub data Group { kind: Text, size: SizeName, occupations: List<Occupation> }
 
 // Whether the catalog settles how many are dropped.
 pub fn Group.is_matched(self) -> Bool {
@@ -106,13 +122,13 @@ pub spec fn Site.is_steady(self, years: Span) -> Bool {
 }
 
 // Returns none if objects of this size are left on the surface.
-pub fn Site.trampling_of(self, size: Str) -> Band? {
-  @tramplings.first_where(trampling => trampling.size is none or trampling.size == size)?.band
+pub fn Site.trampling_of(self, size: SizeName) -> Band? {
+  @tramplings.first_where(each => each.size is none or each.size?.key == size.key)?.band
 }
 
 pub fn Site.find_group(self, kind: Str, size: Str) -> Int? {
   (kind_key, size_key) = (names.key(kind), names.key(size))
-  @groups.find_where(group => group.size == size_key and names.key(group.kind) == kind_key)
+  @groups.find_where(group => group.size.key == size_key and names.key(group.kind) == kind_key)
 }
 
 pub fn Site.find_interval(self, name: Str) -> Int? {

@@ -1,11 +1,10 @@
 // Reads a site file, which has one event, dug interval or bedrock on each line, in any order.
-import unicode
 import ./bedrock
 import ./matching
-import ./names
 import ./phrase { Mistake, Phrase }
 import ./site {
-  Burrower, Burrowing, Deposit, Erosion, Group, Interval, Occupation, Plowing, Site, Trampling,
+  Burrower, Burrowing, Deposit, Erosion, Group, Interval, Occupation, Plowing, Site, SizeName,
+  Trampling,
 }
 
 // What's wrong with an input file. A problem with the whole file has no line.
@@ -15,8 +14,15 @@ type Keyword = deposit | erosion | plowing | burrowing | trampling | occupation 
 
 const every_size = "all"
 
-// A size that a line expects an occupation to have. `name` is how a message spells it.
-data Mention { line: Int, size: Text, name: Text }
+// A size that a line expects an occupation to have.
+data Mention { line: Int, size: SizeName }
+
+// What's been read of a site file so far.
+type Reader {
+  site: Site = Site {},
+  line: Int = 0,
+  first_mentions: Map<Text, Mention> = Map(),  // By the size's key.
+}
 
 pub fn parse(text: Str) -> Site {
   // No depth is in two intervals, so there's never a choice of where to bag a find.
@@ -25,19 +31,14 @@ pub fn parse(text: Str) -> Site {
   claim if succeeds { cover_no_size_twice(result.tramplings) }
   claim if succeeds { result.groups.all(group => amounts_agree(group.occupations)) }
 
-  var site = Site {}, mentions = List<Mention>()
-  for index, line in lines(text.trim_prefix("\u{feff}")) {
-    var phrase = Phrase(line)
-    if phrase.is_done() { continue }
-    size_names = read_line(edit site, edit phrase, mentions) catch mistake {
-      fail Problem { line: index + 1, message: mistake.message }
-    }
-
-    for name in size_names {
-      mentions.push(Mention { line: index + 1, size: names.key(name), name })
+  var reader = Reader {}
+  for line in lines(text.trim_prefix("\u{feff}")) {
+    reader.read_line(line) catch mistake {
+      fail Problem { line: reader.line, message: mistake.message }
     }
   }
 
+  var site = take reader.site
   if site.groups.is_empty() {
     fail Problem { line: none, message: "there's no occupation" }
   }
@@ -45,18 +46,18 @@ pub fn parse(text: Str) -> Site {
   if site.intervals.is_empty() { fail Problem { line: none, message: "there's no interval" } }
 
   // A misspelled size would quietly turn mixing off, and make ordinary finds look odd.
-  for mention in mentions {
-    if not site.groups.any(group => group.size == mention.size) {
+  for _, mention in reader.first_mentions {
+    if not site.groups.any(group => group.size.key == mention.size.key) {
       fail Problem {
         line: mention.line,
-        message: "no occupation has objects of size \"{mention.name}\"",
+        message: "no occupation has objects of size \"{mention.size.spelling}\"",
       }
     }
   }
 
   for group in site.groups {
     check_amounts(group) catch mistake {
-      fail Problem { line: none, message: "{group.kind}, {group.size_name}: {mistake.message}" }
+      fail Problem { line: none, message: "{group.kind}, {group.size.spelling}: {mistake.message}" }
     }
   }
 
@@ -135,37 +136,33 @@ spec fn are_apart(intervals: [Interval]) -> Bool {
 spec fn cover_no_size_twice(tramplings: [Trampling]) -> Bool {
   every a, first in tramplings {
     every b, second in tramplings {
-      a == b or every size: Text { not (first.covers(size) and second.covers(size)) }
+      a == b or every size: SizeName { not (first.covers(size) and second.covers(size)) }
     }
   }
 }
 
-// Adds a line to the site, and returns the names of the sizes that it expects an occupation to
-// have.
-fn read_line(edit site: Site, edit phrase: Phrase, mentions: [Mention]) -> List<Text> {
-  claim if are_apart(old site.intervals) { are_apart(site.intervals) }
-  claim if cover_no_size_twice(old site.tramplings) { cover_no_size_twice(site.tramplings) }
+fn Reader.read_line(edit self, text: Str) {
+  claim if are_apart(old @site.intervals) { are_apart(@site.intervals) }
+  claim if cover_no_size_twice(old @site.tramplings) { cover_no_size_twice(@site.tramplings) }
 
-  var size_names = List<Text>()
+  @line += 1
+  var phrase = Phrase(text)
+  if phrase.is_done() { return }
   match read_keyword(edit phrase) {
-    :deposit => site.deposits.push(Deposit { years: phrase.span(), thickness: phrase.length() })
-    :plowing => site.plowings.push(Plowing { years: phrase.span(), reach: phrase.length() })
-    :erosion => site.erosions.push(read_erosion(edit phrase, edit size_names))
-    :burrowing => site.burrowings.push(read_burrowing(edit phrase, edit size_names))
-    :trampling => {
-      trampling = read_trampling(site.tramplings, mentions, edit phrase, edit size_names)
-      site.tramplings.push(trampling)
-    }
-    :occupation => read_occupation(edit site, edit phrase)
-    :interval => read_interval(edit site, edit phrase)
+    :deposit => @site.deposits.push(Deposit { years: phrase.span(), thickness: phrase.length() })
+    :plowing => @site.plowings.push(Plowing { years: phrase.span(), reach: phrase.length() })
+    :erosion => @read_erosion(edit phrase)
+    :burrowing => @read_burrowing(edit phrase)
+    :trampling => @read_trampling(edit phrase)
+    :occupation => @read_occupation(edit phrase)
+    :interval => @read_interval(edit phrase)
     :bedrock => {
-      if site.bedrock is not none { fail Mistake { message: "there's already a bedrock line" } }
-      site.bedrock = phrase.length()
+      if @site.bedrock is not none { fail Mistake { message: "there's already a bedrock line" } }
+      @site.bedrock = phrase.length()
     }
   }
 
   phrase.finish()
-  size_names
 }
 
 fn read_keyword(edit phrase: Phrase) -> Keyword {
@@ -179,99 +176,86 @@ fn read_keyword(edit phrase: Phrase) -> Keyword {
 }
 
 // A word that can't be seen is passed over, or the real size would be taken for a part of the kind.
-fn read_size_name(edit phrase: Phrase) -> Text {
+fn read_size(edit phrase: Phrase) -> SizeName {
   loop {
-    word = phrase.word("a size, such as small")
-    if not names.key(word).is_empty() { return unicode.name_key(word) }
+    size = SizeName(phrase.word("a size, such as small"))
+    if not size.key.is_empty() { return size }
   }
 }
 
-// Returns the size's key, and adds its name to the list.
-fn read_size(edit phrase: Phrase, edit size_names: List<Text>) -> Text {
-  name = read_size_name(edit phrase)
-  size_names.push(name)
-  names.key(name)
+// Reads a size that an occupation has to have, and returns it as it was first mentioned.
+fn Reader.read_mention(edit self, edit phrase: Phrase) -> SizeName {
+  size = read_size(edit phrase)
+  @first_mentions.get_or_insert(size.key, Mention { line: @line, size }).size
 }
 
 // Returns none for every size.
-fn read_size_or_all(edit phrase: Phrase, edit size_names: List<Text>) -> Text? {
-  if phrase.accept(every_size) { none } else { read_size(edit phrase, edit size_names) }
+fn Reader.read_mention_or_all(edit self, edit phrase: Phrase) -> SizeName? {
+  if phrase.accept(every_size) { none } else { @read_mention(edit phrase) }
 }
 
 // 1850 to 1974  8 cm  leaving large
-fn read_erosion(edit phrase: Phrase, edit size_names: List<Text>) -> Erosion {
+fn Reader.read_erosion(edit self, edit phrase: Phrase) {
   var erosion = Erosion { years: phrase.span(), thickness: phrase.length(), sizes_left: [] }
   if phrase.accept("leaving") {
-    erosion.sizes_left.push(read_size(edit phrase, edit size_names))
-    while not phrase.is_done() {
-      erosion.sizes_left.push(read_size(edit phrase, edit size_names))
-    }
+    erosion.sizes_left.push(@read_mention(edit phrase))
+    while not phrase.is_done() { erosion.sizes_left.push(@read_mention(edit phrase)) }
   }
 
-  erosion
+  @site.erosions.push(erosion)
 }
 
 // 800 BC to 1974  small  0 to 30 cm  2 per century  up 3 cm  down 5 cm
-fn read_burrowing(edit phrase: Phrase, edit size_names: List<Text>) -> Burrowing {
+fn Reader.read_burrowing(edit self, edit phrase: Phrase) {
   years = phrase.span()
-  size = read_size_or_all(edit phrase, edit size_names)
+  size = @read_mention_or_all(edit phrase)
   band = phrase.band()
   rate = phrase.rate()
   phrase.keyword("up")
   up = phrase.length()
   phrase.keyword("down")
   down = phrase.length()
-  Burrowing { years, size, burrower: Burrower { band, rate, up, down } }
+  @site.burrowings.push(Burrowing { years, size, burrower: Burrower { band, rate, up, down } })
 }
 
 // small  0 to 4 cm
-fn read_trampling(
-  earlier: [Trampling],
-  mentions: [Mention],
-  edit phrase: Phrase,
-  edit size_names: List<Text>,
-) -> Trampling {
-  trampling = Trampling {
-    size: read_size_or_all(edit phrase, edit size_names),
-    band: phrase.band(),
+fn Reader.read_trampling(edit self, edit phrase: Phrase) {
+  trampling = Trampling { size: @read_mention_or_all(edit phrase), band: phrase.band() }
+  if @site.tramplings.first_where(other => other.shares_a_size(trampling)) is some(other) {
+    covered = other.size?.spelling else every_size
+    fail Mistake { message: "there's already a trampling line for \"{covered}\"" }
   }
 
-  if earlier.first_where(other => other.shares_a_size(trampling)) is some(other) {
-    name = mentions.first_where(mention => other.size == mention.size)?.name else every_size
-    fail Mistake { message: "there's already a trampling line for \"{name}\"" }
-  }
-
-  trampling
+  @site.tramplings.push(trampling)
 }
 
 // 800 BC to 50 BC  400 small Iron Age pottery
-fn read_occupation(edit site: Site, edit phrase: Phrase) {
+fn Reader.read_occupation(edit self, edit phrase: Phrase) {
   occupation = Occupation { years: phrase.span(), amount: phrase.amount() }
-  size_name = read_size_name(edit phrase)
-  size = names.key(size_name)
-  if size == every_size {
+  size = read_size(edit phrase)
+  if size.key == every_size {
     fail Mistake { message: "a size can't be called \"{every_size}\"" }
   }
 
   kind = phrase.name("a kind of object, such as Roman pottery")
-  if site.find_group(kind, size_name) is some(at) {
-    site.groups[at].occupations.push(occupation)
+  if @site.find_group(kind, size.spelling) is some(at) {
+    @site.groups[at].occupations.push(occupation)
   } else {
-    site.groups.push(Group { kind, size, size_name, occupations: [occupation] })
+    @site.groups.push(Group { kind, size, occupations: [occupation] })
   }
 }
 
 // 0 to 25 cm  Plowsoil
-fn read_interval(edit site: Site, edit phrase: Phrase) {
+fn Reader.read_interval(edit self, edit phrase: Phrase) {
   band = phrase.band()
   name = phrase.name("the interval's name, such as Spit 1")
-  if site.find_interval(name) is not none {
+  if @site.find_interval(name) is not none {
     fail Mistake { message: "there's already an interval called \"{name}\"" }
   }
 
-  if site.intervals.first_where(other => other.band.overlaps(band)) is some(other) {
+  if @site.intervals.first_where(other => other.band.overlaps(band)) is some(other) {
     fail Mistake { message: "this interval overlaps \"{other.name}\"" }
   }
 
-  site.intervals.push(Interval { name, band })
+  @site.intervals.push(Interval { name, band })
 }

@@ -1,3 +1,4 @@
+import unicode
 import ./site { Band, Span }
 
 const sample = """
@@ -19,11 +20,16 @@ test "every kind of line is read" {
   site = parse(sample)
   expect site.deposits == [Deposit { years: Span { start: -99, end: 101 }, thickness: 300 }]
   expect site.plowings == [Plowing { years: Span { start: 501, end: 601 }, reach: 150 }]
-  expect site.erosions
-    == [Erosion { years: Span { start: 801, end: 901 }, thickness: 25, sizes_left: ["large"] }]
+  expect site.erosions == [
+    Erosion {
+      years: Span { start: 801, end: 901 },
+      thickness: 25,
+      sizes_left: [SizeName("large")],
+    },
+  ]
   expect site.burrowings[0] == Burrowing {
     years: Span { start: 1, end: 901 },
-    size: "small",
+    size: SizeName("small"),
     burrower: Burrower { band: Band { top: 0, bottom: 300 }, rate: 2.0, up: 30, down: 50 },
   }
 
@@ -32,7 +38,7 @@ test "every kind of line is read" {
 
 test "occupations with the same kind and size make one group" {
   groups = parse(sample).groups
-  expect groups.map(group => "{group.kind}, {group.size}")
+  expect groups.map(group => "{group.kind}, {group.size.key}")
     == ["Roman pottery, small", "Roman pottery, large"]
   expect groups[0].occupations.map(occupation => occupation.amount) == [:count(40), :count(5)]
 }
@@ -146,8 +152,8 @@ test "a matched kind and size can't have a count, even 0" {
 
 test "a trampling line has a size or `all`, and a range of depths" {
   expect parse("Trampling SMALL 0 to 4 cm\n{sample}\ntrampling large 0.5 to 2 cm").tramplings == [
-    Trampling { size: "small", band: Band { top: 0, bottom: 40 } },
-    Trampling { size: "large", band: Band { top: 5, bottom: 20 } },
+    Trampling { size: SizeName("small"), band: Band { top: 0, bottom: 40 } },
+    Trampling { size: SizeName("large"), band: Band { top: 5, bottom: 20 } },
   ]
 
   expect parse("{sample}\ntrampling All 0 to 0.1 cm").tramplings
@@ -178,6 +184,20 @@ test "a refusal spells a size with its accents" {
   expect complaint("trampling Μεγάλο 0 to 4 cm") == `no occupation has objects of size "μεγάλο"`
   expect complaint_of_trampling("Μεγάλο", each("ΜΕΓΑΛΟ", "all"))
     == `there's already a trampling line for "μεγάλο"`
+}
+
+test "a refusal spells a size as the first event to name it does, whatever the occupation says" {
+  text = """
+    occupation 100 to 200 5 ΜΕΓΑΛΟ pots
+    erosion 200 to 300 1 cm leaving Μεγάλο
+    trampling ΜΕΓΑΛΟ 0 to 4 cm
+    trampling all 0 to 2 cm
+    interval 0 to 10 cm A
+    """
+  expect parse(text) fails Problem {
+    line: 4,
+    message: `there's already a trampling line for "μεγάλο"`,
+  }
 }
 
 test "two intervals can't have one name, however it's spelled" {

@@ -2,7 +2,7 @@
 import ./ground { Ground, Shift }
 import ./height { changes, is_even }
 import ./lag { Lag, is_left }
-import ./site { Band, Burrower, Site, Span, Year, earliest_year }
+import ./site { Band, Burrower, Site, SizeName, Span, Year, earliest_year }
 import ./soil { Length }
 
 const century = 100
@@ -57,7 +57,7 @@ spec fn covers(steps: [Step], start: Int, end: Int) -> Bool {
 }
 
 // Whether the step has the mixing and the lag that the site gives this size that year.
-pub spec fn Step.has_events_of(self, site: Site, size: Str, year: Int) -> Bool {
+pub spec fn Step.has_events_of(self, site: Site, size: SizeName, year: Int) -> Bool {
   @has_plow_of(site, year)
     and @has_burrowers_of(site, size, year)
     and @has_lag_of(site, size, year)
@@ -70,19 +70,19 @@ pub spec fn Step.has_plow_of(self, site: Site, year: Int) -> Bool {
       or site.plowings.any(each => each.years.has(year) and each.reach == @plow_reach))
 }
 
-pub spec fn Step.has_burrowers_of(self, site: Site, size: Str, year: Int) -> Bool {
+pub spec fn Step.has_burrowers_of(self, site: Site, size: SizeName, year: Int) -> Bool {
   at_work = site.burrowings.filter(
-    each => each.years.has(year) and (each.size is none or each.size == size)
+    each => each.years.has(year) and (each.size is none or each.size?.key == size.key)
   )
   identical(@burrowers, at_work.map(each => each.burrower))
 }
 
-spec fn Step.has_trampling_of(self, site: Site, size: Str) -> Bool {
+spec fn Step.has_trampling_of(self, site: Site, size: SizeName) -> Bool {
   band = @trampling else return site.tramplings.all(each => not each.covers(size))
   site.tramplings.any(each => each.covers(size) and each.band == band)
 }
 
-pub spec fn Step.has_lag_of(self, site: Site, size: Str, year: Int) -> Bool {
+pub spec fn Step.has_lag_of(self, site: Site, size: SizeName, year: Int) -> Bool {
   @is_too_heavy == is_left(site, size, year)
 }
 
@@ -127,7 +127,7 @@ pub spec fn rest_on_rock(steps: [Step]) -> Bool {
 
 // Whether these steps are all of the site's history from that year on, as objects of this size meet
 // it.
-pub spec fn is_history(steps: [Step], site: Site, size: Str, from: Int) -> Bool {
+pub spec fn is_history(steps: [Step], site: Site, size: SizeName, from: Int) -> Bool {
   has_no_gap = every at in 1..steps.size { steps[at].years.start == steps[at - 1].years.end }
   has_every_event = every year: Int {
     if site.turns_in(year) {
@@ -147,7 +147,7 @@ pub spec fn is_history(steps: [Step], site: Site, size: Str, from: Int) -> Bool 
 }
 
 // Stretches that are over when the year `from` begins get no steps, however long they are.
-pub fn steps(site: Site, size: Str, from: Year = earliest_year) -> List<Step> {
+pub fn steps(site: Site, size: SizeName, from: Year = earliest_year) -> List<Step> {
   claim is_history(result, site, size, from)
   claim every step in result { step.years.length() <= 100 }
 
@@ -184,7 +184,7 @@ pub fn steps(site: Site, size: Str, from: Year = earliest_year) -> List<Step> {
 }
 
 // The events of a stretch's first year are those of all its years.
-proof fn events_last(step: Step, site: Site, size: Str, stretch: Span, year: Int) {
+proof fn events_last(step: Step, site: Site, size: SizeName, stretch: Span, year: Int) {
   require site.is_steady(stretch), stretch.has(year), step.has_events_of(site, size, stretch.start)
   claim step.has_events_of(site, size, year)
 
@@ -237,7 +237,7 @@ fn event_spans(site: Site) -> List<Span> {
 // Divides a stretch in which nothing starts or ends into steps of nearly equal length.
 fn steps_between(
   site: Site,
-  size: Str,
+  size: SizeName,
   stretch: Span,
   is_too_heavy: Bool,
   edit ground: Ground,
@@ -256,7 +256,7 @@ fn steps_between(
 
   plow_reach = deepest_plow(site, stretch.start)
   burrowers = site.burrowings.filter_map(burrowing => {
-    moves_this_size = burrowing.size is none or burrowing.size == size
+    moves_this_size = burrowing.size is none or burrowing.size?.key == size.key
     if moves_this_size and burrowing.years.has(stretch.start) { burrowing.burrower } else { none }
   })
 

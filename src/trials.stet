@@ -6,7 +6,7 @@ import ./drift
 import ./height
 import ./lag
 import ./matching
-import ./site { Group, Occupation, Site, Year }
+import ./site { Group, Occupation, Site, SizeName, Year }
 import ./tally { Tally }
 import ./timeline { Step }
 
@@ -84,12 +84,10 @@ spec fn dropped(occupations: [Occupation]) -> Int {
 }
 
 // Whether erosion can take an object of this size from the surface in this year.
-spec fn is_risky(year: Int, site: Site, size: Str) -> Bool {
+spec fn is_risky(year: Int, site: Site, size: SizeName) -> Bool {
   not height.deposit_keeps_up(site, year)
     and not lag.is_left(site, size, year)
-    and site.erosions.any(erosion => {
-      erosion.years.has(year) and not erosion.sizes_left.has(size)
-    })
+    and site.erosions.any(erosion => { erosion.years.has(year) and not erosion.leaves(size) })
 }
 
 spec fn is_safe(group: Group, site: Site) -> Bool {
@@ -101,7 +99,7 @@ spec fn is_safe(group: Group, site: Site) -> Bool {
 }
 
 // Nothing is eroded away in years when deposit keeps up with erosion, or when that leaves its size.
-pub proof fn safe_years_spare(step: Step, site: Site, size: Str) {
+pub proof fn safe_years_spare(step: Step, site: Site, size: SizeName) {
   require site.is_steady(step.years),
     step.has_lag_of(site, size, step.years.start),
     step.has_ground_of(site)
@@ -113,7 +111,7 @@ pub proof fn safe_years_spare(step: Step, site: Site, size: Str) {
       height.deposit_keeps_up(site, year)
     } by {
       lag.lasts(site, size, step.years, year)
-      if site.erosions.all(each => not each.years.has(year) or each.sizes_left.has(size)) {
+      if site.erosions.all(each => not each.years.has(year) or each.leaves(size)) {
         lag.is_left_if_unopposed(site, size, year)
       }
     }
