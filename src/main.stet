@@ -3,9 +3,10 @@ import cli
 import io
 import system
 import ./catalog
+import ./problem { Problem }
 import ./rarity { Threshold }
 import ./report
-import ./site_file { Problem }
+import ./site_file
 import ./trials
 
 // Every trial is kept in memory, and this many are enough for the finest threshold, 0.0001%.

@@ -2,13 +2,11 @@
 import ./bedrock
 import ./matching
 import ./phrase { Mistake, Phrase }
+import ./problem { Problem }
 import ./site {
   Burrower, Burrowing, Deposit, Erosion, Group, Interval, Occupation, Plowing, Site, SizeName,
   Trampling,
 }
-
-// What's wrong with an input file. A problem with the whole file has no line.
-pub data Problem { line: Int?, message: Text }
 
 type Keyword = deposit | erosion | plowing | burrowing | trampling | occupation | interval | bedrock
 
