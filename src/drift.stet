@@ -6,13 +6,24 @@ import ./soil { Place }
 import ./timeline { Step, rest_on_rock }
 import ./trail { Trail }
 
+const centuries_per_year = 0.01
+
+// Burrowers *strike* an object at random moments, and each strike moves it.
+//
+// On still ground, an object that's just been plowed stays evenly spread through the plowsoil until
+// a strike, so more passes change no odds, and are skipped. Its depth meanwhile isn't known. So
+// burrowers make *attempts* on it at a rate that no depth exceeds, and each strikes with the odds
+// that bring that down to the rate at its depth of the moment.
 type Object {
   place: Place,
-  // Burrowers strike at random moments. Rate times time runs this down, and at 0 the object is
-  // moved. It carries over between steps, so their length doesn't change how often that happens.
+  // Rate times time runs this down. At 0 comes an attempt if the ground is still and plowed, and
+  // otherwise a strike. It carries over between steps, so their length changes no odds.
   exposure_left: F64,
   trail: ProofOnly<Trail>,  // Through the latest step.
 }
+
+// What decides which burrowers reach an object.
+data Spot { depth: Int, is_on_rock: Bool }
 
 // The moment of a drop is drawn within a step, so one that straddled the period's start or end
 // could drop an object outside it.
@@ -186,22 +197,33 @@ fn Object.undergo(edit self, step: Step, years: F64, edit rng: Rng) {
   // it, and it cuts as deep as it ever does, whether the ground is rising or falling.
   @plow(step, edit rng)
   spec turned_in = self
-  if step.plow_reach > 0 and @sits_out(step, step.shift, years) { return }
+  if step.plow_reach > 0 and @exposure_if_undisturbed(step, step.shift, years) is some(exposure) {
+    @exposure_left -= exposure
+    return
+  }
+
   if @can_skip_passes(step, years) { return @wander(step, step.shift, years, edit rng) }
 
   // Only the year in which it's dropped can be met in part.
   (first, part) = step.shift_under_way(years)
-  for at, shift in step.between_passes {
+  for at in first..step.between_passes.size {
     invariant if at > first { @clears(step.between_passes[at - 1].rock) }
     invariant at > first or identical(self, turned_in)
     invariant if years >= step.shift.duration and @place != :eroded {
       @trail.rise() == step.between_passes[..at].sum(each => each.rise)
     }
 
-    if at < first { continue }
+    shift = step.between_passes[at]
     var years_left = if at == first { part } else { shift.duration }
-    if @sits_out(step, shift, years_left) { continue }
-    if shift.rise == 0 { years_left -= @wait_for_attempt(step, shift, edit rng) }
+    if @exposure_if_undisturbed(step, shift, years_left) is some(exposure) {
+      @exposure_left -= exposure
+      continue
+    }
+
+    if shift.rise == 0 {
+      years_left = @meet_attempt(step, shift, years_left, edit rng)
+    }
+
     @wander(step, shift, years_left, edit rng)
     @plow(step, edit rng)
   }
@@ -213,35 +235,47 @@ inline fn Object.plow(edit self, step: Step, edit rng: Rng) {
   @trail = proof_only(@trail.then(:plow, from, @place))
 }
 
-// On still ground, an object that's just been plowed stays evenly spread through the plowsoil until
-// a burrower strikes, so more passes change no odds. Its depth meanwhile isn't known. So burrowers
-// make *attempts* on it at a rate that no depth exceeds, and each strikes with the odds that bring
-// that down to the rate at its depth of the moment.
-//
-// Lets the last `years` of a shift go by, if the ground is still and no attempt comes in them.
-inline fn Object.sits_out(edit self, step: Step, shift: Shift, years: F64) -> Bool {
-  if shift.rise != 0 { return false }
-  depth = @place.depth() else return false
-  exposure = attempt_rate(step, depth, shift.rock == depth) * years
-  if exposure > @exposure_left { return false }
-  @exposure_left -= exposure
-  true
+// Returns the exposure that a plowed object gets in the last `years` of a shift, or none if the
+// ground moves or an attempt comes in them.
+inline fn Object.exposure_if_undisturbed(self, step: Step, shift: Shift, years: F64) -> F64? {
+  if shift.rise != 0 { return none }
+  exposure = attempt_rate(step, spot_at(try @place.depth(), shift.rock)) * years
+  if exposure > @exposure_left { none } else { exposure }
 }
 
-// Returns the years until an attempt that `sits_out` foresaw. If it strikes, no exposure is left.
-fn Object.wait_for_attempt(edit self, step: Step, shift: Shift, edit rng: Rng) -> F64 {
-  depth = @place.depth() else return 0.0
-  attempts = attempt_rate(step, depth, shift.rock == depth)
-  wait = @exposure_left / attempts
-  is_strike = rng.chance(total_rate(step.burrowers, depth, shift.rock == depth) / attempts)
-  @exposure_left = if is_strike { 0.0 } else { draw_exposure(edit rng) }
-  wait
+// Goes through an attempt that's due in the last `years` of a still shift, and returns the years
+// that are left after it.
+inline fn Object.meet_attempt(
+  edit self,
+  step: Step,
+  shift: Shift,
+  years: F64,
+  edit rng: Rng,
+) -> F64 {
+  proved require not @place.is_below(shift.rock)
+
+  depth = @place.depth() else return years
+  spot = spot_at(depth, shift.rock)
+  (attempts, strikes) = (attempt_rate(step, spot), strike_rate(step.burrowers, spot))
+  years_left = years - @exposure_left / attempts
+  if not rng.chance(strikes / attempts) {
+    @exposure_left = draw_exposure(edit rng)
+  } else if strikes * years_left > 0.0 {
+    @strike(step.burrowers, spot, shift.rock, edit rng)
+  } else {
+    // Rounding has put the attempt at the shift's very end, so it's still due.
+    @exposure_left = 0.0
+  }
+
+  years_left
 }
 
 // In attempts a year. In the plowsoil, it counts each burrower that works in any part of it.
-inline fn attempt_rate(step: Step, depth: Int, is_on_rock: Bool) -> F64 {
-  if depth >= step.plow_reach { return total_rate(step.burrowers, depth, is_on_rock) }
-  step.burrowers.sum(each => if each.band.top < step.plow_reach { each.rate } else { 0.0 }) * 0.01
+inline fn attempt_rate(step: Step, spot: Spot) -> F64 {
+  if spot.depth >= step.plow_reach { return strike_rate(step.burrowers, spot) }
+  per_century =
+    step.burrowers.sum(each => if each.band.top < step.plow_reach { each.rate } else { 0.0 })
+  per_century * centuries_per_year
 }
 
 // More passes change no odds if they can't reach the object.
@@ -251,9 +285,9 @@ fn Object.can_skip_passes(self, step: Step, years: F64) -> Bool {
   moves = step.shift.moves_left(years)
   if min(depth, depth + step.shift.rise.sign() * moves) < step.plow_reach { return false }
   if step.burrowers.is_empty() { return true }
-  is_on_rock = step.shift.rock_before(moves) == depth
-  steady_moves(step.burrowers, step.shift, depth, is_on_rock, moves) == moves
-    and total_rate(step.burrowers, depth, is_on_rock) * years <= @exposure_left
+  spot = spot_at(depth, step.shift.rock_before(moves))
+  steady_moves(step.burrowers, step.shift, spot, moves) == moves
+    and strike_rate(step.burrowers, spot) * years <= @exposure_left
 }
 
 // Makes the burrowers' moves and the ground's in the last `years` of a shift, in the order that
@@ -282,9 +316,9 @@ inline fn Object.wander(edit self, step: Step, shift: Shift, years: F64, edit rn
       == (old @trail).rise() + shift.rise_in(shift.moves_left(years) - moves_left)
 
     // What lies on the rock stays on it while the ground moves, so this holds until a strike.
-    is_on_rock = shift.rock_before(moves_left) == depth
-    rate = total_rate(step.burrowers, depth, is_on_rock)
-    steady = steady_moves(step.burrowers, shift, depth, is_on_rock, moves_left)
+    spot = spot_at(depth, shift.rock_before(moves_left))
+    rate = strike_rate(step.burrowers, spot)
+    steady = steady_moves(step.burrowers, shift, spot, moves_left)
     until = if steady < moves_left { shift.next_move(moves_left - steady) } else { 0.0 }
     exposure = rate * (years_left - until)
     if exposure <= @exposure_left {
@@ -299,19 +333,24 @@ inline fn Object.wander(edit self, step: Step, shift: Shift, years: F64, edit rn
       moves = (moves_left - shift.moves_left(years_left)).clamp(0, steady)
       @move_ground(shift, moves, step.is_too_heavy)
       moves_left -= moves
-
-      @exposure_left = draw_exposure(edit rng)
-      at = rng.weighted(step.burrowers.map(burrower => rate_at(burrower, depth, is_on_rock)))
-        else panic("some burrower's rate is above 0")
-      rock = shift.rock_before(moves_left)
-      spec from = @place
-      @place = soil.burrow(@place, step.burrowers[at].up, step.burrowers[at].down, rock, edit rng)
-      @trail = proof_only(@trail.then(:burrower, from, @place))
+      @strike(step.burrowers, spot, shift.rock_before(moves_left), edit rng)
     }
   }
 
   // The ground makes the rest of its moves without an object that's been eroded away.
   @trail = proof_only(@trail.then(:ground(shift.rise_in(moves_left)), :eroded, :eroded))
+}
+
+// Has one of the burrowers that reach this spot move the object, and starts the wait for the next.
+inline fn Object.strike(edit self, burrowers: [Burrower], spot: Spot, rock: Int?, edit rng: Rng) {
+  proved require not @place.is_below(rock)
+
+  @exposure_left = draw_exposure(edit rng)
+  at = rng.weighted(burrowers.map(burrower => rate_at(burrower, spot)))
+    else panic("some burrower's rate is above 0")
+  spec from = @place
+  @place = soil.burrow(@place, burrowers[at].up, burrowers[at].down, rock, edit rng)
+  @trail = proof_only(@trail.then(:burrower, from, @place))
 }
 
 fn Object.move_ground(edit self, shift: Shift, moves: Size, is_too_heavy: Bool) {
@@ -328,21 +367,15 @@ fn Object.move_ground(edit self, shift: Shift, moves: Size, is_too_heavy: Bool) 
 
 // Returns how many of the ground's remaining moves it can make before one carries an object into or
 // out of a burrower's band.
-fn steady_moves(
-  burrowers: [Burrower],
-  shift: Shift,
-  depth: Int,
-  is_on_rock: Bool,
-  moves_left: Size,
-) -> Size {
+fn steady_moves(burrowers: [Burrower], shift: Shift, spot: Spot, moves_left: Size) -> Size {
   claim result <= moves_left
 
   if moves_left == 0 { return 0 }
   var steady = moves_left
   for burrower in burrowers {
-    out_of_reach = if is_on_rock { burrower.band.bottom + 1 } else { burrower.band.bottom }
+    out_of_reach = if spot.is_on_rock { burrower.band.bottom + 1 } else { burrower.band.bottom }
     for edge in [burrower.band.top, out_of_reach] {
-      room = if shift.rise >= 0 { edge - 1 - depth } else { depth - edge }
+      room = if shift.rise >= 0 { edge - 1 - spot.depth } else { spot.depth - edge }
 
       // Nothing crosses the surface: an object there is either eroded away or stays.
       if edge > 0 and room >= 0 { steady = min(steady, room) }
@@ -352,15 +385,17 @@ fn steady_moves(
   steady
 }
 
-// In moves a year, where a burrower's own rate is for a century.
-fn total_rate(burrowers: [Burrower], depth: Int, is_on_rock: Bool) -> F64 {
-  burrowers.sum(burrower => rate_at(burrower, depth, is_on_rock)) * 0.01
+fn spot_at(depth: Int, rock: Int?) -> Spot { Spot { depth, is_on_rock: rock == depth } }
+
+// In strikes a year.
+fn strike_rate(burrowers: [Burrower], spot: Spot) -> F64 {
+  burrowers.sum(burrower => rate_at(burrower, spot)) * centuries_per_year
 }
 
 // A burrower whose depths end just at the rock moves what lies on it too.
-fn rate_at(burrower: Burrower, depth: Int, is_on_rock: Bool) -> F64 {
-  if is_on_rock and depth == burrower.band.bottom { return burrower.rate }
-  if burrower.band.has(depth) { burrower.rate } else { 0.0 }
+fn rate_at(burrower: Burrower, spot: Spot) -> F64 {
+  if spot.is_on_rock and spot.depth == burrower.band.bottom { return burrower.rate }
+  if burrower.band.has(spot.depth) { burrower.rate } else { 0.0 }
 }
 
 // An exponential draw with a mean of 1.
