@@ -68,7 +68,7 @@ fn run(options: Options) -> Text {
   report.draft(site, found, all_trials, options.seed, options.threshold).text(site)
 }
 
-fn main() -> u8 {
+pub fn main() -> u8 {
   // Nothing but the seed is left to chance.
   claim never uses Random
   claim never uses Clock

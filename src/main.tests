@@ -1,29 +1,14 @@
 // These tests run the real main on a simulated machine.
 import unicode
-import server/scenarios { CommandResult, run_command, start_command, write_file }
-
-// Nothing mixes here, so every trial is the same.
-const still_site = """
-  occupation 1 to 101 8 small Roman pots
-  deposit 1 to 101 12.5 cm
-  deposit 101 to 1201 20 cm
-  occupation 1201 to 1301 3 small Glazed pots
-  interval 0 to 20 cm Top
-  interval 20 to 32.5 cm Base
-  """
-
-const finds = """
-  interval,kind,size,count
-  Base,Roman pots,small,8
-  Top,Glazed pots,small,2
-  Base,Glazed pots,small,1
-  """
-
-fn with_tool(scene: fn()) {
-  scenarios.run(main, autostart: false, files: [("site", still_site), ("finds", finds)], scene)
+import server/scenarios { CommandResult, run_command, start_command }
+import ./scenes/command {
+  expect_refusal, expect_report, refusal, run_drift, with_files, with_header,
 }
+import ./scenes/sites { Bag, plowed_site, shallow_site, still_finds, still_site, two_layer_site }
 
-test "a late sherd in an old layer is flagged where nothing mixes" with scenarios {
+with scenarios
+
+test "a late sherd in an old layer is flagged where nothing mixes" {
   expected = """
     100 trials with seed 1. An entry is flagged if under 5% of them put as many finds there.
 
@@ -48,30 +33,16 @@ test "a late sherd in an old layer is flagged where nothing mixes" with scenario
     - A threshold of 5% needs at least 200 trials to be reliable.
 
     """
-  with_tool(() => {
-    expect run_command("site finds --trials 100") == CommandResult { stdout: expected }
-  })
+  expect run_drift(still_site, still_finds, "--trials 100") == CommandResult { stdout: expected }
 }
 
-// Each glazed pot then has one chance in five of reaching the base, so 49% of trials have one
-// there.
-const plowed_site = "{still_site}\nplowing 1301 to 1302 25 cm"
-
-test "the same sherd under a plow is flagged only by a threshold above its chance" with scenarios {
-  with_tool(() => {
-    write_file("site", plowed_site)
-    write_file("finds", "interval,kind,size,count\nBase,Glazed pots,small,1")
-    report = run_command("site finds --threshold 44%").stdout
-    expect not report.contains("FLAGGED")
-    expect report.contains("ordinary  Glazed pots, small: 1 in Base, below its own layer")
-    expect run_command("site finds --threshold 54%").stdout.contains("FLAGGED")
-  })
+test "the same sherd under a plow is flagged only by a threshold above its chance" {
+  finds = with_header("Base,Glazed pots,small,1")
+  report = run_drift(plowed_site, finds, "--threshold 44%").stdout
+  expect not report.contains("FLAGGED")
+  expect report.contains("ordinary  Glazed pots, small: 1 in Base, below its own layer")
+  expect run_drift(plowed_site, finds, "--threshold 54%").stdout.contains("FLAGGED")
 }
-
-type Interval = top | base
-type Kind = roman | glazed
-type Handful = Int where 0 <= it <= 4
-data Bag { interval: Interval, kind: Kind, count: Handful }
 
 // With 20 trials, each of these twentieths can tie with an entry.
 type Twentieths = Int where 1 <= it <= 20
@@ -80,77 +51,56 @@ test "for any catalog, FLAGGED is printed for just the entries below the thresho
   bags: List<Bag>,
   threshold: Twentieths,
   seed: u8,
-) with scenarios {
-  rows = bags.map(bag => "{bag.interval.name},{bag.kind.name} pots,small,{bag.count}")
+) {
+  rows = bags.map(bag => bag.row())
   all_trials = trials.run(site_file.parse(plowed_site), [0, 0], 20, seed)
-  with_tool(() => {
-    write_file("site", plowed_site)
-    write_file("finds", "interval,kind,size,count\n{rows.join("\n")}")
-    report = run_command("site finds --trials 20 --seed {seed} --threshold {threshold * 5}%").stdout
-    tables = report.split_text("\n\n").list()[1..]
+  options = "--trials 20 --seed {seed} --threshold {threshold * 5}%"
+  report = run_drift(plowed_site, with_header(rows.join("\n")), options).stdout
+  tables = report.split_text("\n\n").list()[1..]
 
-    var flags = 0
-    for group, kind in ["Roman", "Glazed"] {
-      expect tables[group].starts_with("{kind} pots, small\n")
-      for at, interval in ["Top", "Base"] {
-        found = bags.sum(bag => if Int(bag.kind) == group and Int(bag.interval) == at {
-          bag.count
-        } else {
-          0
-        })
+  var flags = 0
+  for group, kind in ["Roman", "Glazed"] {
+    expect tables[group].starts_with("{kind} pots, small\n")
+    for at, interval in ["Top", "Base"] {
+      found = bags.sum(bag => if Int(bag.kind) == group and Int(bag.interval) == at {
+        bag.count
+      } else {
+        0
+      })
 
-        hits = all_trials.count(trial => trial.tallies[group].dug[at] >= found)
-        is_rare = hits < threshold
-        if is_rare { flags += 1 }
+      hits = all_trials.count(trial => trial.tallies[group].dug[at] >= found)
+      is_rare = hits < threshold
+      if is_rare { flags += 1 }
 
-        cells = tables[group].lines()[3 + at].words().list()
-        expect cells[0] == interval and cells[2] == "{found}"
-        expect found == 0 or cells[5] == "{hits * 5}%"
-        expect cells.has("FLAGGED") == is_rare
-        expect report.contains("\nFLAGGED   {kind} pots, small: {found} in {interval}, ") == is_rare
-      }
+      cells = tables[group].lines()[3 + at].words().list()
+      expect cells[0] == interval and cells[2] == "{found}"
+      expect found == 0 or cells[5] == "{hits * 5}%"
+      expect cells.has("FLAGGED") == is_rare
+      expect report.contains("\nFLAGGED   {kind} pots, small: {found} in {interval}, ") == is_rare
     }
+  }
 
-    expect report.count("FLAGGED") == 2 * flags
-  })
+  expect report.count("FLAGGED") == 2 * flags
 }
 
-test "finds in their own layer are an oddity only if there are too many" with scenarios {
-  with_tool(() => {
-    write_file("finds", "interval,kind,size,count\nBase,Roman pots,small,8")
-    expect run_command("site finds").stdout.contains("No find lies outside its own layer")
-    write_file("finds", "interval,kind,size,count\nBase,Roman pots,small,9")
-    expect run_command("site finds").stdout
-      .contains("FLAGGED   Roman pots, small: 9 in Base, within")
-  })
+test "finds in their own layer are an oddity only if there are too many" {
+  expect run_drift(still_site, with_header("Base,Roman pots,small,8")).stdout
+    .contains("No find lies outside its own layer")
+  expect run_drift(still_site, with_header("Base,Roman pots,small,9")).stdout
+    .contains("FLAGGED   Roman pots, small: 9 in Base, within")
 }
 
-test "a total that the trials don't match gets a caution" with scenarios {
-  with_tool(() => {
-    write_file("finds", "{finds}\nTop,Glazed pots,small,30")
-    expect run_command("site finds").stdout
-      .contains("- Glazed pots, small: the catalog has 33 in all, but trials dig 3.")
-  })
+test "a total that the trials don't match gets a caution" {
+  expect run_drift(still_site, "{still_finds}\nTop,Glazed pots,small,30").stdout
+    .contains("- Glazed pots, small: the catalog has 33 in all, but trials dig 3.")
 }
 
-test "a catalog that the trials match gets no caution" with scenarios {
-  with_tool(() => {
-    write_file("finds", finds.replace("Base,Glazed", "Top,Glazed"))
-    expect run_command("site finds --trials 200").stdout.ends_with("and no entry is flagged.\n")
-  })
+test "a catalog that the trials match gets no caution" {
+  finds = still_finds.replace("Base,Glazed", "Top,Glazed")
+  expect run_drift(still_site, finds, "--trials 200").stdout.ends_with("and no entry is flagged.\n")
 }
 
-fn expect_report(site: Str, rows: Str, body: Str) {
-  heading =
-    "2,000 trials with seed 1. An entry is flagged if under 5% of them put as many finds there."
-  with_tool(() => {
-    write_file("site", site)
-    write_file("finds", "interval,kind,size,count\n{rows}")
-    expect run_command("site finds") == CommandResult { stdout: "{heading}\n\n{body}\n" }
-  })
-}
-
-test "nothing is eroded away while deposit keeps up with erosion" with scenarios {
+test "nothing is eroded away while deposit keeps up with erosion" {
   site = """
     occupation 100 to 200 10 small pottery
     deposit 1 to 301 {each(10, 13)} cm
@@ -165,10 +115,10 @@ test "nothing is eroded away while deposit keeps up with erosion" with scenarios
 
     No find lies outside its own layer, and no entry is flagged.
     """
-  expect_report(site, "A,pottery,small,10", expected)
+  expect_report(site, with_header("A,pottery,small,10"), expected)
 }
 
-test "worms bury finds before slow erosion can take them" with scenarios {
+test "worms bury finds before slow erosion can take them" {
   site = """
     occupation 990 to 1000 10 small pottery
     erosion 1000 to 1400 2 cm
@@ -187,10 +137,10 @@ test "worms bury finds before slow erosion can take them" with scenarios {
     ordinary  pottery, small: 10 in B, though its own layer was eroded away
               Mixing alone put at least that many there in 2,000 of 2,000 trials (100%).
     """
-  expect_report(site, "B,pottery,small,10", expected)
+  expect_report(site, with_header("B,pottery,small,10"), expected)
 }
 
-test "worms sink finds before slow deposit puts them out of reach" with scenarios {
+test "worms sink finds before slow deposit puts them out of reach" {
   site = """
     occupation 990 to 1000 10 small pottery
     deposit 1000 to 1100 1 cm
@@ -209,10 +159,10 @@ test "worms sink finds before slow deposit puts them out of reach" with scenario
     ordinary  pottery, small: 10 in B, below its own layer
               Mixing alone put at least that many there in 2,000 of 2,000 trials (100%).
     """
-  expect_report(site, "B,pottery,small,10", expected)
+  expect_report(site, with_header("B,pottery,small,10"), expected)
 }
 
-test "slow erosion takes what lies on the surface, except the sizes that it leaves" with scenarios {
+test "slow erosion takes what lies on the surface, except the sizes that it leaves" {
   site = """
     occupation 1000 to 1300 10 small pottery
     occupation 1000 to 1300 3 large quern
@@ -232,10 +182,10 @@ test "slow erosion takes what lies on the surface, except the sizes that it leav
 
     No find lies outside its own layer, and no entry is flagged.
     """
-  expect_report(site, "A,quern,large,3", expected)
+  expect_report(site, with_header("A,quern,large,3"), expected)
 }
 
-test "a slight erosion doesn't take what a strong one leaves" with scenarios {
+test "a slight erosion doesn't take what a strong one leaves" {
   site = """
     occupation 1200 to 1400 30 large pots
     occupation 1200 to 1400 20 small pots
@@ -257,10 +207,10 @@ test "a slight erosion doesn't take what a strong one leaves" with scenarios {
 
     No find lies outside its own layer, and no entry is flagged.
     """
-  expect_report(site, "A,pots,large,30", expected)
+  expect_report(site, with_header("A,pots,large,30"), expected)
 }
 
-test "the erosions that leave a size add up, and on a tie it's taken" with scenarios {
+test "the erosions that leave a size add up, and on a tie it's taken" {
   site = """
     occupation 900 to 1000 4 large pots
     occupation 900 to 1000 6 medium pots
@@ -282,10 +232,10 @@ test "the erosions that leave a size add up, and on a tie it's taken" with scena
 
     No find lies outside its own layer, and no entry is flagged.
     """
-  expect_report(site, "A,pots,large,4", expected)
+  expect_report(site, with_header("A,pots,large,4"), expected)
 }
 
-test "unmixed finds don't spill into the older layer, so sherds there are flagged" with scenarios {
+test "unmixed finds don't spill into the older layer, so sherds there are flagged" {
   site = """
     occupation 100 to 400 300 small Roman pottery
     occupation 1200 to 1400 200 small Medieval pottery
@@ -323,11 +273,10 @@ test "unmixed finds don't spill into the older layer, so sherds there are flagge
     Cautions
     - Flags can come by chance: judged like the catalog, 0 of 2,000 trials (0%) get one.
     """
-  expect_report(site, rows, expected)
+  expect_report(site, with_header(rows), expected)
 }
 
-test "sherds in the older layer are flagged where the newer one reaches the surface"
-    with scenarios {
+test "sherds in the older layer are flagged where the newer one reaches the surface" {
   site = """
     occupation 1200 to 1400 200 small Medieval pottery
     deposit 100 to 400 20 cm
@@ -335,18 +284,12 @@ test "sherds in the older layer are flagged where the newer one reaches the surf
     interval 0 to 10 cm Medieval layer
     interval 10 to 30 cm Roman layer
     """
-  with_tool(() => {
-    write_file("site", site)
-    write_file("finds", "interval,kind,size,count\nRoman layer,Medieval pottery,small,2")
-    report = run_command("site finds").stdout
-    expect report.contains(
-      "FLAGGED   Medieval pottery, small: 2 in Roman layer, below its own layer"
-    )
-    expect report.contains("put at least that many there in 0 of 2,000 trials (0%)")
-  })
+  report = run_drift(site, with_header("Roman layer,Medieval pottery,small,2")).stdout
+  expect report.contains("FLAGGED   Medieval pottery, small: 2 in Roman layer, below its own layer")
+  expect report.contains("put at least that many there in 0 of 2,000 trials (0%)")
 }
 
-test "finds from the middle years of a deposit fill just its middle" with scenarios {
+test "finds from the middle years of a deposit fill just its middle" {
   site = """
     occupation 1100 to 1200 50 small pottery
     deposit 1000 to 1300 6 cm
@@ -364,10 +307,10 @@ test "finds from the middle years of a deposit fill just its middle" with scenar
 
     No find lies outside its own layer, and no entry is flagged.
     """
-  expect_report(site, "B,pottery,small,50", expected)
+  expect_report(site, with_header("B,pottery,small,50"), expected)
 }
 
-test "an erosion as thick as a layer takes all of its finds" with scenarios {
+test "an erosion as thick as a layer takes all of its finds" {
   site = """
     occupation 100 to 200 40 small pottery
     deposit 100 to 200 5 cm
@@ -388,10 +331,10 @@ test "an erosion as thick as a layer takes all of its finds" with scenarios {
     - pottery, small: the catalog has 1 in all, but trials dig 0. Check the number dropped.
     - Flags can come by chance: judged like the catalog, 0 of 2,000 trials (0%) get one.
     """
-  expect_report(site, "A,pottery,small,1", expected)
+  expect_report(site, with_header("A,pottery,small,1"), expected)
 }
 
-test "the interval under a layer isn't its own, though worms fill it" with scenarios {
+test "the interval under a layer isn't its own, though worms fill it" {
   site = """
     occupation 1000 to 1100 10 small pottery
     deposit 1000 to 1100 10 cm
@@ -410,10 +353,10 @@ test "the interval under a layer isn't its own, though worms fill it" with scena
     ordinary  pottery, small: 10 in B, below its own layer
               Mixing alone put at least that many there in 2,000 of 2,000 trials (100%).
     """
-  expect_report(site, "B,pottery,small,10", expected)
+  expect_report(site, with_header("B,pottery,small,10"), expected)
 }
 
-test "worms sink finds to the bedrock, and the lowest interval holds them" with scenarios {
+test "worms sink finds to the bedrock, and the lowest interval holds them" {
   site = """
     occupation 900 to 1000 3 large flint
     occupation 1000 to 1100 10 small pots
@@ -439,11 +382,10 @@ test "worms sink finds to the bedrock, and the lowest interval holds them" with 
 
     No find lies outside its own layer, and no entry is flagged.
     """
-  expect_report(site, "B,flint,large,3\nB,pots,small,10", expected)
+  expect_report(site, with_header("B,flint,large,3\nB,pots,small,10"), expected)
 }
 
-test "worms that end just at the rock lift its finds, and those that end above it don't"
-    with scenarios {
+test "worms that end just at the rock lift its finds, and those that end above it don't" {
   site = """
     occupation 50 to 100 6 small pots
     occupation 50 to 100 3 large flint
@@ -471,11 +413,10 @@ test "worms that end just at the rock lift its finds, and those that end above i
     ordinary  pots, small: 6 in A, above its own layer
               Mixing alone put at least that many there in 2,000 of 2,000 trials (100%).
     """
-  expect_report(site, "A,pots,small,6\nB,flint,large,3", expected)
+  expect_report(site, with_header("A,pots,small,6\nB,flint,large,3"), expected)
 }
 
-test "worms that end at the rock give the same report as worms that could go deeper"
-    with scenarios {
+test "worms that end at the rock give the same report as worms that could go deeper" {
   site = """
     occupation 1 to 101 20 small pots
     deposit 1 to 301 30 cm
@@ -483,16 +424,13 @@ test "worms that end at the rock give the same report as worms that could go dee
     interval 0 to 20 cm A
     bedrock 30 cm
     """
-  with_tool(() => {
-    write_file("finds", "interval,kind,size,count\nA,pots,small,7")
-    write_file("site", site)
-    to_the_rock = run_command("site finds --trials 200").stdout
-    write_file("site", site.replace("0 to 30 cm", "0 to 50 cm"))
-    expect run_command("site finds --trials 200") == CommandResult { stdout: to_the_rock }
-  })
+  finds = with_header("A,pots,small,7")
+  to_the_rock = run_drift(site, finds, "--trials 200").stdout
+  expect run_drift(site.replace("0 to 30 cm", "0 to 50 cm"), finds, "--trials 200")
+    == CommandResult { stdout: to_the_rock }
 }
 
-test "an occupation that drops nothing doesn't hide an oddity" with scenarios {
+test "an occupation that drops nothing doesn't hide an oddity" {
   site = """
     occupation 900 to 1000 0 small pottery
     occupation 1000 to 1100 10 small pottery
@@ -512,18 +450,15 @@ test "an occupation that drops nothing doesn't hide an oddity" with scenarios {
     ordinary  pottery, small: 10 in B, below its own layer
               Mixing alone put at least that many there in 2,000 of 2,000 trials (100%).
     """
-  expect_report(site, "B,pottery,small,10", expected)
+  expect_report(site, with_header("B,pottery,small,10"), expected)
 }
 
-test "a kind that's never dropped has no layer of its own" with scenarios {
-  with_tool(() => {
-    write_file("site", still_site.replace("3 small Glazed", "0 small Glazed"))
-    expect run_command("site finds").stdout
-      .contains("FLAGGED   Glazed pots, small: 2 in Top, though none was dropped\n")
-  })
+test "a kind that's never dropped has no layer of its own" {
+  expect run_drift(still_site.replace("3 small Glazed", "0 small Glazed"), still_finds).stdout
+    .contains("FLAGGED   Glazed pots, small: 2 in Top, though none was dropped\n")
 }
 
-test "a layer of one millimeter holds its own finds, and covers earlier ones" with scenarios {
+test "a layer of one millimeter holds its own finds, and covers earlier ones" {
   site = """
     occupation 900 to 1000 5 small flint
     occupation 1000 to 1100 8 small pottery
@@ -546,10 +481,10 @@ test "a layer of one millimeter holds its own finds, and covers earlier ones" wi
 
     No find lies outside its own layer, and no entry is flagged.
     """
-  expect_report(site, "B,flint,small,5\nA,pottery,small,8", expected)
+  expect_report(site, with_header("B,flint,small,5\nA,pottery,small,8"), expected)
 }
 
-test "a layer that's thinned as it builds up keeps its finds, under the plow" with scenarios {
+test "a layer that's thinned as it builds up keeps its finds, under the plow" {
   site = """
     occupation 100 to 200 60 small pottery
     deposit 100 to 200 8 cm
@@ -575,10 +510,10 @@ test "a layer that's thinned as it builds up keeps its finds, under the plow" wi
     Cautions
     - Flags can come by chance: judged like the catalog, 0 of 2,000 trials (0%) get one.
     """
-  expect_report(site, "Layer,pottery,small,59\nNatural,pottery,small,1", expected)
+  expect_report(site, with_header("Layer,pottery,small,59\nNatural,pottery,small,1"), expected)
 }
 
-test "a no-break space in a kind's name doesn't make it another kind" with scenarios {
+test "a no-break space in a kind's name doesn't make it another kind" {
   site = """
     occupation 1 to 51 8 small Roman pots
     occupation 51 to 101 20 small Roman\u{a0}pots
@@ -592,10 +527,10 @@ test "a no-break space in a kind's name doesn't make it another kind" with scena
 
     No find lies outside its own layer, and no entry is flagged.
     """
-  expect_report(site, "A,Roman pots,small,28", expected)
+  expect_report(site, with_header("A,Roman pots,small,28"), expected)
 }
 
-test "Turkish and Greek capitals, and pasted characters, don't make another kind" with scenarios {
+test "Turkish and Greek capitals, and pasted characters, don't make another kind" {
   site = """
     occupation 100 to 200 10 iri seramik
     occupation 1 to 100 3 İRİ SERAMİK
@@ -625,7 +560,7 @@ test "Turkish and Greek capitals, and pasted characters, don't make another kind
   tables = ["seramik", "αμφορέας", "potter's waste"].map(kind => "{kind}, iri\n{figures}\n\n")
   expect_report(
     site,
-    rows,
+    with_header(rows),
     "{tables.join("")}No find lies outside its own layer, and no entry is flagged.",
   )
 }
@@ -653,36 +588,30 @@ fn spell(parts: [u8], ways: [u8]) -> Text {
 
 // Has one name as a kind, a size and an interval, in every place that can hold one.
 fn run_with_names(names: [Text]) -> CommandResult {
-  write_file(
-    "site",
+  site = """
+    burrowing 1 to 200 {names[0]} 0 to 9 cm 5 per century up 0 cm down 4 cm
+    occupation 100 to 200 9 {names[1]} {names[2]}
+    occupation 1 to 100 5 {names[3]} {names[4]}
+    deposit 100 to 200 2 cm
+    erosion 200 to 300 9 cm leaving {names[5]}
+    trampling {names[6]} 0 to 4 cm
+    interval 0 to 1 cm {names[7]}
     """
-      burrowing 1 to 200 {names[0]} 0 to 9 cm 5 per century up 0 cm down 4 cm
-      occupation 100 to 200 9 {names[1]} {names[2]}
-      occupation 1 to 100 5 {names[3]} {names[4]}
-      deposit 100 to 200 2 cm
-      erosion 200 to 300 9 cm leaving {names[5]}
-      trampling {names[6]} 0 to 4 cm
-      interval 0 to 1 cm {names[7]}
-      """,
-  )
-  write_file("finds", "interval,kind,size,count\n{names[8]},{names[9]},{names[10]},7")
-  run_command("site finds --trials 5")
+  run_drift(site, with_header("{names[8]},{names[9]},{names[10]},7"), "--trials 5")
 }
 
 test "however a name is spelled in each place, the report goes by the line that brings it in" (
   parts: [u8; 3],
   ways: [[u8; 3]; 11],
-) with scenarios {
+) {
   names = ways.map(way => spell(parts, way))
-  with_tool(() => {
-    result = run_with_names(names)
-    expect result.exit_code == 0
-    expect result.stdout.contains("\n{names[2]}, {unicode.name_key(names[1])}\n14 dropped.")
-    expect result == run_with_names([1, 1, 2, 1, 2, 1, 1, 7, 7, 2, 1].map(at => names[at]))
-  })
+  result = run_with_names(names)
+  expect result.exit_code == 0
+  expect result.stdout.contains("\n{names[2]}, {unicode.name_key(names[1])}\n14 dropped.")
+  expect result == run_with_names([1, 1, 2, 1, 2, 1, 1, 7, 7, 2, 1].map(at => names[at]))
 }
 
-test "a comment with no space after its # doesn't make another kind" with scenarios {
+test "a comment with no space after its # doesn't make another kind" {
   site = """
     #1 trench
     occupation 100 to 150 4 small pots
@@ -698,10 +627,10 @@ test "a comment with no space after its # doesn't make another kind" with scenar
 
     No find lies outside its own layer, and no entry is flagged.
     """
-  expect_report(site, "Spit #3,pots,small,10", expected)
+  expect_report(site, with_header("Spit #3,pots,small,10"), expected)
 }
 
-test "a comment that ends in a lone CR doesn't hide the next line's event" with scenarios {
+test "a comment that ends in a lone CR doesn't hide the next line's event" {
   site = "occupation 100 to 200 10 small pots\ndeposit 200 to 300 5 cm\r\n"
     + "# Hillwash\rdeposit 300 to 900 10 cm\n"
     + "interval 0 to 10 cm A\rinterval 10 to 20 cm B\n"
@@ -714,10 +643,10 @@ test "a comment that ends in a lone CR doesn't hide the next line's event" with 
 
     No find lies outside its own layer, and no entry is flagged.
     """
-  expect_report(site, "B,pots,small,10", expected)
+  expect_report(site, with_header("B,pots,small,10"), expected)
 }
 
-test "one size of a kind is matched while another keeps its count" with scenarios {
+test "one size of a kind is matched while another keeps its count" {
   site = """
     occupation 100 to 200 8 large pots
     occupation 200 to 290 some small pots
@@ -747,11 +676,10 @@ test "one size of a kind is matched while another keeps its count" with scenario
     - pots, large: the catalog has 7 in all, but trials dig 8. Check the number dropped.
     - Flags can come by chance: judged like the catalog, 0 of 2,000 trials (0%) get one.
     """
-  expect_report(site, "B,pots,large,7\nA,pots,small,5\nB,pots,small,1", expected)
+  expect_report(site, with_header("B,pots,large,7\nA,pots,small,5\nB,pots,small,1"), expected)
 }
 
-test "shares and `some` are matched together, and with none cataloged none is dropped"
-    with scenarios {
+test "shares and `some` are matched together, and with none cataloged none is dropped" {
   site = """
     occupation 100 to 120 75% small pots
     occupation 120 to 150 some small pots
@@ -775,10 +703,10 @@ test "shares and `some` are matched together, and with none cataloged none is dr
 
     No find lies outside its own layer, and no entry is flagged.
     """
-  expect_report(site, "B,pots,small,12", expected)
+  expect_report(site, with_header("B,pots,small,12"), expected)
 }
 
-test "trials that give up are judged as they stand, with both cautions" with scenarios {
+test "trials that give up are judged as they stand, with both cautions" {
   site = """
     occupation 200 to 300 some small pots
     deposit 100 to 300 20 cm
@@ -803,10 +731,10 @@ test "trials that give up are judged as they stand, with both cautions" with sce
     - pots, small: its own layer wasn't dug, so check that the number dropped is plausible.
     - Flags can come by chance: judged like the catalog, 0 of 2,000 trials (0%) get one.
     """
-  expect_report(site, "A,pots,small,3", expected)
+  expect_report(site, with_header("A,pots,small,3"), expected)
 }
 
-test "a matched kind is cautioned if only its strays were dug" with scenarios {
+test "a matched kind is cautioned if only its strays were dug" {
   site = """
     occupation 100 to 200 some small pots
     deposit 100 to 200 10 cm
@@ -828,25 +756,23 @@ test "a matched kind is cautioned if only its strays were dug" with scenarios {
     Cautions
     - pots, small: its own layer wasn't dug, so check that the number dropped is plausible.
     """
-  expect_report(site, "B,pots,small,4", expected)
+  expect_report(site, with_header("B,pots,small,4"), expected)
 }
 
 test "the trials are the same whichever intervals the catalog's finds are in" (
   bags: [Bag; 4],
   seed: u8,
-) with scenarios {
+) {
   site = plowed_site.replace("8 small", "some small").replace("3 small", "some small")
-  rows = bags.map(bag => "{bag.interval.name},{bag.kind.name} pots,small,{bag.count}").join("\n")
-  with_tool(() => {
-    write_file("site", "{site}\nerosion 1400 to 1500 9 cm")
-    expect simulated_figures(rows, seed) == simulated_figures(rows.replace("top,", "base,"), seed)
-  })
+    + "\nerosion 1400 to 1500 9 cm"
+  rows = bags.map(bag => bag.row()).join("\n")
+  expect simulated_figures(site, rows, seed)
+    == simulated_figures(site, rows.replace("top,", "base,"), seed)
 }
 
 // Returns what the two tables say of the trials: the captions, and each row's mean and range.
-fn simulated_figures(rows: Str, seed: Int) -> List<Text> {
-  write_file("finds", "interval,kind,size,count\n{rows}")
-  report = run_command("site finds --trials 20 --seed {seed}").stdout
+fn simulated_figures(site: Str, rows: Str, seed: Int) -> List<Text> {
+  report = run_drift(site, with_header(rows), "--trials 20 --seed {seed}").stdout
   var figures = List<Text>()
   for table in report.split_text("\n\n").list()[1..3] {
     for at, line in table.lines() {
@@ -857,7 +783,7 @@ fn simulated_figures(rows: Str, seed: Int) -> List<Text> {
   figures
 }
 
-test "trodden finds are ordinary below their own layer, but no deeper" with scenarios {
+test "trodden finds are ordinary below their own layer, but no deeper" {
   site = """
     occupation 1200 to 1400 5 small pots
     occupation 1200 to 1400 3 large pots
@@ -894,10 +820,14 @@ test "trodden finds are ordinary below their own layer, but no deeper" with scen
     Cautions
     - Flags can come by chance: judged like the catalog, 0 of 2,000 trials (0%) get one.
     """
-  expect_report(site, "Sand,pots,small,4\nClay,pots,small,1\nFloor,pots,large,3", expected)
+  expect_report(
+    site,
+    with_header("Sand,pots,small,4\nClay,pots,small,1\nFloor,pots,large,3"),
+    expected,
+  )
 }
 
-test "`all` treads every size, whether it's counted or matched" with scenarios {
+test "`all` treads every size, whether it's counted or matched" {
   site = """
     occupation 1200 to 1400 some small pots
     occupation 1200 to 1400 2 large pots
@@ -926,10 +856,10 @@ test "`all` treads every size, whether it's counted or matched" with scenarios {
     ordinary  pots, large: 2 in Sand, below its own layer
               Mixing alone put at least that many there in 2,000 of 2,000 trials (100%).
     """
-  expect_report(site, "Sand,pots,small,6\nSand,pots,large,2", expected)
+  expect_report(site, with_header("Sand,pots,small,6\nSand,pots,large,2"), expected)
 }
 
-test "the plow leaves finds that were trodden below it" with scenarios {
+test "the plow leaves finds that were trodden below it" {
   site = """
     occupation 1200 to 1400 4 small pots
     occupation 1200 to 1400 7 large pots
@@ -960,10 +890,10 @@ test "the plow leaves finds that were trodden below it" with scenarios {
     ordinary  pots, small: 4 in Subsoil, below its own layer
               Mixing alone put at least that many there in 2,000 of 2,000 trials (100%).
     """
-  expect_report(site, "Subsoil,pots,small,4\nPlowsoil,pots,large,7", expected)
+  expect_report(site, with_header("Subsoil,pots,small,4\nPlowsoil,pots,large,7"), expected)
 }
 
-test "erosion takes trodden finds, or brings them to the surface" with scenarios {
+test "erosion takes trodden finds, or brings them to the surface" {
   site = """
     occupation 1200 to 1400 5 small pots
     occupation 1200 to 1400 3 large pots
@@ -990,10 +920,10 @@ test "erosion takes trodden finds, or brings them to the surface" with scenarios
     ordinary  pots, small: 5 in Surface, though its own layer was eroded away
               Mixing alone put at least that many there in 2,000 of 2,000 trials (100%).
     """
-  expect_report(site, "Surface,pots,small,5", expected)
+  expect_report(site, with_header("Surface,pots,small,5"), expected)
 }
 
-test "trampling of 0 to 0.1 cm leaves finds on the surface" with scenarios {
+test "trampling of 0 to 0.1 cm leaves finds on the surface" {
   site = """
     occupation 1200 to 1400 5 small pots
     trampling small 0 to 0.1 cm
@@ -1009,10 +939,10 @@ test "trampling of 0 to 0.1 cm leaves finds on the surface" with scenarios {
 
     No find lies outside its own layer, and no entry is flagged.
     """
-  expect_report(site, "Surface,pots,small,5", expected)
+  expect_report(site, with_header("Surface,pots,small,5"), expected)
 }
 
-test "a few centimeters of trampling explain 18 of 100 sherds under their floor" with scenarios {
+test "a few centimeters of trampling explain 18 of 100 sherds under their floor" {
   site = """
     occupation 1200 to 1400 {each("100", "some")} small pots
     deposit 1200 to 1400 10 cm
@@ -1020,83 +950,63 @@ test "a few centimeters of trampling explain 18 of 100 sherds under their floor"
     interval 10 to 20 cm Sand
     """
   oddity = "pots, small: 18 in Sand, below its own layer"
-  with_tool(() => {
-    write_file("finds", "interval,kind,size,count\nFloor,pots,small,82\nSand,pots,small,18")
-    write_file("site", site)
-    expect run_command("site finds").stdout.contains("FLAGGED   {oddity}")
+  finds = with_header("Floor,pots,small,82\nSand,pots,small,18")
+  expect run_drift(site, finds).stdout.contains("FLAGGED   {oddity}")
 
-    write_file("site", "{site}\ntrampling small 0 to 4 cm")
-    report = run_command("site finds").stdout
-    expect report.contains("ordinary  {oddity}")
+  report = run_drift("{site}\ntrampling small 0 to 4 cm", finds).stdout
+  expect report.contains("ordinary  {oddity}")
 
-    // The mean's standard error is 0.09.
-    row = report.lines().first_where(line => line.starts_with("Sand")) else panic("it has a row")
-    expect row.words().get(3)?.to_float() is some(mean) and (mean - 19.5).abs() < 0.3
-  })
+  // The mean's standard error is 0.09.
+  row = report.lines().first_where(line => line.starts_with("Sand")) else panic("it has a row")
+  expect row.words().get(3)?.to_float() is some(mean) and (mean - 19.5).abs() < 0.3
 }
 
 const example_site: Str = embed "../examples/mill-field.site"
 const example_finds: Str = embed "../examples/mill-field.csv"
 
 // README.md quotes this report. One more random draw would change these figures.
-test "the example keeps its report" with scenarios {
-  with_tool(() => {
-    write_file("site", example_site)
-    write_file("finds", example_finds)
-    lines = run_command("site finds --trials 20").stdout.lines()
-    expect lines.has("Spit 4    60-75      140  135.05    118-152      35%")
-    expect lines.has("Dropped to match the catalog's 129: mean 158.6, 95% range 147-172.")
-    expect lines.has("Plowsoil   0-20       28  28.75      27-30      85%")
-  })
+test "the example keeps its report" {
+  lines = run_drift(example_site, example_finds, "--trials 20").stdout.lines()
+  expect lines.has("Spit 4    60-75      140  135.05    118-152      35%")
+  expect lines.has("Dropped to match the catalog's 129: mean 158.6, 95% range 147-172.")
+  expect lines.has("Plowsoil   0-20       28  28.75      27-30      85%")
 }
 
 // These figures were printed by an earlier version. One more random draw would change them.
-test "a site with no plowing keeps its report" with scenarios {
-  with_tool(() => {
-    write_file("site", example_site.replace("\nplowing", "\n# plowing"))
-    write_file("finds", example_finds)
-    lines = run_command("site finds --trials 20").stdout.lines()
-    expect lines.has("Spit 4    60-75      140  135.05    122-146      30%")
-    expect lines.has("Dropped to match the catalog's 129: mean 158.6, 95% range 147-174.")
-    expect lines.has("Plowsoil   0-20       28  28.65      26-30      85%")
-  })
+test "a site with no plowing keeps its report" {
+  site = example_site.replace("\nplowing", "\n# plowing")
+  lines = run_drift(site, example_finds, "--trials 20").stdout.lines()
+  expect lines.has("Spit 4    60-75      140  135.05    122-146      30%")
+  expect lines.has("Dropped to match the catalog's 129: mean 158.6, 95% range 147-174.")
+  expect lines.has("Plowsoil   0-20       28  28.65      26-30      85%")
 }
 
-test "a seed repeats its report" with scenarios {
-  with_tool(() => {
-    write_file("site", plowed_site)
-    first = run_command("site finds --seed 7").stdout
-    expect run_command("site finds --seed 7").stdout == first
-    expect run_command("site finds --seed 8").stdout.lines()[1..] != first.lines()[1..]
-  })
+test "a seed repeats its report" {
+  first = run_drift(plowed_site, still_finds, "--seed 7").stdout
+  expect run_drift(plowed_site, still_finds, "--seed 7").stdout == first
+  expect run_drift(plowed_site, still_finds, "--seed 8").stdout.lines()[1..] != first.lines()[1..]
 }
 
-test "names can't send control characters to the terminal" with scenarios {
-  with_tool(() => {
-    write_file("site", "occupation 1 to 2 1 s\u{1b} p\u{1b}\ninterval 5 to 9 cm A\u{1b}")
-    write_file("finds", "interval,kind,size,count\nA\u{1b},p\u{1b},s\u{1b},1")
-    result = run_command("site finds")
-    expect result.exit_code == 0 and not result.stdout.contains("\u{1b}")
-  })
+test "names can't send control characters to the terminal" {
+  result = run_drift(
+    "occupation 1 to 2 1 s\u{1b} p\u{1b}\ninterval 5 to 9 cm A\u{1b}",
+    with_header("A\u{1b},p\u{1b},s\u{1b},1"),
+  )
+  expect result.exit_code == 0 and not result.stdout.contains("\u{1b}")
 }
 
-fn refusal(message: Str) -> CommandResult {
-  CommandResult { exit_code: 2, stderr: "drift: {message}\n" }
-}
-
-test "a mistake in a file is reported with its place" with scenarios {
-  with_tool(() => {
+test "a mistake in a file is reported with its place" {
+  with_files(still_site, still_finds, () => {
     expect run_command("site lost") == refusal("lost: no such file or folder")
-    write_file("finds", "{finds}\nPit,Roman pots,small,1")
-    expect run_command("site finds") == refusal(`finds:5: the site has no interval called "Pit"`)
-    write_file("site", "\nplowing 1 to 2 9 in")
-    expect run_command("site finds") == refusal(`site:2: expected "cm", but found "in"`)
-    write_file("site", "")
-    expect run_command("site finds") == refusal("site: there's no occupation")
   })
+
+  finds = "{still_finds}\nPit,Roman pots,small,1"
+  expect_refusal(still_site, finds, `finds:5: the site has no interval called "Pit"`)
+  expect_refusal("\nplowing 1 to 2 9 in", finds, `site:2: expected "cm", but found "in"`)
+  expect_refusal("", finds, "site: there's no occupation")
 }
 
-test "a plow that's deeper than the soil of its day is refused" with scenarios {
+test "a plow that's deeper than the soil of its day is refused" {
   site = """
     occupation 100 to 200 10 small pots
     deposit 100 to 200 10 cm
@@ -1105,15 +1015,14 @@ test "a plow that's deeper than the soil of its day is refused" with scenarios {
     interval 0 to 30 cm A
     bedrock 30 cm
     """
-  with_tool(() => {
-    write_file("site", site)
-    write_file("finds", "interval,kind,size,count\nA,pots,small,10")
-    expect run_command("site finds")
-      == refusal("site: the plow is deeper than the soil over the bedrock in AD 300")
-  })
+  expect_refusal(
+    site,
+    with_header("A,pots,small,10"),
+    "site: the plow is deeper than the soil over the bedrock in AD 300",
+  )
 }
 
-test "a matched kind is refused if it has a count, or its shares don't fit 100%" with scenarios {
+test "a matched kind is refused if it has a count, or its shares don't fit 100%" {
   (occupations, message) = each(
     (
       "occupation 100 to 200 some small pots\noccupation 200 to 300 0 small pots",
@@ -1132,14 +1041,14 @@ test "a matched kind is refused if it has a count, or its shares don't fit 100%"
       `its shares make 100%, but must be under 100% beside "some"`,
     ),
   )
-  with_tool(() => {
-    write_file("site", "{occupations}\ndeposit 100 to 300 10 cm\ninterval 0 to 10 cm A")
-    write_file("finds", "interval,kind,size,count\nA,pots,small,4")
-    expect run_command("site finds") == refusal("site: pots, small: {message}")
-  })
+  expect_refusal(
+    "{occupations}\ndeposit 100 to 300 10 cm\ninterval 0 to 10 cm A",
+    with_header("A,pots,small,4"),
+    "site: pots, small: {message}",
+  )
 }
 
-test "a trampling line is refused for a repeated or unknown size, or no depths" with scenarios {
+test "a trampling line is refused for a repeated or unknown size, or no depths" {
   (added, message) = each(
     (
       "trampling small 0 to 4 cm\ntrampling all 0 to 2 cm",
@@ -1148,19 +1057,12 @@ test "a trampling line is refused for a repeated or unknown size, or no depths" 
     ("trampling tiny 0 to 4 cm", `site:3: no occupation has objects of size "tiny"`),
     ("trampling small 4 to 4 cm", "site:3: the second depth must be deeper than the first"),
   )
-  with_tool(() => {
-    write_file("site", "occupation 1200 to 1400 5 small pots\ninterval 0 to 10 cm Floor\n{added}")
-    write_file("finds", "interval,kind,size,count\nFloor,pots,small,5")
-    expect run_command("site finds") == refusal(message)
-  })
+  expect_refusal(
+    "occupation 1200 to 1400 5 small pots\ninterval 0 to 10 cm Floor\n{added}",
+    with_header("Floor,pots,small,5"),
+    message,
+  )
 }
-
-const shallow_site = """
-  occupation 100 to 200 10 small pots
-  deposit 200 to 300 5 cm
-  interval 0 to 10 cm A
-  interval 10 to 20 cm B
-  """
 
 // The last of these rows is a stray.
 fn noted_finds(first: Str, second: Str, third: Str) -> Text {
@@ -1173,39 +1075,28 @@ fn noted_finds(first: Str, second: Str, third: Str) -> Text {
     """
 }
 
-test "ditto marks that would swallow a row are refused" with scenarios {
-  with_tool(() => {
-    write_file("site", shallow_site)
-    write_file("finds", noted_finds("rim", `"`, `"`))
-    expect run_command("site finds")
-      == refusal("finds:3: a quote isn't closed on its line, and it looks like a ditto mark")
-  })
+test "ditto marks that would swallow a row are refused" {
+  expect_refusal(
+    shallow_site,
+    noted_finds("rim", `"`, `"`),
+    "finds:3: a quote isn't closed on its line, and it looks like a ditto mark",
+  )
 }
 
-const two_layer_site = """
-  occupation 100 to 200 100 small pots
-  deposit 100 to 200 10 cm
-  interval 0 to 10 cm A
-  interval 10 to 20 cm B
-  """
-
-test "quotes that would swallow a whole row are refused" with scenarios {
+test "quotes that would swallow a whole row are refused" {
   rows = each(
     "interval,kind,size,count,notes\nA,pots,small,100,\"\"\"\nB,pots,small,7,\"\"\"\n",
     "notes;interval;kind;size;count\n\"rim;B;pots;small;7\nabout 2\";A;pots;small;100\n",
   )
-  with_tool(() => {
-    write_file("site", two_layer_site)
-    write_file("finds", rows)
-    expect run_command("site finds")
-      == refusal("finds:2: a quote isn't closed on its line, and it may hide a whole row")
-  })
+  expect_refusal(
+    two_layer_site,
+    rows,
+    "finds:2: a quote isn't closed on its line, and it may hide a whole row",
+  )
 }
 
-test "a note may span lines, be a quote or begin with a comma" with scenarios {
+test "a note may span lines, be a quote or begin with a comma" {
   expected = """
-    2,000 trials with seed 1. An entry is flagged if under 5% of them put as many finds there.
-
     pots, small
     10 dropped. On average 10.0 buried, 0.0 on the surface, 0.0 eroded away. The dig misses 0.0.
     interval     cm  catalog   mean  95% range  as many
@@ -1218,16 +1109,11 @@ test "a note may span lines, be a quote or begin with a comma" with scenarios {
 
     Cautions
     - Flags can come by chance: judged like the catalog, 0 of 2,000 trials (0%) get one.
-
     """
-  with_tool(() => {
-    write_file("site", shallow_site)
-    write_file("finds", noted_finds("\"rim,\nworn\"", `""""`, `", burnt"`))
-    expect run_command("site finds") == CommandResult { stdout: expected }
-  })
+  expect_report(shallow_site, noted_finds("\"rim,\nworn\"", `""""`, `", burnt"`), expected)
 }
 
-test "a slip in an occupation is refused, since no catalog row names what it makes" with scenarios {
+test "a slip in an occupation is refused, since no catalog row names what it makes" {
   (words, kind, size) = each(
     ("30 small pots #2nd phase", "pots #2nd phase", "small"),
     ("some small pots #2nd phase", "pots #2nd phase", "small"),
@@ -1235,18 +1121,15 @@ test "a slip in an occupation is refused, since no catalog row names what it mak
     ("1 000 small pots", "small pots", "000"),
     ("75 % small pots", "small pots", "%"),
   )
-  with_tool(() => {
-    write_file("site", "{two_layer_site}\noccupation 1 to 100 {words}")
-    write_file("finds", "interval,kind,size,count\nA,pots,small,100\nB,pots,small,30")
-    expect run_command("site finds") == refusal(
-      "finds: no catalog row names \"{kind}\" of size \"{size}\". "
-        + "Mend its occupation, or add a row with a count of 0"
-    )
-  })
+  expect_refusal(
+    "{two_layer_site}\noccupation 1 to 100 {words}",
+    with_header("A,pots,small,100\nB,pots,small,30"),
+    "finds: no catalog row names \"{kind}\" of size \"{size}\". "
+      + "Mend its occupation, or add a row with a count of 0",
+  )
 }
 
-test "names with #, % or digits are fine if the catalog has them, and so are long notes"
-    with scenarios {
+test "names with #, % or digits are fine if the catalog has them, and so are long notes" {
   site = """
     occupation 100 to 200 10 2 Fabric #3
     occupation 100 to 200 some small 50% grog
@@ -1261,8 +1144,6 @@ test "names with #, % or digits are fine if the catalog has them, and so are lon
     A,50% grog,small,0,
     """
   expected = """
-    2,000 trials with seed 1. An entry is flagged if under 5% of them put as many finds there.
-
     Fabric #3, 2
     10 dropped. On average 10.0 buried, 0.0 on the surface, 0.0 eroded away. The dig misses 0.0.
     interval    cm  catalog   mean  95% range  as many
@@ -1275,16 +1156,11 @@ test "names with #, % or digits are fine if the catalog has them, and so are lon
     A         0-10        0  0.00          0
 
     No find lies outside its own layer, and no entry is flagged.
-
     """
-  with_tool(() => {
-    write_file("site", site)
-    write_file("finds", rows)
-    expect run_command("site finds") == CommandResult { stdout: expected }
-  })
+  expect_report(site, rows, expected)
 }
 
-test "a wrong option is refused" with scenarios {
+test "a wrong option is refused" {
   options = each(
     "--trials 0",
     "--trials 10000001",
@@ -1293,14 +1169,12 @@ test "a wrong option is refused" with scenarios {
     "--seed x",
     "extra",
   )
-  with_tool(() => {
-    result = run_command("site finds {options}")
-    expect result.exit_code == 2 and result.stdout == ""
-  })
+  result = run_drift(still_site, still_finds, options)
+  expect result.exit_code == 2 and result.stdout == ""
 }
 
-test "a reader that goes away ends the tool with 141" with scenarios {
-  with_tool(() => {
+test "a reader that goes away ends the tool with 141" {
+  with_files(still_site, still_finds, () => {
     process = start_command("site finds")
     process.close_output()
     expect process.wait_for_exit(1m) == 141
