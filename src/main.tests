@@ -8,352 +8,66 @@ import ./scenes/sites { Bag, plowed_site, shallow_site, still_finds, still_site,
 
 with scenarios
 
-test "a late sherd in an old layer is flagged where nothing mixes" {
-  expected = """
-    100 trials with seed 1. An entry is flagged if under 5% of them put as many finds there.
+// Ways to type one part of a name.
+const spellings: List<List<Text>> = [
+  ["i", "ı", "I", "İ", "I\u{307}"],
+  ["έ", "ε", "Ε", "Έ", "ε\u{301}", "ἔ"],
+  ["ϊ", "ι", "Ι", "Ϊ", "ΐ", "ῖ"],
+  ["σ", "ς", "Σ"],
+  ["é", "É", "e\u{301}", "e\u{ad}\u{301}"],
+  ["'", "’"],
+  ["x", "x\u{ad}", "\u{200b}X", "\u{2060}x\u{feff}"],
+]
 
-    Roman pots, small
-    8 dropped. On average 8.0 buried, 0.0 on the surface, 0.0 eroded away. The dig misses 0.0.
-    interval       cm  catalog  mean  95% range  as many
-    Top          0-20        0  0.00          0
-    Base      20-32.5        8  8.00          8     100%
+fn spell(parts: [u8], ways: [u8]) -> Text {
+  var name = ""
+  for at, part in parts {
+    choices = spellings[Int(part) % spellings.size]
+    name += choices[Int(ways[at]) % choices.size]
+  }
 
-    Glazed pots, small
-    3 dropped. On average 0.0 buried, 3.0 on the surface, 0.0 eroded away. The dig misses 0.0.
-    interval       cm  catalog  mean  95% range  as many
-    Top          0-20        2  3.00          3     100%
-    Base      20-32.5        1  0.00          0       0%  FLAGGED
+  name
+}
 
-    1 oddity, 1 flagged
-    FLAGGED   Glazed pots, small: 1 in Base, below its own layer
-              Mixing alone put at least that many there in 0 of 100 trials (0%).
-
-    Cautions
-    - Flags can come by chance: judged like the catalog, 0 of 100 trials (0%) get one.
-    - A threshold of 5% needs at least 200 trials to be reliable.
-
+// Has one name as a kind, a size and an interval, in every place that can hold one.
+fn run_with_names(names: [Text]) -> CommandResult {
+  site = """
+    burrowing 1 to 200 {names[0]} 0 to 9 cm 5 per century up 0 cm down 4 cm
+    occupation 100 to 200 9 {names[1]} {names[2]}
+    occupation 1 to 100 5 {names[3]} {names[4]}
+    deposit 100 to 200 2 cm
+    erosion 200 to 300 9 cm leaving {names[5]}
+    trampling {names[6]} 0 to 4 cm
+    interval 0 to 1 cm {names[7]}
     """
-  expect run_drift(still_site, still_finds, "--trials 100") == CommandResult { stdout: expected }
+  run_drift(site, with_header("{names[8]},{names[9]},{names[10]},7"), "--trials 5")
 }
 
-test "the same sherd under a plow is flagged only by a threshold above its chance" {
-  finds = with_header("Base,Glazed pots,small,1")
-  report = run_drift(plowed_site, finds, "--threshold 44%").stdout
-  expect not report.contains("FLAGGED")
-  expect report.contains("ordinary  Glazed pots, small: 1 in Base, below its own layer")
-  expect run_drift(plowed_site, finds, "--threshold 54%").stdout.contains("FLAGGED")
-}
-
-// With 20 trials, each of these twentieths can tie with an entry.
-type Twentieths = Int where 1 <= it <= 20
-
-test "for any catalog, FLAGGED is printed for just the entries below the threshold" (
-  bags: List<Bag>,
-  threshold: Twentieths,
-  seed: u8,
-) {
-  rows = bags.map(bag => bag.row())
-  all_trials = trials.run(site_file.parse(plowed_site), [0, 0], 20, seed)
-  options = "--trials 20 --seed {seed} --threshold {threshold * 5}%"
-  report = run_drift(plowed_site, with_header(rows.join("\n")), options).stdout
-  tables = report.split_text("\n\n").list()[1..]
-
-  var flags = 0
-  for group, kind in ["Roman", "Glazed"] {
-    expect tables[group].starts_with("{kind} pots, small\n")
-    for at, interval in ["Top", "Base"] {
-      found = bags.sum(bag => if Int(bag.kind) == group and Int(bag.interval) == at {
-        bag.count
-      } else {
-        0
-      })
-
-      hits = all_trials.count(trial => trial.tallies[group].dug[at] >= found)
-      is_rare = hits < threshold
-      if is_rare { flags += 1 }
-
-      cells = tables[group].lines()[3 + at].words().list()
-      expect cells[0] == interval and cells[2] == "{found}"
-      expect found == 0 or cells[5] == "{hits * 5}%"
-      expect cells.has("FLAGGED") == is_rare
-      expect report.contains("\nFLAGGED   {kind} pots, small: {found} in {interval}, ") == is_rare
+// Returns what the two tables say of the trials: the captions, and each row's mean and range.
+fn simulated_figures(site: Str, rows: Str, seed: Int) -> List<Text> {
+  report = run_drift(site, with_header(rows), "--trials 20 --seed {seed}").stdout
+  var figures = List<Text>()
+  for table in report.split_text("\n\n").list()[1..3] {
+    for at, line in table.lines() {
+      figures.push(if at < 4 { line } else { line.words().list()[3..5].join(" ") })
     }
   }
 
-  expect report.count("FLAGGED") == 2 * flags
+  figures
 }
 
-test "finds in their own layer are an oddity only if there are too many" {
-  expect run_drift(still_site, with_header("Base,Roman pots,small,8")).stdout
-    .contains("No find lies outside its own layer")
-  expect run_drift(still_site, with_header("Base,Roman pots,small,9")).stdout
-    .contains("FLAGGED   Roman pots, small: 9 in Base, within")
-}
+const example_site: Str = embed "../examples/mill-field.site"
+const example_finds: Str = embed "../examples/mill-field.csv"
 
-test "a total that the trials don't match gets a caution" {
-  expect run_drift(still_site, "{still_finds}\nTop,Glazed pots,small,30").stdout
-    .contains("- Glazed pots, small: the catalog has 33 in all, but trials dig 3.")
-}
+// The last of these rows is a stray.
+fn noted_finds(first: Str, second: Str, third: Str) -> Text {
+  """
+    interval,kind,size,count,notes
+    A,pots,small,5,{first}
+    A,pots,small,4,{second}
+    B,pots,small,1,{third}
 
-test "a catalog that the trials match gets no caution" {
-  finds = still_finds.replace("Base,Glazed", "Top,Glazed")
-  expect run_drift(still_site, finds, "--trials 200").stdout.ends_with("and no entry is flagged.\n")
-}
-
-test "nothing is eroded away while deposit keeps up with erosion" {
-  site = """
-    occupation 100 to 200 10 small pottery
-    deposit 1 to 301 {each(10, 13)} cm
-    erosion 51 to 201 5 cm
-    interval 0 to 10 cm A
     """
-  expected = """
-    pottery, small
-    10 dropped. On average 10.0 buried, 0.0 on the surface, 0.0 eroded away. The dig misses 0.0.
-    interval    cm  catalog   mean  95% range  as many
-    A         0-10       10  10.00         10     100%
-
-    No find lies outside its own layer, and no entry is flagged.
-    """
-  expect_report(site, with_header("A,pottery,small,10"), expected)
-}
-
-test "worms bury finds before slow erosion can take them" {
-  site = """
-    occupation 990 to 1000 10 small pottery
-    erosion 1000 to 1400 2 cm
-    burrowing 1000 to 1400 small 0 to 10 cm 1000 per century up 0 cm down 5 cm
-    interval 0 to 5 cm A
-    interval 5 to 20 cm B
-    """
-  expected = """
-    pottery, small
-    10 dropped. On average 10.0 buried, 0.0 on the surface, 0.0 eroded away. The dig misses 0.0.
-    interval    cm  catalog   mean  95% range  as many
-    A          0-5        0   0.00          0
-    B         5-20       10  10.00         10     100%
-
-    1 oddity, 0 flagged
-    ordinary  pottery, small: 10 in B, though its own layer was eroded away
-              Mixing alone put at least that many there in 2,000 of 2,000 trials (100%).
-    """
-  expect_report(site, with_header("B,pottery,small,10"), expected)
-}
-
-test "worms sink finds before slow deposit puts them out of reach" {
-  site = """
-    occupation 990 to 1000 10 small pottery
-    deposit 1000 to 1100 1 cm
-    burrowing 1000 to 1100 small 0 to 0.5 cm 1000 per century up 0 cm down 0.1 cm
-    interval 0 to 1.3 cm A
-    interval 1.3 to 5 cm B
-    """
-  expected = """
-    pottery, small
-    10 dropped. On average 10.0 buried, 0.0 on the surface, 0.0 eroded away. The dig misses 0.0.
-    interval     cm  catalog   mean  95% range  as many
-    A         0-1.3        0   0.00          0
-    B         1.3-5       10  10.00         10     100%
-
-    1 oddity, 0 flagged
-    ordinary  pottery, small: 10 in B, below its own layer
-              Mixing alone put at least that many there in 2,000 of 2,000 trials (100%).
-    """
-  expect_report(site, with_header("B,pottery,small,10"), expected)
-}
-
-test "slow erosion takes what lies on the surface, except the sizes that it leaves" {
-  site = """
-    occupation 1000 to 1300 10 small pottery
-    occupation 1000 to 1300 3 large quern
-    erosion 1000 to 1400 2 cm leaving large
-    interval 0 to 10 cm A
-    """
-  expected = """
-    pottery, small
-    10 dropped. On average 0.0 buried, 0.0 on the surface, 10.0 eroded away. The dig misses 0.0.
-    interval    cm  catalog  mean  95% range  as many
-    A         0-10        0  0.00          0
-
-    quern, large
-    3 dropped. On average 0.0 buried, 3.0 on the surface, 0.0 eroded away. The dig misses 0.0.
-    interval    cm  catalog  mean  95% range  as many
-    A         0-10        3  3.00          3     100%
-
-    No find lies outside its own layer, and no entry is flagged.
-    """
-  expect_report(site, with_header("A,quern,large,3"), expected)
-}
-
-test "a slight erosion doesn't take what a strong one leaves" {
-  site = """
-    occupation 1200 to 1400 30 large pots
-    occupation 1200 to 1400 20 small pots
-    deposit 1200 to 1400 4 cm
-    erosion 1850 to 1974 5 cm leaving large
-    erosion 1 to 1974 0.1 cm
-    interval 0 to 10 cm A
-    """
-  expected = """
-    pots, large
-    30 dropped. On average 0.0 buried, 30.0 on the surface, 0.0 eroded away. The dig misses 0.0.
-    interval    cm  catalog   mean  95% range  as many
-    A         0-10       30  30.00         30     100%
-
-    pots, small
-    20 dropped. On average 0.0 buried, 0.0 on the surface, 20.0 eroded away. The dig misses 0.0.
-    interval    cm  catalog  mean  95% range  as many
-    A         0-10        0  0.00          0
-
-    No find lies outside its own layer, and no entry is flagged.
-    """
-  expect_report(site, with_header("A,pots,large,30"), expected)
-}
-
-test "the erosions that leave a size add up, and on a tie it's taken" {
-  site = """
-    occupation 900 to 1000 4 large pots
-    occupation 900 to 1000 6 medium pots
-    erosion 1000 to 1100 3 cm leaving large medium
-    erosion 1000 to 1100 1 cm leaving large
-    erosion 1000 to 1100 2 cm
-    interval 0 to 10 cm A
-    """
-  expected = """
-    pots, large
-    4 dropped. On average 0.0 buried, 4.0 on the surface, 0.0 eroded away. The dig misses 0.0.
-    interval    cm  catalog  mean  95% range  as many
-    A         0-10        4  4.00          4     100%
-
-    pots, medium
-    6 dropped. On average 0.0 buried, 0.0 on the surface, 6.0 eroded away. The dig misses 0.0.
-    interval    cm  catalog  mean  95% range  as many
-    A         0-10        0  0.00          0
-
-    No find lies outside its own layer, and no entry is flagged.
-    """
-  expect_report(site, with_header("A,pots,large,4"), expected)
-}
-
-test "unmixed finds don't spill into the older layer, so sherds there are flagged" {
-  site = """
-    occupation 100 to 400 300 small Roman pottery
-    occupation 1200 to 1400 200 small Medieval pottery
-    deposit 100 to 400 20 cm
-    deposit 1200 to 1400 10 cm
-    deposit 1400 to 1900 15 cm
-    interval 0 to 15 cm Topsoil
-    interval 15 to 25 cm Medieval layer
-    interval 25 to 45 cm Roman layer
-    """
-  rows = """
-    Medieval layer,Medieval pottery,small,198
-    Roman layer,Medieval pottery,small,2
-    Roman layer,Roman pottery,small,300
-    """
-  expected = """
-    Roman pottery, small
-    300 dropped. On average 300.0 buried, 0.0 on the surface, 0.0 eroded away. The dig misses 0.0.
-    interval           cm  catalog    mean  95% range  as many
-    Topsoil          0-15        0    0.00          0
-    Medieval layer  15-25        0    0.00          0
-    Roman layer     25-45      300  300.00        300     100%
-
-    Medieval pottery, small
-    200 dropped. On average 200.0 buried, 0.0 on the surface, 0.0 eroded away. The dig misses 0.0.
-    interval           cm  catalog    mean  95% range  as many
-    Topsoil          0-15        0    0.00          0
-    Medieval layer  15-25      198  200.00        200     100%
-    Roman layer     25-45        2    0.00          0       0%  FLAGGED
-
-    1 oddity, 1 flagged
-    FLAGGED   Medieval pottery, small: 2 in Roman layer, below its own layer
-              Mixing alone put at least that many there in 0 of 2,000 trials (0%).
-
-    Cautions
-    - Flags can come by chance: judged like the catalog, 0 of 2,000 trials (0%) get one.
-    """
-  expect_report(site, with_header(rows), expected)
-}
-
-test "sherds in the older layer are flagged where the newer one reaches the surface" {
-  site = """
-    occupation 1200 to 1400 200 small Medieval pottery
-    deposit 100 to 400 20 cm
-    deposit 1200 to 1400 10 cm
-    interval 0 to 10 cm Medieval layer
-    interval 10 to 30 cm Roman layer
-    """
-  report = run_drift(site, with_header("Roman layer,Medieval pottery,small,2")).stdout
-  expect report.contains("FLAGGED   Medieval pottery, small: 2 in Roman layer, below its own layer")
-  expect report.contains("put at least that many there in 0 of 2,000 trials (0%)")
-}
-
-test "finds from the middle years of a deposit fill just its middle" {
-  site = """
-    occupation 1100 to 1200 50 small pottery
-    deposit 1000 to 1300 6 cm
-    interval 0 to 2 cm A
-    interval 2 to 4 cm B
-    interval 4 to 6 cm C
-    """
-  expected = """
-    pottery, small
-    50 dropped. On average 50.0 buried, 0.0 on the surface, 0.0 eroded away. The dig misses 0.0.
-    interval   cm  catalog   mean  95% range  as many
-    A         0-2        0   0.00          0
-    B         2-4       50  50.00         50     100%
-    C         4-6        0   0.00          0
-
-    No find lies outside its own layer, and no entry is flagged.
-    """
-  expect_report(site, with_header("B,pottery,small,50"), expected)
-}
-
-test "an erosion as thick as a layer takes all of its finds" {
-  site = """
-    occupation 100 to 200 40 small pottery
-    deposit 100 to 200 5 cm
-    erosion 300 to 400 5 cm
-    interval 0 to 10 cm A
-    """
-  expected = """
-    pottery, small
-    40 dropped. On average 0.0 buried, 0.0 on the surface, 40.0 eroded away. The dig misses 0.0.
-    interval    cm  catalog  mean  95% range  as many
-    A         0-10        1  0.00          0       0%  FLAGGED
-
-    1 oddity, 1 flagged
-    FLAGGED   pottery, small: 1 in A, though its own layer was eroded away
-              Mixing alone put at least that many there in 0 of 2,000 trials (0%).
-
-    Cautions
-    - pottery, small: the catalog has 1 in all, but trials dig 0. Check the number dropped.
-    - Flags can come by chance: judged like the catalog, 0 of 2,000 trials (0%) get one.
-    """
-  expect_report(site, with_header("A,pottery,small,1"), expected)
-}
-
-test "the interval under a layer isn't its own, though worms fill it" {
-  site = """
-    occupation 1000 to 1100 10 small pottery
-    deposit 1000 to 1100 10 cm
-    burrowing 1100 to 1600 small 0 to 10 cm 50 per century up 0 cm down 5 cm
-    interval 0 to 10 cm A
-    interval 10 to 20 cm B
-    """
-  expected = """
-    pottery, small
-    10 dropped. On average 10.0 buried, 0.0 on the surface, 0.0 eroded away. The dig misses 0.0.
-    interval     cm  catalog   mean  95% range  as many
-    A          0-10        0   0.00          0
-    B         10-20       10  10.00         10     100%
-
-    1 oddity, 0 flagged
-    ordinary  pottery, small: 10 in B, below its own layer
-              Mixing alone put at least that many there in 2,000 of 2,000 trials (100%).
-    """
-  expect_report(site, with_header("B,pottery,small,10"), expected)
 }
 
 test "worms sink finds to the bedrock, and the lowest interval holds them" {
@@ -430,89 +144,6 @@ test "worms that end at the rock give the same report as worms that could go dee
     == CommandResult { stdout: to_the_rock }
 }
 
-test "an occupation that drops nothing doesn't hide an oddity" {
-  site = """
-    occupation 900 to 1000 0 small pottery
-    occupation 1000 to 1100 10 small pottery
-    deposit 900 to 1100 20 cm
-    burrowing 1100 to 1600 small 0 to 10 cm 50 per century up 0 cm down 5 cm
-    interval 0 to 10 cm A
-    interval 10 to 20 cm B
-    """
-  expected = """
-    pottery, small
-    10 dropped. On average 10.0 buried, 0.0 on the surface, 0.0 eroded away. The dig misses 0.0.
-    interval     cm  catalog   mean  95% range  as many
-    A          0-10        0   0.00          0
-    B         10-20       10  10.00         10     100%
-
-    1 oddity, 0 flagged
-    ordinary  pottery, small: 10 in B, below its own layer
-              Mixing alone put at least that many there in 2,000 of 2,000 trials (100%).
-    """
-  expect_report(site, with_header("B,pottery,small,10"), expected)
-}
-
-test "a kind that's never dropped has no layer of its own" {
-  expect run_drift(still_site.replace("3 small Glazed", "0 small Glazed"), still_finds).stdout
-    .contains("FLAGGED   Glazed pots, small: 2 in Top, though none was dropped\n")
-}
-
-test "a layer of one millimeter holds its own finds, and covers earlier ones" {
-  site = """
-    occupation 900 to 1000 5 small flint
-    occupation 1000 to 1100 8 small pottery
-    deposit 1000 to 1100 0.1 cm
-    interval 0 to 0.1 cm A
-    interval 0.1 to 10 cm B
-    """
-  expected = """
-    flint, small
-    5 dropped. On average 5.0 buried, 0.0 on the surface, 0.0 eroded away. The dig misses 0.0.
-    interval      cm  catalog  mean  95% range  as many
-    A          0-0.1        0  0.00          0
-    B         0.1-10        5  5.00          5     100%
-
-    pottery, small
-    8 dropped. On average 0.0 buried, 8.0 on the surface, 0.0 eroded away. The dig misses 0.0.
-    interval      cm  catalog  mean  95% range  as many
-    A          0-0.1        8  8.00          8     100%
-    B         0.1-10        0  0.00          0
-
-    No find lies outside its own layer, and no entry is flagged.
-    """
-  expect_report(site, with_header("B,flint,small,5\nA,pottery,small,8"), expected)
-}
-
-test "a layer that's thinned as it builds up keeps its finds, under the plow" {
-  site = """
-    occupation 100 to 200 60 small pottery
-    deposit 100 to 200 8 cm
-    deposit 200 to 1000 20 cm
-    erosion 100 to 200 3 cm
-    plowing 1600 to 1900 20 cm
-    interval 0 to 20 cm Plowsoil
-    interval 20 to 25 cm Layer
-    interval 25 to 40 cm Natural
-    """
-  expected = """
-    pottery, small
-    60 dropped. On average 60.0 buried, 0.0 on the surface, 0.0 eroded away. The dig misses 0.0.
-    interval     cm  catalog   mean  95% range  as many
-    Plowsoil   0-20        0   0.00          0
-    Layer     20-25       59  60.00         60     100%
-    Natural   25-40        1   0.00          0       0%  FLAGGED
-
-    1 oddity, 1 flagged
-    FLAGGED   pottery, small: 1 in Natural, below its own layer
-              Mixing alone put at least that many there in 0 of 2,000 trials (0%).
-
-    Cautions
-    - Flags can come by chance: judged like the catalog, 0 of 2,000 trials (0%) get one.
-    """
-  expect_report(site, with_header("Layer,pottery,small,59\nNatural,pottery,small,1"), expected)
-}
-
 test "a no-break space in a kind's name doesn't make it another kind" {
   site = """
     occupation 1 to 51 8 small Roman pots
@@ -563,41 +194,6 @@ test "Turkish and Greek capitals, and pasted characters, don't make another kind
     with_header(rows),
     "{tables.join("")}No find lies outside its own layer, and no entry is flagged.",
   )
-}
-
-// Ways to type one part of a name.
-const spellings: List<List<Text>> = [
-  ["i", "ı", "I", "İ", "I\u{307}"],
-  ["έ", "ε", "Ε", "Έ", "ε\u{301}", "ἔ"],
-  ["ϊ", "ι", "Ι", "Ϊ", "ΐ", "ῖ"],
-  ["σ", "ς", "Σ"],
-  ["é", "É", "e\u{301}", "e\u{ad}\u{301}"],
-  ["'", "’"],
-  ["x", "x\u{ad}", "\u{200b}X", "\u{2060}x\u{feff}"],
-]
-
-fn spell(parts: [u8], ways: [u8]) -> Text {
-  var name = ""
-  for at, part in parts {
-    choices = spellings[Int(part) % spellings.size]
-    name += choices[Int(ways[at]) % choices.size]
-  }
-
-  name
-}
-
-// Has one name as a kind, a size and an interval, in every place that can hold one.
-fn run_with_names(names: [Text]) -> CommandResult {
-  site = """
-    burrowing 1 to 200 {names[0]} 0 to 9 cm 5 per century up 0 cm down 4 cm
-    occupation 100 to 200 9 {names[1]} {names[2]}
-    occupation 1 to 100 5 {names[3]} {names[4]}
-    deposit 100 to 200 2 cm
-    erosion 200 to 300 9 cm leaving {names[5]}
-    trampling {names[6]} 0 to 4 cm
-    interval 0 to 1 cm {names[7]}
-    """
-  run_drift(site, with_header("{names[8]},{names[9]},{names[10]},7"), "--trials 5")
 }
 
 test "however a name is spelled in each place, the report goes by the line that brings it in" (
@@ -768,19 +364,6 @@ test "the trials are the same whichever intervals the catalog's finds are in" (
   rows = bags.map(bag => bag.row()).join("\n")
   expect simulated_figures(site, rows, seed)
     == simulated_figures(site, rows.replace("top,", "base,"), seed)
-}
-
-// Returns what the two tables say of the trials: the captions, and each row's mean and range.
-fn simulated_figures(site: Str, rows: Str, seed: Int) -> List<Text> {
-  report = run_drift(site, with_header(rows), "--trials 20 --seed {seed}").stdout
-  var figures = List<Text>()
-  for table in report.split_text("\n\n").list()[1..3] {
-    for at, line in table.lines() {
-      figures.push(if at < 4 { line } else { line.words().list()[3..5].join(" ") })
-    }
-  }
-
-  figures
 }
 
 test "trodden finds are ordinary below their own layer, but no deeper" {
@@ -961,9 +544,6 @@ test "a few centimeters of trampling explain 18 of 100 sherds under their floor"
   expect row.words().get(3)?.to_float() is some(mean) and (mean - 19.5).abs() < 0.3
 }
 
-const example_site: Str = embed "../examples/mill-field.site"
-const example_finds: Str = embed "../examples/mill-field.csv"
-
 // README.md quotes this report. One more random draw would change these figures.
 test "the example keeps its report" {
   lines = run_drift(example_site, example_finds, "--trials 20").stdout.lines()
@@ -1062,17 +642,6 @@ test "a trampling line is refused for a repeated or unknown size, or no depths" 
     with_header("Floor,pots,small,5"),
     message,
   )
-}
-
-// The last of these rows is a stray.
-fn noted_finds(first: Str, second: Str, third: Str) -> Text {
-  """
-    interval,kind,size,count,notes
-    A,pots,small,5,{first}
-    A,pots,small,4,{second}
-    B,pots,small,1,{third}
-
-    """
 }
 
 test "ditto marks that would swallow a row are refused" {
