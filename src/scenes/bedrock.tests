@@ -93,3 +93,24 @@ test "a plow that's deeper than the soil of its day is refused" {
     "site: the plow is deeper than the soil over the bedrock in AD 300",
   )
 }
+
+test "a plow that just reaches the rock leaves what's on it" {
+  site = """
+    occupation 100 to 200 6 small pots
+    deposit 200 to 300 20 cm
+    plowing 300 to 400 20 cm
+    interval 0 to 10 cm A
+    interval 10 to 20 cm B
+    bedrock 20 cm
+    """
+  expected = """
+    pots, small
+    6 dropped. On average 6.0 buried, 0.0 on the surface, 0.0 eroded away. The dig misses 0.0.
+    interval     cm  catalog  mean  95% range  as many
+    A          0-10        0  0.00          0
+    B         10-20        6  6.00          6     100%
+
+    No find lies outside its own layer, and no entry is flagged.
+    """
+  expect_report(site, with_header("B,pots,small,6"), expected)
+}

@@ -98,3 +98,36 @@ test "a catalog that the trials match gets no caution" {
   finds = still_finds.replace("Base,Glazed", "Top,Glazed")
   expect run_drift(still_site, finds, "--trials 200").stdout.ends_with("and no entry is flagged.\n")
 }
+
+test "a find between two layers is flagged, with a caution that the trials are too few" {
+  site = """
+    occupation 200 BCE to 100 BC 4 small pots
+    occupation 100 CE to 200 2 small pots
+    deposit 100 BC to AD 100 20 cm
+    interval 0 to 10 cm A
+    interval 10 to 20 cm B
+    interval 20 to 30 cm C
+    """
+  expected = """
+    50 trials with seed 7. An entry is flagged if under 0.1% of them put as many finds there.
+
+    pots, small
+    6 dropped. On average 4.0 buried, 2.0 on the surface, 0.0 eroded away. The dig misses 0.0.
+    interval     cm  catalog  mean  95% range  as many
+    A          0-10        2  2.00          2     100%
+    B         10-20        1  0.00          0       0%  FLAGGED
+    C         20-30        3  4.00          4     100%
+
+    1 oddity, 1 flagged
+    FLAGGED   pots, small: 1 in B, between its own layers
+              Mixing alone put at least that many there in 0 of 50 trials (0%).
+
+    Cautions
+    - Flags can come by chance: judged like the catalog, 0 of 50 trials (0%) get one.
+    - A threshold of 0.1% needs at least 10,000 trials to be reliable.
+
+    """
+  finds = with_header("A,pots,small,2\nB,pots,small,1\nC,pots,small,3")
+  expect run_drift(site, finds, "--trials 50 --threshold 0.1% --seed 7")
+    == CommandResult { stdout: expected }
+}
