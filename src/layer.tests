@@ -93,10 +93,10 @@ test "a layer spans just the depths of the model's unmixed finds" (
   expect layer?.deepest == odds.find_last_where(each => each > 0.0)
 }
 
-type Handful = Int where 0 <= it <= 2
-data Drop { start: Few, length: Few, objects: Handful }
+type ObjectCount = Int where 0 <= it <= 2
+data FineOccupation { start: Few, length: Few, objects: ObjectCount }
 
-fn Drop.occupation(self, tempo: Tempo) -> Occupation {
+fn FineOccupation.at_tempo(self, tempo: Tempo) -> Occupation {
   start = 1 + @start * tempo.years
   Occupation {
     years: Span { start, end: start + (1 + @length) * tempo.years },
@@ -119,15 +119,15 @@ fn modeled_depths(group: Group, site: Site) -> List<Int> {
 
 test "for any occupations, an interval's position goes by where their unmixed finds lie" (
   events: List<FineEvent>,
-  drops: List<Drop>,
+  occupations: List<FineOccupation>,
   tempo: Tempo,
 ) {
   history = fine_site(events.filter(event => event.process is not :plowing | :burrowing), tempo)
-  group = Group { ..history.groups[0], occupations: drops.map(each => each.occupation(tempo)) }
+  group = Group { ..history.groups[0], occupations: occupations.map(each => each.at_tempo(tempo)) }
   site = Site { ..history, groups: [group] }
   steps = timeline.steps(site, site.groups[0].size)
   depths = modeled_depths(group, site)
-  is_dropped = drops.any(each => each.objects > 0)
+  is_dropped = occupations.any(each => each.objects > 0)
 
   for top in 0..(depths.max() else 0) + 2 {
     bottom = top + 1 + top % 3

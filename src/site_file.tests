@@ -94,15 +94,17 @@ test "a # is part of a name before a digit, or inside a word" {
   expect parse("{sample}\ninterval 20 to 30 cm {name} #").intervals[2].name == name
 }
 
-// Returns what's said of a line that's added to the sample.
-fn complaint(line: Str) -> Text {
-  _ = parse("{sample}\n{line}") catch problem {
-    expect problem.line == 13
+// Returns what's said of a site file, and expects any refusal to point to this line.
+fn complaint_at(line: Int?, text: Str) -> Text {
+  _ = parse(text) catch problem {
+    expect problem.line == line
     return problem.message
   }
 
   "accepted"
 }
+
+fn complaint(added: Str) -> Text { complaint_at(13, "{sample}\n{added}") }
 
 expect complaint("flood 1 to 2 3 cm").starts_with("expected deposit, erosion,")
 expect complaint("deposit 1 to 2 3 cm silt") == `expected the end of the line, but found "silt"`
@@ -125,11 +127,7 @@ expect parse("occupation 1 to 2 3 small coins") fails Problem { message: "there'
 // Returns what's said of a site whose small pots have an occupation for each of these amounts.
 fn complaint_of_amounts(amounts: Str) -> Text {
   occupations = amounts.words().map(amount => "occupation 1 to 2 {amount} small pots").join("\n")
-  _ = parse("{sample}\noccupation 1 to 2 5 large pots\n{occupations}") catch problem {
-    return problem.message
-  }
-
-  "accepted"
+  complaint_at(none, "{sample}\noccupation 1 to 2 5 large pots\n{occupations}")
 }
 
 test "shares make just 100% with no `some`, or less with one" {
@@ -167,12 +165,7 @@ expect complaint("trampling 1 to 101 small 0 to 4 cm").starts_with("expected a l
 
 // Returns what's said of a trampling line for the second size, some way below one for the first.
 fn complaint_of_trampling(first: Str, second: Str) -> Text {
-  _ = parse("trampling {first} 0 to 4 cm\n{sample}\ntrampling {second} 5 to 6 cm") catch problem {
-    expect problem.line == 14
-    return problem.message
-  }
-
-  "accepted"
+  complaint_at(14, "trampling {first} 0 to 4 cm\n{sample}\ntrampling {second} 5 to 6 cm")
 }
 
 test "two trampling lines can't cover the same size, even by way of `all`" {
@@ -219,13 +212,7 @@ expect parse("bedrock 30 cm\n{sample}\nbedrock 30 cm") fails Problem {
 
 // Returns what's said of lines that are added to 30 cm of soil on rock.
 fn complaint_on_rock(added: Str) -> Text {
-  _ = parse(
-    "bedrock 30 cm\noccupation 1 to 2 1 small pots\ninterval 0 to 9 cm A\n{added}"
-  ) catch problem {
-    return problem.message
-  }
-
-  "accepted"
+  complaint_at(none, "bedrock 30 cm\noccupation 1 to 2 1 small pots\ninterval 0 to 9 cm A\n{added}")
 }
 
 test "an interval may reach the rock, but not go below it" {

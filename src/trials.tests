@@ -19,18 +19,18 @@ test "an unmixed column is dug as it was laid down" {
   }
 }
 
-data Drop { century: u8, objects: Few, spelling: u8 }
+data SpelledOccupation { century: u8, objects: Few, spelling: u8 }
 
 test "each occupation drops its objects in its own years, however its kind is spelled" (
-  drops: [Drop; 5],
+  occupations: [SpelledOccupation; 5],
 ) {
   spellings = ["iri seramik", "İRİ SERAMİK", "ırı sera\u{ad}mık"]
   var events = "deposit 1 to 401 40 cm", expected = [0, 0, 0, 0]
-  for drop in drops {
-    century = Int(drop.century) % 4
+  for occupation in occupations {
+    century = Int(occupation.century) % 4
     years = "{1 + 100 * century} to {101 + 100 * century}"
-    events += "\noccupation {years} {drop.objects} {spellings[Int(drop.spelling) % 3]}"
-    expected[3 - century] += drop.objects
+    events += "\noccupation {years} {occupation.objects} {spellings[Int(occupation.spelling) % 3]}"
+    expected[3 - century] += occupation.objects
   }
 
   expect run(site_of(events), [0], 1, 1)[0].tallies[0].dug == expected
