@@ -1,5 +1,5 @@
 // Works out where finds would lie if nothing mixed them, which is what makes a find look odd.
-import ./site { Band, Group, Span }
+import ./site { Band, Group, Site, Span }
 import ./soil { Length }
 import ./timeline { Step }
 
@@ -9,11 +9,19 @@ pub type Position = inside | below | above | between | layers_eroded | none_drop
 // Includes both ends.
 data Layer { shallowest: Int, deepest: Int }
 
-pub fn position(band: Band, bedrock: Length?, group: Group, steps: [Step]) -> Position {
+// Returns the position of each of the site's intervals.
+pub fn positions(site: Site, group: Group) -> List<Position> {
   occupations = group.occupations.filter(occupation => occupation.amount != :count(0))
-  if occupations.is_empty() { return :none_dropped }
+  if occupations.is_empty() {
+    return List.filled(site.intervals.size, Position.none_dropped)
+  }
 
+  steps = timeline.steps(site, group.size, group.first_year())
   layers = occupations.filter_map(occupation => own_layer(occupation.years, steps))
+  site.intervals.map(interval => position(interval.band, site.bedrock, layers))
+}
+
+fn position(band: Band, bedrock: Length?, layers: [Layer]) -> Position {
   over = layers.count(layer => layer.deepest < band.top)
   under = layers.count(layer => layer.shallowest > band.deepest_dug(bedrock))
   if layers.is_empty() { return :layers_eroded }

@@ -2,17 +2,23 @@ import random
 import ./drift
 import ./model { modeled_odds }
 import ./samples { Event, Few, FineEvent, Tempo, fine_site, generated_site, site_of }
-import ./site { Occupation, Site }
+import ./site { Interval, Occupation, Site }
 import ./site_file
 import ./timeline
 
 const example_site: Str = embed "../examples/mill-field.site"
 
 // Returns the position of each of the intervals A to D.
-fn positions(events: Str) -> List<Position> {
+fn positions_in(events: Str) -> List<Position> {
   site = site_of(events)
-  steps = timeline.steps(site, site.groups[0].size)
-  site.intervals.map(interval => position(interval.band, site.bedrock, site.groups[0], steps))
+  positions(site, site.groups[0])
+}
+
+// Returns the positions of these bands, if a site's first group had just these occupations.
+fn positions_of(bands: [Band], occupations: [Occupation], history: Site) -> List<Position> {
+  var site = Site { ..history, intervals: bands.map(band => Interval { name: "", band }) }
+  site.groups[0].occupations = occupations
+  positions(site, site.groups[0])
 }
 
 test "a layer that exactly fills an interval isn't in its neighbors, whatever mixes it" {
@@ -21,13 +27,13 @@ test "a layer that exactly fills an interval isn't in its neighbors, whatever mi
     deposit 1 to 201 20 cm
     plowing 1 to 201 40 cm
     """
-  expect positions(history) == [:above, :inside, :below, :below]
+  expect positions_in(history) == [:above, :inside, :below, :below]
 }
 
 test "a layer includes the old ground if finds lay on it before the deposit began" {
   history = "occupation 1 to 102 9 small pots\ndeposit 2 to 202 20 cm"
-  expect positions(history) == [:above, :inside, :inside, :below]
-  expect positions("{history}\nerosion 202 to 302 20 cm") == [:inside, :below, :below, :below]
+  expect positions_in(history) == [:above, :inside, :inside, :below]
+  expect positions_in("{history}\nerosion 202 to 302 20 cm") == [:inside, :below, :below, :below]
 }
 
 test "an interval can lie between two occupations" {
@@ -36,7 +42,7 @@ test "an interval can lie between two occupations" {
     deposit 2 to 201 20 cm
     occupation 201 to 202 9 small pots
     """
-  expect positions(history) == [:inside, :between, :inside, :below]
+  expect positions_in(history) == [:inside, :between, :inside, :below]
 }
 
 test "every matched occupation has its own layer" {
@@ -45,27 +51,24 @@ test "every matched occupation has its own layer" {
     deposit 2 to 201 20 cm
     occupation 201 to 9999 some small pots
     """
-  expect positions(history) == [:inside, :between, :inside, :below]
+  expect positions_in(history) == [:inside, :between, :inside, :below]
 }
 
 test "erosion can take a whole layer, or leave its finds on the surface" {
   history = "occupation 1 to 101 9 small pots\ndeposit 1 to 101 5 cm\nerosion 101 to 201 5 cm"
-  expect positions(history).all(each => each == :layers_eroded)
-  expect positions("{history} leaving small") == [:inside, :below, :below, :below]
+  expect positions_in(history).all(each => each == :layers_eroded)
+  expect positions_in("{history} leaving small") == [:inside, :below, :below, :below]
 }
 
 test "finds that were dropped on bare rock belong to the interval that ends on it" {
   history = "occupation 1 to 2 9 small pots\ndeposit 2 to 202 40 cm"
-  expect positions("{history}\nbedrock 40 cm") == [:above, :above, :above, :inside]
-  expect positions("{history}\n{each("", "bedrock 40.1 cm")}").all(each => each == :above)
+  expect positions_in("{history}\nbedrock 40 cm") == [:above, :above, :above, :inside]
+  expect positions_in("{history}\n{each("", "bedrock 40.1 cm")}").all(each => each == :above)
 }
 
 test "the example's Iron Age layer ends where Spit 5 begins" {
   site = site_file.parse(example_site)
-  steps = timeline.steps(site, site.groups[0].size)
-  expect site.intervals.map(
-    interval => position(interval.band, site.bedrock, site.groups[0], steps)
-  ) == [:above, :above, :above, :inside, :inside, :below]
+  expect positions(site, site.groups[0]) == [:above, :above, :above, :inside, :inside, :below]
 }
 
 test "without mixing, every object stays in its own layer" (events: List<Event>, seed: u8) {
@@ -104,11 +107,11 @@ fn FineOccupation.at_tempo(self, tempo: Tempo) -> Occupation {
   }
 }
 
-// Returns each depth at which the model expects any of the group's objects.
-fn modeled_depths(group: Group, site: Site) -> List<Int> {
+// Returns each depth at which the model expects any of these occupations' objects.
+fn modeled_depths(occupations: [Occupation], site: Site) -> List<Int> {
   var depths = List<Int>()
-  for occupation in group.occupations {
-    alone = Site { ..site, groups: [Group { ..group, occupations: [occupation] }] }
+  for occupation in occupations {
+    alone = Site { ..site, groups: [Group { ..site.groups[0], occupations: [occupation] }] }
     for depth, odds in modeled_odds(alone) {
       if occupation.amount is :count(objects) and odds * F64(objects) > 0.0 { depths.push(depth) }
     }
@@ -119,23 +122,21 @@ fn modeled_depths(group: Group, site: Site) -> List<Int> {
 
 test "for any occupations, an interval's position goes by where their unmixed finds lie" (
   events: List<FineEvent>,
-  occupations: List<FineOccupation>,
+  generated: List<FineOccupation>,
   tempo: Tempo,
 ) {
   history = fine_site(events.filter(event => event.process is not :plowing | :burrowing), tempo)
-  group = Group { ..history.groups[0], occupations: occupations.map(each => each.at_tempo(tempo)) }
-  site = Site { ..history, groups: [group] }
-  steps = timeline.steps(site, site.groups[0].size)
-  depths = modeled_depths(group, site)
-  is_dropped = occupations.any(each => each.objects > 0)
+  occupations = generated.map(each => each.at_tempo(tempo))
+  depths = modeled_depths(occupations, history)
+  is_dropped = generated.any(each => each.objects > 0)
 
-  for top in 0..(depths.max() else 0) + 2 {
-    bottom = top + 1 + top % 3
+  bands = List.filled_by((depths.max() else 0) + 2, top => Band { top, bottom: top + 1 + top % 3 })
+  for at, found in positions_of(bands, occupations, history) {
+    Band { top, bottom } = bands[at]
     has_own = depths.any(depth => top <= depth < bottom)
     has_higher = depths.any(depth => depth < top)
     has_deeper = depths.any(depth => depth >= bottom)
 
-    found = position(Band { top, bottom }, site.bedrock, group, steps)
     expect (found == :inside) == has_own
     expect (found == :layers_eroded) == (is_dropped and depths.is_empty())
     if has_own { continue }
@@ -185,15 +186,11 @@ test "the own layer of a deposit's finds is all of that deposit, and nothing tha
   tempo: Tempo,
 ) {
   site = fine_site(events.filter(event => event.process is not :erosion | :erosion_with_lag), tempo)
-  steps = timeline.steps(site, site.groups[0].size)
   for deposit in site.deposits.filter(each => each.thickness > 0) {
     soil = soil_of(deposit.years, site)
-    group = Group {
-      ..site.groups[0],
-      occupations: [Occupation { years: deposit.years, amount: :count(1) }],
-    }
-
-    for depth in 0..=soil.bottom {
+    occupation = Occupation { years: deposit.years, amount: :count(1) }
+    bands = List.filled_by(soil.bottom + 1, depth => Band { top: depth, bottom: depth + 1 })
+    for depth, found in positions_of(bands, [occupation], site) {
       expected: Position = if depth < soil.top {
         :above
       } else if depth < soil.bottom {
@@ -202,8 +199,7 @@ test "the own layer of a deposit's finds is all of that deposit, and nothing tha
         :below
       }
 
-      expect position(Band { top: depth, bottom: depth + 1 }, site.bedrock, group, steps)
-        == expected
+      expect found == expected
     }
   }
 }

@@ -2,12 +2,10 @@
 import printf
 import unicode
 import ./catalog { Catalog }
-import ./comparison { Entry, is_rare }
+import ./comparison { Comparison, Entry, Fates, is_rare }
 import ./layer { Position }
 import ./rarity { Frequency, Spread, Threshold }
 import ./site { Band, Group, Interval, Site }
-import ./tally { Tally }
-import ./timeline
 import ./trials { Trial }
 
 // The report's parts, in the order that they're printed.
@@ -17,7 +15,7 @@ pub data Report { heading: Text, tables: List<Table>, oddities: List<Oddity>, ca
 pub data Table { caption: Text, rows: List<List<Text>> }
 
 // An entry that lies outside its own layer, or that's flagged.
-pub data Oddity { group: Int, interval: Int, position: Position, entry: Entry }
+pub data Oddity { group_index: Int, interval_index: Int, position: Position, entry: Entry }
 
 pub fn draft(
   site: Site,
@@ -28,12 +26,12 @@ pub fn draft(
 ) -> Report {
   // An interval's row says FLAGGED exactly when its entry is rare.
   claim result.tables.size == site.groups.size
-  claim every group, table in result.tables {
+  claim every group_index, table in result.tables {
     table.rows.size == 1 + site.intervals.size and every at in 0..site.intervals.size {
       shows(
         table.rows[1 + at],
         site.intervals[at],
-        is_rare(catalog, all_trials, group, at, threshold),
+        is_rare(catalog, all_trials, group_index, at, threshold),
       )
     }
   }
@@ -41,12 +39,14 @@ pub fn draft(
   // The flagged oddities are just the rare entries.
   claim every oddity in result.oddities {
     oddity.entry.is_flagged
-      == is_rare(catalog, all_trials, oddity.group, oddity.interval, threshold)
+      == is_rare(catalog, all_trials, oddity.group_index, oddity.interval_index, threshold)
   }
 
-  claim every group in 0..site.groups.size {
+  claim every group_index in 0..site.groups.size {
     every at in 0..site.intervals.size {
-      if is_rare(catalog, all_trials, group, at, threshold) { lists(result.oddities, group, at) }
+      if is_rare(catalog, all_trials, group_index, at, threshold) {
+        lists(result.oddities, group_index, at)
+      }
     }
   }
 
@@ -62,34 +62,17 @@ pub fn draft(
       }
     }
 
-    entries = List.filled_by(site.intervals.size, interval => {
-      comparison.entry(catalog, all_trials, at, interval, threshold)
+    compared = comparison.compare(site, catalog, all_trials, at, threshold)
+    tables.push(Table {
+      caption: caption(group, compared),
+      rows: count_rows(site, compared.entries),
     })
 
-    finds = catalog.counts[at].sum()
-    caption = "{title(group)}\n{number_dropped(site, all_trials, at, finds)}{fates(all_trials, at)}"
-    tables.push(Table { caption, rows: count_rows(site, entries) })
-    oddities.append(find_oddities(site, at, entries))
-    if group.is_matched() {
-      cautions.append(
-        matching_cautions(site, group, finds, comparison.gave_up(all_trials, at, finds))
-      )
-    } else if total_caution(group, finds, comparison.total_dug(all_trials, at)) is some(caution) {
-      cautions.push(caution)
-    }
+    oddities.append(find_oddities(at, compared))
+    cautions.append(group_cautions(group, compared))
   }
 
-  if oddities.any(oddity => oddity.entry.is_flagged) {
-    by_chance = comparison.flagged_by_chance(all_trials, threshold)
-    cautions.push(
-      "Flags can come by chance: judged like the catalog, {how_often(by_chance)} get one."
-    )
-  }
-
-  if all_trials.size < threshold.trials_needed() {
-    needed = threshold.trials_needed().with_commas()
-    cautions.push("A threshold of {threshold} needs at least {needed} trials to be reliable.")
-  }
+  cautions.append(overall_cautions(all_trials, threshold, oddities))
 
   // The rarest come first.
   oddities.sort_by(oddity => oddity.entry.as_many.hits)
@@ -100,8 +83,10 @@ spec fn shows(row: [Text], interval: Interval, is_flagged: Bool) -> Bool {
   row.size >= 5 and row[0] == interval.name and (row[row.size - 1] == "FLAGGED") == is_flagged
 }
 
-spec fn lists(oddities: [Oddity], group: Int, interval: Int) -> Bool {
-  any oddity in oddities { oddity.group == group and oddity.interval == interval }
+spec fn lists(oddities: [Oddity], group_index: Int, interval_index: Int) -> Bool {
+  any oddity in oddities {
+    oddity.group_index == group_index and oddity.interval_index == interval_index
+  }
 }
 
 pub fn Report.text(self, site: Site) -> Text {
@@ -132,8 +117,9 @@ fn Oddity.text(self, site: Site) -> Text {
   claim result.starts_with("FLAGGED") == @entry.is_flagged
 
   verdict = if @entry.is_flagged { "FLAGGED " } else { "ordinary" }
-  interval = printf.replace_control_chars(site.intervals[@interval].name)
-  finds = "{title(site.groups[@group])}: {@entry.cataloged} in {interval}, {describe(@position)}"
+  interval = printf.replace_control_chars(site.intervals[@interval_index].name)
+  finds =
+    "{title(site.groups[@group_index])}: {@entry.cataloged} in {interval}, {describe(@position)}"
   "{verdict}  {finds}\n"
     + "          Mixing alone put at least that many there in {how_often(@entry.as_many)}.\n"
 }
@@ -144,61 +130,72 @@ fn caution_list(cautions: [Text]) -> Text {
   list
 }
 
-// The number dropped is the user's guess, and a wrong one makes every entry look too rare or too
-// common.
-fn total_caution(group: Group, cataloged: Int, dug: Spread) -> Text? {
-  if dug.low <= cataloged <= dug.high { return none }
-  "{title(group)}: the catalog has {cataloged} in all, but trials dig {range(dug)}. Check the number dropped."
+fn group_cautions(group: Group, compared: Comparison) -> List<Text> {
+  finds = compared.finds
+  var cautions = List<Text>()
+  match compared.total {
+    // A count is the user's guess, and a wrong one makes every entry look too rare or too common.
+    :counted(_, dug) => if not (dug.low <= finds <= dug.high) {
+      cautions.push(
+        "the catalog has {finds} in all, but trials dig {range(dug)}. Check the number dropped."
+      )
+    }
+    :matched(_, gave_up) => {
+      if gave_up.hits > 0 {
+        cautions.push(
+          "{how_often(gave_up)} gave up before digging the catalog's {finds}. "
+            + "Check the history and the intervals."
+        )
+      }
+
+      // Every find is then a stray, and enough drops would explain any number of them.
+      if finds > 0 and not compared.positions.has(:inside) {
+        cautions.push("its own layer wasn't dug, so check that the number dropped is plausible.")
+      }
+    }
+  }
+
+  cautions.map(caution => "{title(group)}: {caution}")
 }
 
-fn matching_cautions(site: Site, group: Group, finds: Int, gave_up: Frequency) -> List<Text> {
+fn overall_cautions(all_trials: [Trial], threshold: Threshold, oddities: [Oddity]) -> List<Text> {
   var cautions = List<Text>()
-  if gave_up.hits > 0 {
+  if oddities.any(oddity => oddity.entry.is_flagged) {
+    by_chance = comparison.flagged_by_chance(all_trials, threshold)
     cautions.push(
-      "{title(group)}: {how_often(gave_up)} gave up before digging the catalog's {finds}. "
-        + "Check the history and the intervals."
+      "Flags can come by chance: judged like the catalog, {how_often(by_chance)} get one."
     )
   }
 
-  // Every find is then a stray, and enough drops would explain any number of them.
-  if finds > 0 and not is_own_layer_dug(site, group) {
-    cautions.push(
-      "{title(group)}: its own layer wasn't dug, so check that the number dropped is plausible."
-    )
+  if all_trials.size < threshold.trials_needed() {
+    needed = threshold.trials_needed().with_commas()
+    cautions.push("A threshold of {threshold} needs at least {needed} trials to be reliable.")
   }
 
   cautions
-}
-
-fn is_own_layer_dug(site: Site, group: Group) -> Bool {
-  steps = timeline.steps(site, group.size, group.first_year())
-  site.intervals.any(
-    interval => layer.position(interval.band, site.bedrock, group, steps) == :inside
-  )
 }
 
 fn range(spread: Spread) -> Text {
   if spread.low == spread.high { "{spread.low}" } else { "{spread.low}-{spread.high}" }
 }
 
-fn find_oddities(site: Site, group: Int, entries: [Entry]) -> List<Oddity> {
+fn find_oddities(group_index: Int, compared: Comparison) -> List<Oddity> {
   claim every oddity in result {
-    oddity.group == group
-      and 0 <= oddity.interval < entries.size
-      and identical(oddity.entry, entries[oddity.interval])
+    oddity.group_index == group_index
+      and 0 <= oddity.interval_index < compared.entries.size
+      and identical(oddity.entry, compared.entries[oddity.interval_index])
   }
 
-  claim every at, entry in entries {
-    if entry.is_flagged and entry.cataloged > 0 { lists(result, group, at) }
+  claim every at, entry in compared.entries {
+    if entry.is_flagged and entry.cataloged > 0 { lists(result, group_index, at) }
   }
 
-  steps = timeline.steps(site, site.groups[group].size, site.groups[group].first_year())
   var oddities = List<Oddity>()
-  for at, entry in entries {
+  for at, entry in compared.entries {
     if entry.cataloged == 0 { continue }
-    position = layer.position(site.intervals[at].band, site.bedrock, site.groups[group], steps)
+    position = compared.positions[at]
     if position == :inside and not entry.is_flagged { continue }
-    oddities.push(Oddity { group, interval: at, position, entry })
+    oddities.push(Oddity { group_index, interval_index: at, position, entry })
   }
 
   oddities
@@ -235,28 +232,20 @@ fn title(group: Group) -> Text {
   printf.replace_control_chars("{group.kind}, {group.size.spelling}")
 }
 
-// It ends with the space or the line break that comes before the fates.
-fn number_dropped(site: Site, all_trials: [Trial], group: Int, finds: Int) -> Text {
-  if not site.groups[group].is_matched() {
-    return "{all_trials[0].tallies[group].objects} dropped. "
+fn caption(group: Group, compared: Comparison) -> Text {
+  fates = describe_fates(compared.fates)
+  match compared.total {
+    :counted(dropped, _) => "{title(group)}\n{dropped} dropped. {fates}"
+    :matched(dropped, _) => {
+      number = "mean {dropped.mean.to_fixed(1)}, 95% range {range(dropped)}"
+      "{title(group)}\nDropped to match the catalog's {compared.finds}: {number}.\n{fates}"
+    }
   }
-
-  dropped = rarity.spread(all_trials.map(trial => Int(trial.tallies[group].objects)))
-  "Dropped to match the catalog's {finds}: "
-    + "mean {dropped.mean.to_fixed(1)}, 95% range {range(dropped)}.\n"
 }
 
-fn fates(all_trials: [Trial], group: Int) -> Text {
-  buried = mean(all_trials, group, tally => tally.buried).to_fixed(1)
-  on_surface = mean(all_trials, group, tally => tally.on_surface).to_fixed(1)
-  eroded = mean(all_trials, group, tally => tally.eroded).to_fixed(1)
-  missed = mean(all_trials, group, tally => tally.missed).to_fixed(1)
-  "On average {buried} buried, {on_surface} on the surface, "
-    + "{eroded} eroded away. The dig misses {missed}."
-}
-
-fn mean(all_trials: [Trial], group: Int, count: fn(Tally) -> Int) -> F64 {
-  F64(all_trials.sum(trial => count(trial.tallies[group]))) / F64(all_trials.size)
+fn describe_fates(fates: Fates) -> Text {
+  "On average {fates.buried.to_fixed(1)} buried, {fates.on_surface.to_fixed(1)} on the surface, "
+    + "{fates.eroded.to_fixed(1)} eroded away. The dig misses {fates.missed.to_fixed(1)}."
 }
 
 fn count_rows(site: Site, entries: [Entry]) -> List<List<Text>> {

@@ -1,4 +1,5 @@
 import ./samples { site_of }
+import ./tally { Tally }
 
 // Returns this many trials in which a site's one group ends up at these depths.
 fn trials_with(count: Size, depths: [Int], site: Site) -> List<Trial> {
@@ -85,5 +86,7 @@ test "one dug layer of several is enough to spare a matched kind the caution" {
     {each("deposit 2 to 3 50 cm", "erosion 2 to 3 1 cm")}
     occupation 3 to 4 1% small pots
     """)
-  expect matching_cautions(site, site.groups[0], 5, Frequency { hits: 0, trials: 9 }).is_empty()
+  found = Catalog { counts: [[5, 0, 0, 0]] }
+  all_trials = trials_with(200, [50; 5], site)
+  expect draft(site, found, all_trials, 7, Threshold { millionths: 50_000 }).cautions.is_empty()
 }
