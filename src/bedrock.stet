@@ -1,7 +1,7 @@
 // Checks that a site's history has room above its bedrock.
 import ./ground { Ground }
 import ./height { changes, is_even }
-import ./site { Site, SizeName, Span, Year }
+import ./site { Group, Site, Span, Year }
 import ./timeline { Step }
 
 // What would go below the rock, and when.
@@ -129,8 +129,8 @@ proof fn fits_after(site: Site, year: Int) {
 }
 
 // The steps of a site that fits leave its rock at the depth that the site gives.
-pub proof fn history_rests(steps: [Step], site: Site, size: SizeName, from: Int) {
-  require fits(site), timeline.is_history(steps, site, size, from), steps.size > 0
+pub proof fn history_rests(steps: [Step], site: Site, group: Group) {
+  require fits(site), timeline.is_history(steps, site, group), steps.size > 0
   claim timeline.rest_on_rock(steps) and steps[steps.size - 1].shift.rock == site.bedrock
 
   prove every step in steps { step.rests_on_rock() } by { step_rests(step, site) }

@@ -3,7 +3,8 @@
 import random
 import ./model { modeled_odds, shallowest_bedrock }
 import ./samples {
-  Event, Few, FineEvent, FineTrampling, IdleLine, Tempo, fine_site, generated_site, site_of,
+  Event, Few, FineEvent, FineTrampling, IdleLine, Tempo, fine_site, generated_site,
+  occupied_throughout, site_of,
 }
 import ./site { Site }
 import ./timeline
@@ -12,7 +13,7 @@ import ./timeline
 fn places(events: Str) -> List<Place> { places_in(site_of(events), seed: 7) }
 
 fn places_in(site: Site, seed: Int) -> List<Place> {
-  steps = timeline.steps(site, site.groups[0].size)
+  steps = timeline.steps(site, site.groups[0])
   var rng = random.new(seed), all = List<Place>()
   for _ in 0..50_000 {
     all.push(follow(site.groups[0].occupations[0].years, steps, edit rng) else panic("it exists"))
@@ -38,6 +39,7 @@ test "earlier plowing and burrowing don't touch a later object" {
     occupation 1260 to 1300 1 small pots
     plowing 1200 to 1260 30 cm
     burrowing 1 to 1260 all 0 to 90 cm 50 per century up 1 cm down 9 cm
+    {each("", "occupation 1 to 1200 1 small pots")}
     """)
   expect all.all(place => place == :surface)
 }
@@ -291,8 +293,8 @@ test "nothing is trodden into bare rock" {
 }
 
 test "in any history, an object appears during its period" (events: List<Event>, seed: u8) {
-  site = generated_site(events)
-  steps = timeline.steps(site, site.groups[0].size)
+  site = occupied_throughout(generated_site(events))
+  steps = timeline.steps(site, site.groups[0])
   var rng = random.new(seed)
   for occupation in site.groups[0].occupations {
     before = steps.filter(step => step.years.start < occupation.years.start)

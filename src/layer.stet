@@ -16,7 +16,7 @@ pub fn positions(site: Site, group: Group) -> List<Position> {
     return List.filled(site.intervals.size, Position.none_dropped)
   }
 
-  steps = timeline.steps(site, group.size, group.first_year())
+  steps = timeline.steps(site, group)
   layers = occupations.filter_map(occupation => own_layer(occupation.years, steps))
   site.intervals.map(interval => position(interval.band, site.bedrock, layers))
 }

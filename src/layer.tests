@@ -1,7 +1,9 @@
 import random
 import ./drift
 import ./model { modeled_odds }
-import ./samples { Event, Few, FineEvent, Tempo, fine_site, generated_site, site_of }
+import ./samples {
+  Event, Few, FineEvent, Tempo, fine_site, generated_site, occupied_throughout, site_of,
+}
 import ./site { Interval, Occupation, Site }
 import ./site_file
 import ./timeline
@@ -73,7 +75,7 @@ test "the example's Iron Age layer ends where Spit 5 begins" {
 
 test "without mixing, every object stays in its own layer" (events: List<Event>, seed: u8) {
   site = generated_site(events.filter(event => event.process is not :plowing | :burrowing))
-  steps = timeline.steps(site, site.groups[0].size)
+  steps = timeline.steps(site, site.groups[0])
   var rng = random.new(seed)
   for occupation in site.groups[0].occupations {
     layer = own_layer(occupation.years, steps)
@@ -90,7 +92,7 @@ test "a layer spans just the depths of the model's unmixed finds" (
   tempo: Tempo,
 ) {
   site = fine_site(events.filter(event => event.process is not :plowing | :burrowing), tempo)
-  layer = own_layer(site.groups[0].occupations[0].years, timeline.steps(site, site.groups[0].size))
+  layer = own_layer(site.groups[0].occupations[0].years, timeline.steps(site, site.groups[0]))
   odds = modeled_odds(site)
   expect layer?.shallowest == odds.find_where(each => each > 0.0)
   expect layer?.deepest == odds.find_last_where(each => each > 0.0)
@@ -169,8 +171,9 @@ test "an unmixed find lies within the deposit that was building up when it was d
   tempo: Tempo,
   seed: u8,
 ) {
-  site = fine_site(events.filter(event => event.process is :deposit | :occupation), tempo)
-  steps = timeline.steps(site, site.groups[0].size)
+  history = fine_site(events.filter(event => event.process is :deposit | :occupation), tempo)
+  site = occupied_throughout(history)
+  steps = timeline.steps(site, site.groups[0])
   var rng = random.new(seed)
   for deposit in site.deposits.filter(each => each.thickness > 0) {
     soil = soil_of(deposit.years, site)

@@ -1,6 +1,7 @@
 // Sites for the tests of several modules.
-import ./site { Band, Site, SizeName, Trampling }
+import ./site { Band, Occupation, Site, SizeName, Span, Trampling }
 import ./site_file
+import ./timeline
 
 // Reads a site's events, and digs it in 10 cm intervals named A, B, C and D.
 pub fn site_of(events: Str) -> Site {
@@ -11,6 +12,15 @@ pub fn site_of(events: Str) -> Site {
     interval 20 to 30 cm C
     interval 30 to 40 cm D
     """)
+}
+
+// Gives a site's first group one more occupation, of no objects, that lasts as long as the history.
+// That group's steps then cover every year, and are cut just where they were.
+pub fn occupied_throughout(take site: Site) -> Site {
+  turns = timeline.turning_years(site)
+  years = Span { start: turns[0], end: turns[turns.size - 1] }
+  site.groups[0].occupations.push(Occupation { years, amount: :count(0) })
+  site
 }
 
 pub type Process = deposit | erosion | erosion_with_lag | plowing | burrowing | occupation

@@ -4,8 +4,7 @@ import ./names
 import ./soil { Length }
 
 // 1 BC is year 0. These ranges are far wider than any site needs, and keep sums from overflowing.
-pub const earliest_year = -10_000_000
-pub type Year = Int where earliest_year <= it <= 10_000_000
+pub type Year = Int where -10_000_000 <= it <= 10_000_000
 pub type Count = Int where 0 <= it <= 1_000_000_000
 pub type Share = Int where 1 <= it <= 100  // A percentage of the objects that a group drops.
 pub type Rate = F64 where 0.0 <= it <= 1_000_000.0  // Moves per object per century.

@@ -2,7 +2,7 @@
 import ./ground { Ground, Shift }
 import ./height { changes, is_even }
 import ./lag { Lag, is_left }
-import ./site { Band, Burrower, Site, SizeName, Span, Year, earliest_year }
+import ./site { Band, Burrower, Group, Site, SizeName, Span, Year }
 import ./soil { Length }
 
 const century = 100
@@ -125,9 +125,10 @@ pub spec fn rest_on_rock(steps: [Step]) -> Bool {
     and every at in 1..steps.size { steps[at].shift.first_rock() == steps[at - 1].shift.rock }
 }
 
-// Whether these steps are all of the site's history from that year on, as objects of this size meet
-// it.
-pub spec fn is_history(steps: [Step], site: Site, size: SizeName, from: Int) -> Bool {
+// Whether these steps are all of the site's history from a group's first year on, as its objects
+// meet it.
+pub spec fn is_history(steps: [Step], site: Site, group: Group) -> Bool {
+  from = group.first_year()
   has_no_gap = every at in 1..steps.size { steps[at].years.start == steps[at - 1].years.end }
   has_every_event = every year: Int {
     if site.turns_in(year) {
@@ -141,16 +142,18 @@ pub spec fn is_history(steps: [Step], site: Site, size: SizeName, from: Int) -> 
 
   has_no_gap and has_every_event and every step in steps {
     site.is_steady(step.years)
-      and step.has_events_of(site, size, step.years.start)
+      and step.has_events_of(site, group.size, step.years.start)
       and step.has_ground_of(site)
   }
 }
 
-// Stretches that are over when the year `from` begins get no steps, however long they are.
-pub fn steps(site: Site, size: SizeName, from: Year = earliest_year) -> List<Step> {
-  claim is_history(result, site, size, from)
+// The years before the group's first occupation get no steps, however many they are.
+pub fn steps(site: Site, group: Group) -> List<Step> {
+  claim is_history(result, site, group)
   claim every step in result { step.years.length() <= 100 }
 
+  size = group.size
+  from = group.first_year()
   turns = turning_years(site)
   var ground = Ground(site), lag = Lag(site, size), all = List<Step>()
   prove every change in changes(site) { site.turns_in(change.years.start) }

@@ -1,19 +1,23 @@
 import ./model { height_in }
-import ./samples { Event, FineEvent, Tempo, fine_site, generated_site, site_of }
+import ./samples {
+  Event, FineEvent, Tempo, fine_site, generated_site, occupied_throughout, site_of,
+}
 import ./site { Deposit }
+
+// Returns the steps of a site's first group, had it been there all along.
+fn all_steps(history: Site) -> List<Step> {
+  site = occupied_throughout(history)
+  steps(site, site.groups[0])
+}
 
 fn ends(all: [Step]) -> List<Int> { all.map(step => step.years.end) }
 
 test "a quiet site is stepped in centuries" {
-  expect ends(steps(site_of("occupation 1 to 301 5 small pots"), SizeName("small")))
-    == [101, 201, 301]
+  expect ends(all_steps(site_of("occupation 1 to 301 5 small pots"))) == [101, 201, 301]
 }
 
 test "a step ends where an event starts or ends, and plowed years go by decades" {
-  all = steps(
-    site_of("occupation 1260 to 1300 5 small pots\nplowing 1220 to 1240 20 cm"),
-    SizeName("small"),
-  )
+  all = all_steps(site_of("occupation 1260 to 1300 5 small pots\nplowing 1220 to 1240 20 cm"))
   expect ends(all) == [1230, 1240, 1260, 1300]
   expect all.map(step => step.plow_reach) == [200, 200, 0, 0]
   expect all.map(step => step.between_passes.size) == [10, 10, 1, 1]
@@ -24,13 +28,12 @@ test "in any history, starting at a kind's first year leaves the later steps as 
 ) {
   site = generated_site(events)
   from = site.groups[0].first_year()
-  expect steps(site, SizeName("small"), from)
-    == steps(site, SizeName("small")).filter(step => step.years.start >= from)
+  expect steps(site, site.groups[0]) == all_steps(site).filter(step => step.years.start >= from)
 }
 
 test "the ground rises a millimeter at a time within a step, even in a flood" {
   site = site_of("occupation 1 to 31 5 small pots\ndeposit 1 to 31 3 cm\ndeposit 31 to 33 50 cm")
-  shifts = steps(site, SizeName("small")).map(step => step.shift)
+  shifts = all_steps(site).map(step => step.shift)
   expect shifts.map(shift => shift.rise) == [30, 500]
   expect shifts.map(shift => shift.moves_left(0.005)) == [0, 1]
   expect shifts.map(shift => shift.next_move(25)) == [25.0, 0.1]
@@ -43,9 +46,10 @@ test "a size meets its own burrowers and those for all sizes, in their years" {
     burrowing 1 to 101 small 0 to 9 cm 1 per century up 1 cm down 1 cm
     burrowing 51 to 101 all 0 to 9 cm 2 per century up 1 cm down 1 cm
     """)
-  rates = steps(site, SizeName("small")).map(step => step.burrowers.map(burrower => burrower.rate))
+  [small, large] = site.groups else panic("there are two groups")
+  rates = steps(site, small).map(step => step.burrowers.map(burrower => burrower.rate))
   expect "{rates}" == "[[1], [1, 2]]"
-  expect steps(site, SizeName("large")).map(step => step.burrowers.size) == [0, 1]
+  expect steps(site, large).map(step => step.burrowers.size) == [0, 1]
 }
 
 test "a size is left behind only while the erosions that leave it are the faster" {
@@ -55,12 +59,13 @@ test "a size is left behind only while the erosions that leave it are the faster
     erosion 1 to 3 1 cm leaving large
     erosion 2 to 3 1 cm
     """)
-  expect steps(site, SizeName("large")).map(step => step.is_too_heavy) == [true, false]
-  expect steps(site, SizeName("small")).map(step => step.is_too_heavy) == [false, false]
+  [small, large] = site.groups else panic("there are two groups")
+  expect steps(site, large).map(step => step.is_too_heavy) == [true, false]
+  expect steps(site, small).map(step => step.is_too_heavy) == [false, false]
 }
 
 fn is_left_in_year_1(erosions: Str) -> Bool {
-  steps(site_of("occupation 1 to 2 5 large pots\n{erosions}"), SizeName("large"))[0].is_too_heavy
+  all_steps(site_of("occupation 1 to 2 5 large pots\n{erosions}"))[0].is_too_heavy
 }
 
 test "erosions are compared by their exact rates, and not their thicknesses" {
@@ -81,7 +86,7 @@ test "erosions are compared by their exact rates, and not their thicknesses" {
 
 test "the steps cover every year once, and add up to the whole history" (events: List<Event>) {
   site = generated_site(events)
-  all = steps(site, SizeName("small"))
+  all = all_steps(site)
   for at in 1..all.size { expect all[at].years.start == all[at - 1].years.end }
   expect all.all(step => step.years.end - step.years.start <= 100)
   expect all.sum(step => step.shift.rise)
@@ -95,7 +100,7 @@ test "the steps cover every year once, and add up to the whole history" (events:
 
 test "in each year of a step, its plow is the deepest that's in use" (events: List<Event>) {
   site = generated_site(events)
-  for step in steps(site, SizeName("small")) {
+  for step in all_steps(site) {
     for year in step.years.start..step.years.end {
       var reach = 0
       for plowing in site.plowings {
@@ -116,7 +121,7 @@ test "the ground never falls while deposit keeps up with erosion" (events: List<
     site.deposits.push(Deposit { years, thickness: 8 * erosion.thickness })
   }
 
-  for step in steps(site, SizeName("small")) {
+  for step in all_steps(site) {
     expect step.shift.rise >= 0
     expect step.between_passes.all(shift => shift.rise >= 0)
   }
@@ -127,7 +132,7 @@ test "between any two passes of the plow, the ground moves as its height says" (
   tempo: Tempo,
 ) {
   site = fine_site(events, tempo)
-  for step in steps(site, SizeName("small")) {
+  for step in all_steps(site) {
     years = if step.plow_reach > 0 { 1 } else { step.years.length() }
     expect step.between_passes.size * years == step.years.length()
     for at, shift in step.between_passes {
@@ -139,7 +144,7 @@ test "between any two passes of the plow, the ground moves as its height says" (
 }
 
 test "a plowed year is under way from the moment that it begins" {
-  step = steps(site_of("occupation 1 to 5 1 small pots\nplowing 1 to 5 9 cm"), SizeName("small"))[0]
+  step = all_steps(site_of("occupation 1 to 5 1 small pots\nplowing 1 to 5 9 cm"))[0]
   expect [4.0, 3.25, 3.0, 0.5].map(years_left => step.shift_under_way(years_left))
     == [(0, 1.0), (0, 0.25), (1, 1.0), (3, 0.5)]
 }

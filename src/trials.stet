@@ -37,7 +37,7 @@ pub fn run(site: Site, totals: [Size], count: Size, seed: Int) -> List<Trial> us
     }
   }
 
-  timelines = site.groups.map(group => timeline.steps(site, group.size, group.first_year()))
+  timelines = site.groups.map(group => timeline.steps(site, group))
   parallel.filled_by(count, number => {
     var rng = random.stream(seed, number), tallies = List<Tally>()
     for at, group in site.groups {
@@ -127,7 +127,7 @@ pub proof fn safe_years_spare(step: Step, site: Site, size: SizeName) {
 proof fn steps_suit(occupation: Occupation, group: Group, steps: [Step], site: Site) {
   require any each in site.groups { identical(each, group) }
   require group.occupations.has(occupation)
-  require timeline.is_history(steps, site, group.size, group.first_year()), bedrock.fits(site)
+  require timeline.is_history(steps, site, group), bedrock.fits(site)
   claim drift.can_drop_in(occupation.years, steps) and timeline.rest_on_rock(steps)
   claim steps.size > 0 and steps[0].years.start <= occupation.years.start
   claim steps[steps.size - 1].shift.rock == site.bedrock
@@ -137,7 +137,7 @@ proof fn steps_suit(occupation: Occupation, group: Group, steps: [Step], site: S
 
   prove site.turns_in(occupation.years.start) and site.turns_in(occupation.years.end)
 
-  bedrock.history_rests(steps, site, group.size, group.first_year())
+  bedrock.history_rests(steps, site, group)
   prove every step in steps {
     if is_safe(group, site) and step.years.start >= occupation.years.start { drift.spares(step) }
   } by {
@@ -147,8 +147,7 @@ proof fn steps_suit(occupation: Occupation, group: Group, steps: [Step], site: S
 
 fn dig(site: Site, group: Group, steps: [Step], edit rng: Rng) -> Tally {
   proved require any each in site.groups { identical(each, group) }
-  proved require timeline.is_history(steps, site, group.size, group.first_year()),
-    bedrock.fits(site)
+  proved require timeline.is_history(steps, site, group), bedrock.fits(site)
   claim result.objects == dropped(group.occupations) and result.dug.size == site.intervals.size
   claim if is_safe(group, site) { result.eroded == 0 }
 
@@ -185,8 +184,7 @@ fn dig(site: Site, group: Group, steps: [Step], edit rng: Rng) -> Tally {
 
 fn dig_to_match(site: Site, group: Group, finds: Size, steps: [Step], edit rng: Rng) -> Tally {
   proved require any each in site.groups { identical(each, group) }
-  proved require timeline.is_history(steps, site, group.size, group.first_year()),
-    bedrock.fits(site)
+  proved require timeline.is_history(steps, site, group), bedrock.fits(site)
   claim meets_total(result, finds) and result.dug.size == site.intervals.size
   claim if is_safe(group, site) { result.eroded == 0 }
 
