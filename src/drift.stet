@@ -301,11 +301,14 @@ inline fn Object.wander(edit self, step: Step, shift: Shift, years: F64, edit rn
   claim if old @place == :eroded { @place == :eroded }
   claim if old @place != :eroded and (shift.rise >= 0 or step.is_too_heavy) { @place != :eroded }
 
+  spec rise = shift.rise_in(shift.moves_left(years))
+  claim if step.burrowers.is_empty() and (old @place).depth() is some(before) {
+    if before + rise >= 0 { @place.depth() == before + rise }
+  }
+
   claim @trail.start == old @trail.start
   claim if (old @trail).leads_to(old @place, step) { @trail.leads_to(@place, step) }
-  claim if @place != :eroded {
-    @trail.rise() == (old @trail).rise() + shift.rise_in(shift.moves_left(years))
-  }
+  claim if @place != :eroded { @trail.rise() == (old @trail).rise() + rise }
 
   var years_left = years, moves_left = shift.moves_left(years)
   if step.burrowers.is_empty() { return @move_ground(shift, moves_left, step.is_too_heavy) }
