@@ -1,17 +1,23 @@
 # drift
 
-A late potsherd turns up in a much older layer. Does that need a special explanation? `drift` runs a
-soil column's history of deposits, occupations, trampling, burrowing, plowing and erosion many
-times, digs each result in the excavators' own intervals, and shows how often mixing alone matches
-the catalog.
+A late potsherd turns up in a much older layer. Does that need a special explanation, or could worms
+and plows have put it there? `drift` is a command that helps curators decide.
+
+You give it two files. The *site file* has a soil column's history of deposits, occupations,
+trampling, burrowing, plowing and erosion, and the depth intervals that it was dug in. The *catalog*
+says how many finds of each kind and size came from each interval. `drift` runs that history many
+times, and each run is a *trial*. It digs each trial's column in the same intervals, and shows how
+often mixing alone puts as many finds in an interval as the catalog has.
+
+To build it and run the example, type this in the project's folder:
 
     stet build -o tmp/drift
     tmp/drift examples/mill-field.site examples/mill-field.csv
 
-| Option | Default | |
+| Option | Default | What it does |
 |-|-|-|
-| `--threshold 1%` | 5% | Flag an entry that's rarer than this. The % is required. |
-| `--trials 10000` | 2000 | How many times to run the history. |
+| `--threshold 1%` | 5% | Flag a count that's rarer than this in the trials. The % is required. |
+| `--trials 10000` | 2000 | Run the history this many times. |
 | `--seed 7` | 1 | The same seed gives the same report. |
 
 It exits with 0 after a report, flags or not, with 2 for a mistake in an option or a file, and with
@@ -19,10 +25,28 @@ It exits with 0 after a report, flags or not, with 2 for a mistake in an option 
 
 ## Reading the report
 
-Each kind and size has a table that sets the catalog's counts beside the trials' mean and 95% range.
-`as many` is the share of trials that put at least the cataloged count in that interval. Then come
-the oddities, rarest first: the entries that are flagged, or that lie where no such find would if
-nothing mixed. Three of the example's are:
+The report has a table for each kind and size. This is the example's last:
+
+    Medieval pottery, large
+    30 dropped. On average 29.9 buried, 0.1 on the surface, 0.0 eroded away. The dig misses 0.0.
+    interval     cm  catalog   mean  95% range  as many
+    Plowsoil   0-20       28  28.60      26-30   83.35%
+    Spit 1    20-32        1   0.81        0-3   55.55%
+    Spit 2    32-45        0   0.51        0-2
+    Spit 3    45-60        0   0.07        0-1
+    Spit 4    60-75        0   0.01          0
+    Spit 5    75-90        1   0.00          0    0.05%  FLAGGED
+
+Each row is an *entry*. It sets the catalog's count beside the trials' mean, and the range that
+holds 95% of them. `as many` is the share of trials that put at least the cataloged count in that
+interval. If that's below the threshold, the entry is flagged, as the one sherd in Spit 5 is.
+
+A find's *own layer* is where objects of its kind and size would lie if nothing had mixed them, so
+that only deposit and erosion had changed their depth. A kind has one such layer for each of its
+occupations, and an interval that overlaps any part of one counts as its own layer.
+
+After the tables come the *oddities*, rarest first. They're the entries that are flagged, or that
+have finds outside their own layer. Here are three of the example's:
 
     FLAGGED   Medieval pottery, large: 1 in Spit 5, below its own layer
               Mixing alone put at least that many there in 1 of 2,000 trials (0.05%).
@@ -59,8 +83,7 @@ or a lone CR. A word that begins with `#` starts a comment, as in `pots #guess`,
 - **deposit** and **erosion** add or remove that much soil, evenly over their years. Erosion carries
   off the objects in it, except that sizes listed after `leaving` settle on the new surface.
   In each year, a size is left if the erosions that leave it together remove more soil per year than
-  those that don't. On a tie it's taken. That's all or nothing, so a slight erosion that acts alone
-  still takes all that's on the surface when the ground falls.
+  those that don't. On a tie it's taken.
 - **plowing** spreads the objects within its depth evenly through that depth, each year.
 - **burrowing** moves each object of that size, or of `all` sizes, while it lies at those depths
   below the ground of the day. The rate is its average number of moves, and each move is to anywhere
@@ -80,8 +103,7 @@ or a lone CR. A word that begins with `#` starts a comment, as in `pots #guess`,
   each may reach it.
 
 An object on the rock can be moved again by a burrower whose depths include the rock's, or end just
-at it, at that moment. So worms at `0 to 30 cm` work all of 30 cm of soil. A plow that just reaches
-the rock leaves what lies on it.
+at it, at that moment. So worms at `0 to 30 cm` work all of 30 cm of soil.
 
 The ground's height is all deposit so far less all erosion so far, rounded up to a whole millimeter.
 So it rises as a millimeter begins to build up, and falls once that millimeter is all gone. A fall
@@ -154,17 +176,37 @@ Wherever kinds, sizes or intervals' names are compared, in either file:
 
 The report spells a kind and size as its first occupation does, with the size in small letters.
 
+## Known limits
+
+- Trampling and long burrowing moves pile finds on the rock, and long moves pile them on the surface
+  too.
+- The slightest erosion takes every surface find that it doesn't leave.
+- A plow that just reaches the rock leaves what's on it.
+- One dug layer, even with a 1% share, silences a matched kind's caution about an undug layer.
+- U+2028, U+0085, a vertical tab or a form feed doesn't end a line of the site file, so a comment
+  runs on past it.
+- A catalog row that's short of cells, or has a misspelled name, can still hide among quotes in
+  several columns.
+- Very old finds are slow to simulate.
+
+## Time and memory
+
+Time grows with objects, trials and the years after each drop, above all plowed years in which the
+ground moves. On four cores the example takes under a second, and with 150,000 trials about 40
+seconds and 60 MB. A matched kind's time grows with its total in the catalog, and is up to 100 times
+as long if few of its objects are dug.
+
+Memory grows with trials, kinds and intervals: 20,000 trials of 50 kinds in 100 intervals take about
+1 GB.
+
 ## What's proved, and what's only tested
 
-The rules below are proved for every run that finishes, and under each is where its proof stops.
-A *step* is one of the stretches, of at most a century, that the history is cut into. The rules rest
-on two things that are only tested:
+The compiler proves the rules below for every run that finishes, and under each is where its proof
+stops. A *step* is one of the stretches, of at most a century, that the history is cut into.
 
-- That the site file and the catalog are read correctly.
-- That an object goes through each step after its drop, once and in order, and is dug at the depth
-  that it reached.
-
-The rules:
+All of the rules rest on two things that are only tested. One is that the site file and the catalog
+are read correctly. The other is that an object goes through each step after its drop, once and in
+order, and is dug at the depth that it reached.
 
 - **No object is lost.** Every trial counts each dropped object once, as buried, on the surface or
   eroded away. An object is bagged at most once, only with an interval that holds its depth, and
@@ -216,27 +258,23 @@ The rules:
 - **Only the seed is left to chance.** The program uses no clock, and no other random numbers.
   - That a seed repeats on any number of cores is tested too, since the proof takes that as given.
 
-Only tested:
+These rules are only tested:
 
-- The odds of where an object ends up. They're within 1% of answers worked by hand. On small
-  generated histories, the share in every range of depths is within 0.5% of a year-by-year model's,
-  with and without trampling or lines that do nothing.
-- That an unmixed find lies within the deposit that it was dropped in.
-- Finding a find's own layer, and so that an interval that only touches it doesn't count.
-- That ditto marks and other quotes never make a whole row go uncounted.
-- That a site with no plowing gets the same report as in earlier versions, tried on the example.
-- That years before a drop add next to no time, and that a plow and burrowers together take at most
-  about twice as long as they do apart, where the ground is still or moves slowly.
-- Which spellings are one name, and that they give the same report.
-- That a kind or size that may be a slip is refused unless the catalog names it.
-- That a site file means the same with any comments, and any mix of line endings.
+- The odds of where an object ends up are within 1% of answers worked by hand. On small generated
+  histories, the share in every range of depths is within 0.5% of a year-by-year model's, with and
+  without trampling or lines that do nothing.
+- An unmixed find lies within the deposit that it was dropped in.
+- A find's own layer is found correctly, so an interval that only touches it doesn't count.
+- Ditto marks and other quotes never make a whole row go uncounted (but see "Known limits").
+- Years before a drop add next to no time. Where the ground is still or moves slowly, a plow and
+  burrowers together take at most about twice as long as they do apart.
+- The spellings under "Names" are one name, and give the same report.
+- A kind or size that may be a slip is refused unless the catalog names it.
+- A site file means the same with any comments, and any mix of line endings.
 
-Checked as it runs: indexes, sums and ranges that the compiler couldn't prove safe, and that every
-object has been dropped by the time of the dig. If one of those failed, the program would stop with
-no report.
+As it runs, the program checks the indexes, sums and ranges that the compiler couldn't prove safe,
+and that every object has been dropped by the time of the dig. If one of those checks failed, it
+would stop with no report.
 
-Time grows with objects, trials and the years after each drop, above all plowed years in which the
-ground moves. On four cores the example takes under a second, and with 150,000 trials about 40
-seconds and 60 MB. Memory grows with trials, kinds and intervals: 20,000 trials of 50 kinds in 100
-intervals take about 1 GB. A matched kind's time grows with its total in the catalog, and is up to
-100 times as long if few of its objects are dug.
+To check the proofs, run `stet prove --thorough`. To run all the tests, run
+`stet test --thorough --scripts`.
