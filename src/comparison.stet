@@ -12,7 +12,7 @@ pub data Comparison {
   total: Total,
   fates: Fates,
   entries: List<Entry>,       // For each interval.
-  positions: List<Position>,  // For each interval.
+  positions: List<Position>,  // For each interval, or empty if there are no finds to place.
 }
 
 // How many of a group's objects the trials drop, and how near they come to the catalog's total.
@@ -69,7 +69,7 @@ pub fn compare(
     entries: List.filled_by(site.intervals.size, at => {
       entry(catalog, all_trials, group_index, at, threshold)
     }),
-    positions: layer.positions(site, group),
+    positions: if finds > 0 { layer.positions(site, group) } else { [] },
   }
 }
 
