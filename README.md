@@ -42,8 +42,8 @@ holds 95% of them. `as many` is the share of trials that put at least the catalo
 interval. If that's below the threshold, the entry is flagged, as the one sherd in Spit 5 is.
 
 A find's *own layer* is where objects of its kind and size would lie if nothing had mixed them, so
-that only deposit and erosion had changed their depth. A kind has one such layer for each of its
-occupations, and an interval that overlaps any part of one counts as its own layer.
+that only deposit and erosion had changed their depth. A kind has one such layer for each occupation
+that drops any of it. An interval that overlaps any part of one counts as its own layer.
 
 After the tables come the *oddities*, rarest first. They're the entries that are flagged, or that
 have finds outside their own layer. Here are three of the example's:
